@@ -1,0 +1,98 @@
+// The server's picture of a player's buffer, from one seek to the next.
+//
+// It errs both ways on purpose. Room is only freed by a report, since the player may be paused. The
+// time left runs down between reports, since it may be playing.
+import ./lesson { Position, Segment }
+
+// A quota on the server's memory. It's more than any safety mark needs, even in short segments.
+const max_segments = 1024
+
+// The most bytes that a player can hold.
+pub type Capacity = Int where 1 <= it <= 1 << 50
+
+pub type Buffer {
+  pub readonly capacity: Capacity,
+  pub readonly origin: Position,  // where playing began, or where the last seek went
+  pub readonly playhead: Position,  // how far the player has said that it has played
+  pub readonly end: Position,  // how far the completed segments reach
+  pub readonly left_ms: Position = 0,  // what's left to play, if it has played since its report
+  pub readonly segments: List<Segment> = [],  // those that it hasn't played to their end
+  pub readonly completed: ProofOnly<List<Segment>> = proof_only([]),  // all since `origin`
+}
+  claim @origin <= @playhead <= @end and @left_ms <= @end - @playhead
+
+  // The completed segments cover the timeline from `origin` to `end`, with no gap or overlap.
+  claim if @completed.size == 0 {
+    @end == @origin
+  } else {
+    @completed[0].start <= @origin < @completed[0].end
+      and @completed[@completed.size - 1].end == @end
+  }
+  claim (@completed.size > 0) == (@end > @origin)
+  claim every i in 1..@completed.size { @completed[i].start == @completed[i - 1].end }
+
+  // A segment takes up room until it's been played to its end, and they all fit.
+  claim @segments == @completed.filter(segment => segment.end > @playhead)
+  claim @segments.sum(segment => segment.size) <= @capacity
+
+pub fn Buffer.new(capacity: Capacity, origin: Position) -> Buffer {
+  Buffer { capacity, origin, playhead: origin, end: origin }
+}
+
+pub fn Buffer.held_bytes(self) -> Int { @segments.sum(segment => segment.size) }
+
+pub fn Buffer.has_room_for(self, segment: Segment) -> Bool {
+  @segments.size < max_segments and @held_bytes() + segment.size <= @capacity
+}
+
+// Whether the player has had anything to play since `origin`.
+pub fn Buffer.has_begun(self) -> Bool { @end > @origin }
+
+// Only the first segment may start early, since a seek can land in the middle of one.
+pub spec fn Buffer.is_continued_by(self, segment: Segment) -> Bool {
+  if @end > @origin { segment.start == @end } else { segment.start <= @origin < segment.end }
+}
+
+// Records that the player has acknowledged the whole of this segment.
+pub fn Buffer.add(edit self, segment: Segment) {
+  proved require @is_continued_by(segment) and @has_room_for(segment)
+  claim @completed == old @completed + [segment]
+
+  @left_ms += segment.end - @end
+  @end = segment.end
+  @segments.push(segment)
+  @completed = proof_only(@completed + [segment])
+}
+
+pub fn Buffer.elapse(edit self, ms: Size) { @left_ms = max(@left_ms - ms, 0) }
+
+// Takes the player's word for what it has left to play. Returns false, and changes nothing, if
+// that's more than it can have.
+pub fn Buffer.report(edit self, left_ms: Size) -> Bool {
+  claim result == (left_ms <= old @end - old @playhead)
+  claim if result {
+    @left_ms == left_ms and @playhead == @end - left_ms
+  } else {
+    identical(self, old self)
+  }
+
+  claim @held_bytes() <= (old self).held_bytes() and @segments.size <= old @segments.size
+
+  if left_ms > @end - @playhead { return false }
+  playhead = @end - left_ms
+  proof played_stays_played(@completed, @playhead, playhead)
+  @segments.retain(segment => segment.end > playhead)
+  @playhead = playhead
+  @left_ms = left_ms
+  true
+}
+
+proof fn played_stays_played(segments: [Segment], earlier: Int, later: Int) {
+  require earlier <= later
+  claim segments.filter(each => each.end > earlier).filter(each => each.end > later)
+    == segments.filter(each => each.end > later)
+
+  if segments.size > 0 {
+    played_stays_played(segments[..segments.size - 1], earlier, later)
+  }
+}
