@@ -1,0 +1,30 @@
+// Measures delivery speed over about the last second in which anything was on its way. A window
+// forgets a fast past completely, where a decaying average would take many seconds to.
+
+const window_ms = 1000
+const slot_ms = 50  // Acknowledgments in the same slot count as one, which bounds the memory.
+
+data Totals { ms: Size = 0, bytes: Size = 0 }
+
+pub type Meter {
+  now: Totals = Totals {},
+  since: Totals = Totals {},       // where the window starts
+  marks: Deque<Totals> = Deque(),  // where it may start later
+}
+
+pub fn Meter.new() -> Meter { Meter {} }
+
+// Records that these bytes were acknowledged after this much waiting.
+pub fn Meter.record(edit self, bytes: Size, ms: Size) {
+  if (@now.ms + ms) / slot_ms != @now.ms / slot_ms { @marks.push_back(@now) }
+  @now = Totals { ms: @now.ms + ms, bytes: @now.bytes + bytes }
+  while @marks.first() is some(mark) and mark.ms <= @now.ms - window_ms {
+    @since = mark
+    @marks.pop_front()
+  }
+}
+
+// This is 0 until something has been delivered. The clock can't time less than a millisecond.
+pub fn Meter.kbps(self) -> Size {
+  (@now.bytes - @since.bytes) * 8 / max(@now.ms - @since.ms, 1)
+}
