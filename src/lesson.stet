@@ -47,12 +47,17 @@ fn is_rising(kbps: [Bitrate]) -> Bool {
 pub data Segment { start: Position, end: Position, quality: Quality, size: SegmentSize }
   where start < end
 
+pub spec fn Lesson.has_segment(self, segment: Segment) -> Bool {
+  segment.quality < @kbps.size
+    and segment.start % @segment_ms == 0
+    and segment.end == min(segment.start + @segment_ms, @duration_ms)
+}
+
 // Returns the segment that holds this position.
 pub fn Lesson.segment_at(self, position: Position, quality: Quality) -> Segment {
   require position < @duration_ms and quality < @kbps.size
   claim result.start <= position < result.end and result.quality == quality
-  claim result.start % @segment_ms == 0
-  claim result.end == min(result.start + @segment_ms, @duration_ms)
+  claim @has_segment(result)
 
   start = position - position % @segment_ms
   end = min(start + @segment_ms, @duration_ms)

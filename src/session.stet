@@ -1,0 +1,121 @@
+// One player's viewing of one lesson: what it has, and what to send it next.
+//
+// Segments go one at a time, in pieces. Nothing here waits or reads a clock.
+import ./buffer { Buffer, Capacity }
+import ./lesson { Lesson, Segment }
+import ./link { Link, PieceSize, max_piece_size }
+
+// What the server sends next.
+pub type Delivery = start(Segment) | piece(Piece)
+pub data Piece { number: Size, segment: Segment, offset: Size, size: PieceSize }
+
+// Why a player's command can't be obeyed.
+pub type Mistake = too_small | bad_position | bad_ack | bad_report
+
+// The segment that's on its way, and how many of its bytes have been sent.
+data Transfer { segment: Segment, sent: Size = 0 } where sent <= segment.size
+
+pub type Session {
+  pub readonly lesson: Lesson,
+  buffer: Buffer,
+  link: Link = Link(),
+  transfer: Transfer? = none,
+}
+  claim @buffer.end <= @lesson.duration_ms
+  claim if @buffer.has_begun() and @buffer.end < @lesson.duration_ms {
+    @buffer.end % @lesson.segment_ms == 0
+  }
+
+  // The segment on its way is the lesson's next one, and the player has room for all of it.
+  claim if @transfer is some(transfer) {
+    @lesson.has_segment(transfer.segment)
+      and @buffer.is_continued_by(transfer.segment)
+      and @buffer.has_room_for(transfer.segment)
+  }
+
+pub fn Session.new(lesson: Lesson, capacity: Capacity, position: Size) -> Session fails Mistake {
+  claim if succeeds {
+    result.buffer.capacity == capacity and result.buffer.origin == position
+  }
+
+  if position >= lesson.duration_ms { fail Mistake.bad_position }
+
+  // No segment is longer than the first, so the lowest quality always fits in an empty buffer.
+  if lesson.segment_at(0, 0).size > capacity { fail Mistake.too_small }
+  Session { lesson, buffer: Buffer(capacity, position) }
+}
+
+// Whether the player has played the lesson to its end.
+pub fn Session.is_finished(self) -> Bool { @buffer.playhead == @lesson.duration_ms }
+
+pub fn Session.elapse(edit self, ms: Size) {
+  @buffer.elapse(ms)
+  @link.elapse(ms)
+}
+
+// Returns what to send now, and counts it as sent. After none, there's nothing more to send until
+// the player has spoken.
+pub fn Session.next(edit self) -> Delivery? {
+  // A segment starts where the completed ones end, and only when no other is on its way.
+  claim if result is some(:start(segment)) {
+    old @transfer is none and @buffer.is_continued_by(segment) and @transfer == Transfer { segment }
+  }
+
+  // A piece carries on from the one before, in the same segment and at the same quality.
+  claim if result is some(:piece(piece)) {
+    old @transfer == Transfer { segment: piece.segment, sent: piece.offset }
+      and @transfer is some(now)
+      and now.segment == piece.segment
+      and now.sent == piece.offset + piece.size
+  }
+
+  claim if result is none { @transfer == old @transfer }
+  claim identical(@buffer, old @buffer)
+
+  // The player can hold it, even if it has played nothing since its last report.
+  claim if result is some(:piece(piece)) {
+    @buffer.held_bytes() + piece.offset + piece.size <= @buffer.capacity
+  }
+
+  if not @link.can_send() { return none }
+  Transfer { segment, sent } = @transfer else return @start_segment()
+  if sent == segment.size { return none }
+
+  size = min(segment.size - sent, max_piece_size)
+  @transfer = Transfer { segment, sent: sent + size }
+  :piece(Piece { number: @link.send(size), segment, offset: sent, size })
+}
+
+fn Session.start_segment(edit self) -> Delivery? {
+  if @buffer.end == @lesson.duration_ms { return none }
+  segment = @lesson.segment_at(@buffer.end, 0)
+  if not @buffer.has_room_for(segment) { return none }
+
+  @transfer = Transfer { segment }
+  :start(segment)
+}
+
+// The player has every piece up to this one.
+pub fn Session.acknowledge(edit self, number: Size) fails Mistake {
+  // A segment is completed just when all of it has been sent and acknowledged.
+  claim if succeeds
+      and old @transfer is some(was)
+      and was.sent == was.segment.size
+      and @link.is_idle() {
+    @buffer.completed == old @buffer.completed + [was.segment] and @transfer is none
+  } else {
+    identical(@buffer, old @buffer) and @transfer == old @transfer
+  }
+
+  if not @link.acknowledge(number) { fail Mistake.bad_ack }
+  Transfer { segment, sent } = @transfer else return
+  if sent < segment.size or not @link.is_idle() { return }
+
+  @buffer.add(segment)
+  @transfer = none
+}
+
+// The player has this much left to play, in the segments that it has acknowledged.
+pub fn Session.report(edit self, left_ms: Size) fails Mistake {
+  if not @buffer.report(left_ms) { fail Mistake.bad_report }
+}

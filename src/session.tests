@@ -1,0 +1,70 @@
+// Its segments are 10,000, 100,000 or 400,000 bytes.
+const knots = Lesson { name: "knots", duration_ms: 59_000, segment_ms: 2000, kbps: [40, 400, 1600] }
+const roomy = 1 << 30
+
+// Takes all that can be sent now, and returns the pieces among it.
+fn Session.send_all(edit self) -> List<Piece> {
+  var pieces = List<Piece>()
+  while @next() is some(delivery) {
+    if delivery is :piece(piece) { pieces.push(piece) }
+  }
+
+  pieces
+}
+
+// Carries pieces at this speed until a segment is completed, and returns it.
+fn Session.deliver(edit self, kbps: Int) -> Segment {
+  end = @buffer.end
+  var queue = Deque<Piece>()
+  while @buffer.end == end {
+    for piece in @send_all() { queue.push_back(piece) }
+    piece = queue.pop_front() else panic("nothing was sent")
+    @elapse(piece.size * 8 / kbps)
+    @acknowledge(piece.number)
+  }
+
+  @buffer.segments.last() else panic("nothing was completed")
+}
+
+test "a segment goes in pieces, and the next waits until they're all acknowledged" {
+  var session = Session(knots, roomy, 0)
+  expect session.send_all().map(piece => (piece.number, piece.offset, piece.size))
+    == [(1, 0, 4096), (2, 4096, 4096), (3, 8192, 1808)]
+
+  session.acknowledge(2)
+  expect session.next() is none
+  session.acknowledge(3)
+  expect session.next() is some(:start(Segment { start: 2000, end: 4000, .. }))
+}
+
+test "a full player gets nothing more until it reports that it has played a segment" {
+  var session = Session(knots, 20_000, 0)
+  for _ in 0..2 { _ = session.deliver(1000) }
+  session.elapse(60_000)
+  expect session.next() is none
+  session.report(2001)
+  expect session.next() is none
+  session.report(2000)
+  expect session.deliver(1000).start == 4000
+}
+
+test "a session is finished once the last segment has been played" {
+  var session = Session(knots, roomy, 57_000)
+  expect session.deliver(1000).start == 56_000
+  expect session.deliver(1000).end == 59_000
+  expect session.next() is none
+  session.report(1)
+  expect not session.is_finished()
+  session.report(0)
+  expect session.is_finished()
+}
+
+test "mistakes are refused" {
+  expect Session(knots, 9999, 0) fails :too_small
+  expect Session(knots, roomy, 59_000) fails :bad_position
+
+  var session = Session(knots, 10_000, 0)
+  _ = session.send_all()
+  expect session.acknowledge(4) fails :bad_ack
+  expect session.report(1) fails :bad_report
+}
