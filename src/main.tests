@@ -1,4 +1,5 @@
 // These tests run the real main on a simulated network and clock.
+import tasks
 import server/scenarios { checkpoint, run_command, send_sigterm, write_bytes, write_file }
 
 with scenarios
@@ -40,9 +41,73 @@ test "the lessons are listed" {
 }
 
 test "a bad line closes the connection" {
-  line = each("dance", "", "list all", "x".repeat(300))
+  line = each(
+    "dance",
+    "",
+    "list all",
+    "ack 1",
+    "play tiny",
+    "play tiny 0",
+    "play tiny -5",
+    "play tiny 99999999999999999999",
+    "x".repeat(300),
+  )
   with_server(() => {
-    expect send_last("ann", "{line}\nlist\n") == "error bad-command\n"
+    expect send_last("ann", "{line}\nlist\n") == "end bad-command\n"
+  })
+}
+
+test "a lesson is played to its end, no faster than the player makes room" {
+  with_server(() => {
+    expect send("ann", "play tiny 25\n").lines() == [
+      "playing tiny 500 200 300 1,2",
+      "segment 0 200 1 25",
+      "piece 1 25",
+      "tiny/1/0;tiny/1/0;tiny/1/",
+    ]
+
+    expect send("ann", "ack 1\nbuffer 1\n") == ""
+    expect send("ann", "buffer 0\n")
+      == "segment 200 400 1 25\npiece 2 25\ntiny/1/200;tiny/1/200;tin\n"
+    expect send("ann", "ack 2\nbuffer 0\n") == "segment 400 500 1 13\npiece 3 13\ntiny/1/400;ti\n"
+    expect send("ann", "ack 3\n") == ""
+    expect send_last("ann", "buffer 0\n") == "end finished\n"
+  })
+}
+
+test "a request that can't be played is refused" {
+  (request, reason) = each(
+    ("play juggling 1000", "unknown-lesson"),
+    ("play tiny 24", "too-small"),
+    ("play tiny 1000 500", "bad-position"),
+  )
+
+  with_server(() => { expect send_last("ann", "{request}\n") == "end {reason}\n" })
+}
+
+test "a session ends when the player stops or makes a mistake" {
+  (line, reason) = each(
+    ("stop", "stopped"),
+    ("ack 2", "bad-ack"),
+    ("buffer 1", "bad-report"),
+    ("list", "bad-command"),
+    ("x".repeat(300), "bad-command"),
+  )
+
+  with_server(() => {
+    _ = send("ann", "play tiny 1000\n")
+    expect send_last("ann", "{line}\n") == "end {reason}\n"
+  })
+}
+
+test "players that call at once each get their own part of the lesson" {
+  with_server(() => {
+    replies = simulate(
+      only: [],
+      () => tasks.map_index(3, i => send("player-{i}", "play tiny 25 {i * 200}\n")),
+    )
+    expect replies.map(reply => reply.lines()[1])
+      == ["segment 0 200 1 25", "segment 200 400 1 25", "segment 400 500 1 13"]
   })
 }
 

@@ -3,23 +3,83 @@ import net
 import tasks
 import server/listener
 import ./catalog { Catalog }
-import ./wire
+import ./session { Delivery, Mistake, Session }
+import ./wire { Ending }
+
+const batch_size = 32 << 10  // Pieces are joined into writes of about this size.
 
 pub const options: listener.Options = listener.Options {
   shutdown_timeout: 4s,
   files_per_connection: 0,
+  memory_per_connection: 256 << 10,
   limits: tasks.Limits { cpu: :per_slice(10s), memory: 2 << 20 },
 }
 
 pub fn handle_connection(edit connection: listener.Connection, catalog: Catalog) {
   loop {
     connection.mark_idle()
-    match wire.parse_command(connection.read_line(wire.max_line_size)) {
+    match wire.parse_request(connection.read_line(wire.max_line_size)) {
       :list => {
         for _, lesson in catalog.lessons { connection.send(wire.lesson_line(lesson)) }
         connection.send("listed\n")
       }
-      none => return connection.send(wire.error_line(:bad_command))
+      :play(name, capacity, position) => {
+        lesson =
+          catalog.lessons.get(name) else return connection.send(wire.end_line(:unknown_lesson))
+        session = Session(lesson, capacity, position) catch mistake {
+          return connection.send(wire.end_line(:mistake(mistake)))
+        }
+
+        return run_session(edit connection, session)
+      }
+      none => return connection.send(wire.end_line(:bad_command))
+    }
+  }
+}
+
+fn run_session(edit connection: listener.Connection, take session: Session) {
+  ending = stream(edit connection, edit session) catch Mistake(mistake) { :mistake(mistake) }
+  connection.send(wire.end_line(ending))
+}
+
+// There's no timer. While the window is open the server has sent all that it can, and a retreat
+// would gain nothing while it's shut, so only a line from the player changes what to do.
+fn stream(edit connection: listener.Connection, edit session: Session) -> Ending {
+  started = Clock.monotonic()
+  var age_ms = 0
+  connection.send(wire.playing_line(session.lesson))
+  while not session.is_finished() {
+    // Hear all that the player has said before deciding anything.
+    if not connection.buffered().has('\n') { send_deliveries(edit connection, edit session) }
+
+    connection.mark_idle()
+    line = connection.read_line(wire.max_line_size)
+    now_ms = (Clock.monotonic() - started).ms()
+    session.elapse(now_ms - age_ms)
+    age_ms = now_ms
+
+    match wire.parse_command(line) {
+      :ack(number) => session.acknowledge(number)
+      :buffer(left_ms) => session.report(left_ms)
+      :stop => return :stopped
+      none => return :bad_command
+    }
+  }
+
+  :finished
+}
+
+fn send_deliveries(edit connection: listener.Connection, edit session: Session) {
+  // A send may wait, so everything is decided first, while the session's clock is right.
+  var deliveries = List<Delivery>()
+  while session.next() is some(delivery) { deliveries.push(delivery) }
+
+  var batch = List<u8>()
+  for index, delivery in deliveries {
+    wire.put_delivery(edit batch, session.lesson, delivery)
+    if batch.size >= batch_size or index == deliveries.size - 1 {
+      connection.send(batch)
+      batch.clear()
     }
   }
 }
@@ -27,8 +87,8 @@ pub fn handle_connection(edit connection: listener.Connection, catalog: Catalog)
 // The listener calls this whenever a connection ends, unless handle_connection returned normally.
 pub fn send_goodbye(socket: net.Conn, reason: listener.EndReason) {
   match reason {
-    :full => _ = Net.write(socket, "error full\n")
-    :too_long => _ = Net.write(socket, wire.error_line(:bad_command))
+    :full => _ = Net.write(socket, wire.end_line(:full))
+    :too_long => _ = Net.write(socket, wire.end_line(:bad_command))
     :draining | :idle | :stopped(_) | :closed | :aborted => {}
   }
 }
