@@ -75,6 +75,15 @@ test "a lesson is played to its end, no faster than the player makes room" {
   })
 }
 
+test "a quick player is sent a better segment once it has enough to play" {
+  with_server(() => {
+    expect send("ann", "play intro 5000000\n").contains("segment 0 2000 40 10000\n")
+    expect send("ann", "ack 3\n").starts_with("segment 2000 4000 40 10000\n")
+    expect send("ann", "ack 6\n").starts_with("segment 4000 6000 40 10000\n")
+    expect send("ann", "ack 9\n").starts_with("segment 6000 8000 400 100000\n")
+  })
+}
+
 test "a request that can't be played is refused" {
   (request, reason) = each(
     ("play juggling 1000", "unknown-lesson"),

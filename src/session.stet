@@ -2,8 +2,9 @@
 //
 // Segments go one at a time, in pieces. Nothing here waits or reads a clock.
 import ./buffer { Buffer, Capacity }
-import ./lesson { Lesson, Segment }
+import ./lesson { Lesson, Quality, Segment }
 import ./link { Link, PieceSize, max_piece_size }
+import ./policy { Outlook }
 
 // What the server sends next.
 pub type Delivery = start(Segment) | piece(Piece)
@@ -20,6 +21,11 @@ pub type Session {
   buffer: Buffer,
   link: Link = Link(),
   transfer: Transfer? = none,
+
+  // The quality of the last segment that was started, and of the last that was completed. A segment
+  // that's better than either is a rise.
+  started_quality: Quality = 0,
+  completed_quality: Quality = 0,
 }
   claim @buffer.end <= @lesson.duration_ms
   claim if @buffer.has_begun() and @buffer.end < @lesson.duration_ms {
@@ -31,6 +37,7 @@ pub type Session {
     @lesson.has_segment(transfer.segment)
       and @buffer.is_continued_by(transfer.segment)
       and @buffer.has_room_for(transfer.segment)
+      and @started_quality == transfer.segment.quality
   }
 
 pub fn Session.new(lesson: Lesson, capacity: Capacity, position: Size) -> Session fails Mistake {
@@ -72,6 +79,14 @@ pub fn Session.next(edit self) -> Delivery? {
   claim if result is none { @transfer == old @transfer }
   claim identical(@buffer, old @buffer)
 
+  // Quality never rises while the buffer is below its safety mark.
+  claim if @buffer.left_ms < @lesson.safety_ms {
+    @started_quality <= old @started_quality
+      and if result is some(:start(segment)) { segment.quality <= @completed_quality }
+  }
+
+  claim @completed_quality == old @completed_quality
+
   // The player can hold it, even if it has played nothing since its last report.
   claim if result is some(:piece(piece)) {
     @buffer.held_bytes() + piece.offset + piece.size <= @buffer.capacity
@@ -88,11 +103,22 @@ pub fn Session.next(edit self) -> Delivery? {
 
 fn Session.start_segment(edit self) -> Delivery? {
   if @buffer.end == @lesson.duration_ms { return none }
-  segment = @lesson.segment_at(@buffer.end, 0)
+  segment = policy.choose(@lesson, @buffer.end, @outlook())
   if not @buffer.has_room_for(segment) { return none }
 
   @transfer = Transfer { segment }
+  @started_quality = segment.quality
   :start(segment)
+}
+
+fn Session.outlook(self) -> Outlook {
+  Outlook {
+    kbps: @link.kbps(),
+    bytes_in_flight: @link.bytes_in_flight,
+    left_ms: @buffer.left_ms,
+    capacity: @buffer.capacity,
+    steady: min(@started_quality, @completed_quality),
+  }
 }
 
 // The player has every piece up to this one.
@@ -102,9 +128,11 @@ pub fn Session.acknowledge(edit self, number: Size) fails Mistake {
       and old @transfer is some(was)
       and was.sent == was.segment.size
       and @link.is_idle() {
-    @buffer.completed == old @buffer.completed + [was.segment] and @transfer is none
+    @buffer.completed == old @buffer.completed + [was.segment]
+      and @completed_quality == was.segment.quality
+      and @transfer is none
   } else {
-    identical(@buffer, old @buffer) and @transfer == old @transfer
+    identical(self, Session { ..old self, link: @link })
   }
 
   if not @link.acknowledge(number) { fail Mistake.bad_ack }
@@ -112,6 +140,7 @@ pub fn Session.acknowledge(edit self, number: Size) fails Mistake {
   if sent < segment.size or not @link.is_idle() { return }
 
   @buffer.add(segment)
+  @completed_quality = segment.quality
   @transfer = none
 }
 

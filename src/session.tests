@@ -48,6 +48,20 @@ test "a full player gets nothing more until it reports that it has played a segm
   expect session.deliver(1000).start == 4000
 }
 
+test "quality rises once the buffer is safe, and falls when the link slows" {
+  var session = Session(knots, roomy, 0)
+  expect List.filled_by(5, _ => session.deliver(4000).quality) == [0, 0, 0, 2, 2]
+  expect List.filled_by(3, _ => session.deliver(1000).quality) == [2, 1, 1]
+}
+
+test "time since the last report counts against the safety mark" {
+  var session = Session(knots, roomy, 0)
+  for _ in 0..3 { _ = session.deliver(4000) }
+  session.report(5000)
+  session.elapse(1001)
+  expect session.deliver(4000).quality == 0
+}
+
 test "a session is finished once the last segment has been played" {
   var session = Session(knots, roomy, 57_000)
   expect session.deliver(1000).start == 56_000
