@@ -51,6 +51,12 @@ pub spec fn Lesson.has_segment(self, segment: Segment) -> Bool {
   segment.quality < @kbps.size
     and segment.start % @segment_ms == 0
     and segment.end == min(segment.start + @segment_ms, @duration_ms)
+    and segment.size == @size_at(segment, segment.quality)
+}
+
+// The size of the same part of the lesson as `segment`, at this quality.
+pub spec fn Lesson.size_at(self, segment: Segment, quality: Int) -> Int {
+  ((@kbps.get(quality) else 0) * (segment.end - segment.start) + 7) / 8
 }
 
 // Returns the segment that holds this position.

@@ -1,6 +1,6 @@
 // These tests run the real main on a simulated network and clock.
 import tasks
-import server/scenarios { checkpoint, run_command, send_sigterm, write_bytes, write_file }
+import server/scenarios { checkpoint, run_command, send_sigterm, wait, write_bytes, write_file }
 
 with scenarios
 
@@ -81,6 +81,16 @@ test "a quick player is sent a better segment once it has enough to play" {
     expect send("ann", "ack 3\n").starts_with("segment 2000 4000 40 10000\n")
     expect send("ann", "ack 6\n").starts_with("segment 4000 6000 40 10000\n")
     expect send("ann", "ack 9\n").starts_with("segment 6000 8000 400 100000\n")
+  })
+}
+
+test "a player that slows down is told of a retreat" {
+  with_server(() => {
+    for line in ["play intro 5000000", "ack 3", "ack 6", "ack 9"] { _ = send("ann", "{line}\n") }
+    wait(4s)
+    reply = send("ann", "ack 13\n")
+    expect reply.starts_with("retreat 6000 8000 40 10000\npiece ")
+    expect reply.contains(" 4096\nintro/40/6000;")
   })
 }
 

@@ -1,4 +1,4 @@
-// Which quality to send.
+// Which quality to send, and when to give up on one.
 import ./lesson { Lesson, Position, Quality, Segment }
 
 // The facts that a choice depends on.
@@ -17,7 +17,48 @@ pub fn choose(lesson: Lesson, position: Position, outlook: Outlook) -> Segment {
   claim lesson.has_segment(result) and result.start <= position < result.end
   claim if outlook.left_ms < lesson.safety_ms { result.quality <= outlook.steady }
 
-  for quality in reverse 1..lesson.kbps.size {
+  best_below(lesson.kbps.size, lesson, position, outlook)
+}
+
+// Returns a smaller segment to send in place of this one, which has `unsent` bytes still to go.
+// Returns none to carry on.
+pub fn retreat(lesson: Lesson, current: Segment, unsent: Size, outlook: Outlook) -> Segment? {
+  proved require lesson.has_segment(current) and unsent <= current.size
+  claim if result is some(smaller) {
+    lesson.has_segment(smaller)
+      and smaller.start == current.start
+      and smaller.quality < current.quality
+      and if outlook.left_ms < lesson.safety_ms { smaller.quality <= outlook.steady }
+  }
+
+  // Only a late segment is abandoned, and never for one that would take as long.
+  claim if result is some(smaller) { not is_in_time(unsent, outlook) and smaller.size < unsent }
+
+  // If this one would be late and a lower quality wouldn't, it's replaced by one that's in time.
+  claim every quality in 0..current.quality {
+    if not is_in_time(unsent, outlook) and is_in_time(lesson.size_at(current, quality), outlook) {
+      result is some(smaller) and is_in_time(smaller.size, outlook)
+    }
+  }
+
+  if current.quality == 0 or outlook.can_deliver(unsent, outlook.kbps) { return none }
+  smaller = best_below(current.quality, lesson, current.start, outlook)
+  if smaller.size < unsent { smaller } else { none }
+}
+
+// Whether these bytes, sent now at the measured speed, arrive before the buffer runs out.
+pub spec fn is_in_time(bytes: Int, outlook: Outlook) -> Bool {
+  8 * (outlook.bytes_in_flight + bytes) <= outlook.kbps * outlook.left_ms
+}
+
+fn best_below(limit: Int, lesson: Lesson, position: Position, outlook: Outlook) -> Segment {
+  require 1 <= limit <= lesson.kbps.size and position < lesson.duration_ms
+  claim lesson.has_segment(result) and result.start <= position < result.end
+  claim result.quality < limit
+  claim if outlook.left_ms < lesson.safety_ms { result.quality <= outlook.steady }
+  claim result.quality == 0 or is_in_time(result.size, outlook)
+
+  for quality in reverse 1..limit {
     segment = lesson.segment_at(position, quality)
     if is_suitable(lesson, segment, outlook) { return segment }
   }
@@ -35,12 +76,12 @@ fn is_suitable(lesson: Lesson, segment: Segment, outlook: Outlook) -> Bool {
   budget = if is_safe and not is_rise { outlook.kbps } else { outlook.kbps * 3 / 4 }
   bitrate = lesson.kbps[segment.quality]
   bitrate <= budget
-    and arrives_within(outlook.left_ms, outlook.bytes_in_flight + segment.size, budget)
+    and outlook.can_deliver(segment.size, budget)
     and room_to_stay_safe(lesson, bitrate) <= outlook.capacity
 }
 
-fn arrives_within(ms: Int, bytes: Int, kbps: Int) -> Bool {
-  kbps > 0 and (bytes * 8).ceil_div(kbps) <= ms
+fn Outlook.can_deliver(self, bytes: Size, kbps: Size) -> Bool {
+  i128(@bytes_in_flight + bytes) * 8 <= i128(kbps) * @left_ms
 }
 
 // The bytes of the safety mark, the segment that's playing and the one that's arriving.

@@ -44,3 +44,30 @@ test "a small player gets a quality at which it can stay above the mark" {
   expect chosen(Outlook { ..easy, capacity: 1_599_999 }) == 1
   expect chosen(Outlook { ..easy, capacity: 399_999 }) == 0
 }
+
+// The quality that replaces a segment of 400,000 bytes.
+fn replacement(unsent: Size, outlook: Outlook) -> Quality? {
+  retreat(knots, knots.segment_at(2000, 2), unsent, Outlook { ..outlook, steady: 2 })?.quality
+}
+
+test "a segment is kept for as long as it would just be in time" {
+  slow = Outlook { ..easy, kbps: 600, left_ms: 4000 }
+  expect replacement(300_000, slow) is none
+  expect replacement(300_001, slow) == 1
+  expect replacement(300_000, Outlook { ..slow, bytes_in_flight: 1 }) == 1
+}
+
+test "a retreat goes as low as it has to" {
+  expect replacement(300_000, Outlook { ..easy, kbps: 600, left_ms: 1000 }) == 0
+}
+
+test "if nothing can be in time, a retreat has to shorten the stall" {
+  dry = Outlook { ..easy, kbps: 600, left_ms: 0 }
+  expect replacement(10_001, dry) == 0
+  expect replacement(10_000, dry) is none
+}
+
+test "below the mark, a retreat isn't better than the segment before" {
+  outlook = Outlook { ..easy, kbps: 600, left_ms: 3999, steady: 0 }
+  expect retreat(knots, knots.segment_at(2000, 2), 390_000, outlook)?.quality == 0
+}

@@ -6,8 +6,8 @@ import ./lesson { Lesson, Quality, Segment }
 import ./link { Link, PieceSize, max_piece_size }
 import ./policy { Outlook }
 
-// What the server sends next.
-pub type Delivery = start(Segment) | piece(Piece)
+// What the server sends next. A retreat starts a segment in place of the one that's on its way.
+pub type Delivery = start(Segment) | retreat(Segment) | piece(Piece)
 pub data Piece { number: Size, segment: Segment, offset: Size, size: PieceSize }
 
 // Why a player's command can't be obeyed.
@@ -68,6 +68,22 @@ pub fn Session.next(edit self) -> Delivery? {
     old @transfer is none and @buffer.is_continued_by(segment) and @transfer == Transfer { segment }
   }
 
+  // A retreat starts the same part of the lesson again, from its first byte.
+  claim if result is some(:retreat(segment)) {
+    old @transfer is some(was)
+      and segment.start == was.segment.start
+      and segment.size < was.segment.size - was.sent
+      and @transfer == Transfer { segment }
+  }
+
+  // No more of a late segment is sent if a lower quality would still be in time.
+  claim if result is some(:piece(Piece { segment, offset, .. })) {
+    every quality in 0..segment.quality {
+      policy.is_in_time(segment.size - offset, (old self).outlook())
+        or not policy.is_in_time(@lesson.size_at(segment, quality), (old self).outlook())
+    }
+  }
+
   // A piece carries on from the one before, in the same segment and at the same quality.
   claim if result is some(:piece(piece)) {
     old @transfer == Transfer { segment: piece.segment, sent: piece.offset }
@@ -82,7 +98,9 @@ pub fn Session.next(edit self) -> Delivery? {
   // Quality never rises while the buffer is below its safety mark.
   claim if @buffer.left_ms < @lesson.safety_ms {
     @started_quality <= old @started_quality
-      and if result is some(:start(segment)) { segment.quality <= @completed_quality }
+      and if result is some(:start(segment) | :retreat(segment)) {
+        segment.quality <= @completed_quality
+      }
   }
 
   claim @completed_quality == old @completed_quality
@@ -95,6 +113,11 @@ pub fn Session.next(edit self) -> Delivery? {
   if not @link.can_send() { return none }
   Transfer { segment, sent } = @transfer else return @start_segment()
   if sent == segment.size { return none }
+  if policy.retreat(@lesson, segment, segment.size - sent, @outlook()) is some(smaller) {
+    @transfer = Transfer { segment: smaller }
+    @started_quality = smaller.quality
+    return :retreat(smaller)
+  }
 
   size = min(segment.size - sent, max_piece_size)
   @transfer = Transfer { segment, sent: sent + size }

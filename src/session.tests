@@ -62,6 +62,31 @@ test "time since the last report counts against the safety mark" {
   expect session.deliver(4000).quality == 0
 }
 
+// It has played a segment at the best quality, and has 6 s left.
+fn cruising() -> Session {
+  var session = Session(knots, roomy, 0)
+  for _ in 0..4 { _ = session.deliver(4000) }
+  session.report(6000)
+  session
+}
+
+test "when the link collapses, a retreat saves the player from a stall" {
+  var session = cruising()
+  expect session.next() is some(:start(Segment { start: 8000, quality: 2, .. }))
+  expect session.deliver(200) == knots.segment_at(8000, 0)
+  expect session.buffer.left_ms > 2000
+}
+
+test "a segment that's been sent in full is never abandoned" {
+  var session = cruising()
+  while session.send_all().last() is some(piece) and piece.offset + piece.size < 400_000 {
+    session.acknowledge(piece.number)
+  }
+
+  session.elapse(60_000)
+  expect session.next() is none
+}
+
 test "a session is finished once the last segment has been played" {
   var session = Session(knots, roomy, 57_000)
   expect session.deliver(1000).start == 56_000

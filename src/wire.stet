@@ -60,6 +60,7 @@ fn describe_lesson(lesson: Lesson) -> Text {
 pub fn put_delivery(edit out: List<u8>, lesson: Lesson, delivery: Delivery) {
   match delivery {
     :start(segment) => out.extend("segment {describe_segment(lesson, segment)}\n")
+    :retreat(segment) => out.extend("retreat {describe_segment(lesson, segment)}\n")
     :piece(piece) => {
       out.extend("piece {piece.number} {piece.size}\n")
       out.extend(lesson.bytes_of(piece.segment, piece.offset, piece.size))
