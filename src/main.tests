@@ -94,6 +94,17 @@ test "a player that slows down is told of a retreat" {
   })
 }
 
+test "each seek is confirmed, and only the last of a burst is served" {
+  with_server(() => {
+    _ = send("ann", "play tiny 1000\n")
+    expect send("ann", "seek 250\nseek 499\n").lines()
+      == ["seeked 250", "seeked 499", "segment 400 500 1 13", "piece 2 13", "tiny/1/400;ti"]
+
+    expect send("ann", "ack 2\nbuffer 1\n") == ""
+    expect send("ann", "seek 0\n").starts_with("seeked 0\nsegment 0 200 1 25\n")
+  })
+}
+
 test "a request that can't be played is refused" {
   (request, reason) = each(
     ("play juggling 1000", "unknown-lesson"),
@@ -109,6 +120,7 @@ test "a session ends when the player stops or makes a mistake" {
     ("stop", "stopped"),
     ("ack 2", "bad-ack"),
     ("buffer 1", "bad-report"),
+    ("seek 500", "bad-position"),
     ("list", "bad-command"),
     ("x".repeat(300), "bad-command"),
   )

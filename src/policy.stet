@@ -6,6 +6,7 @@ pub data Outlook {
   kbps: Size,             // the measured speed, or 0 before there is one
   bytes_in_flight: Size,  // whatever is sent next has to wait for these
   left_ms: Size,          // what the player has left to play
+  grace_ms: Size = 0,     // how much longer it can fairly be kept waiting, after a seek
   capacity: Size,
   steady: Quality,  // anything above this would be a rise
 }
@@ -41,14 +42,19 @@ pub fn retreat(lesson: Lesson, current: Segment, unsent: Size, outlook: Outlook)
     }
   }
 
+  // `best_below` falls back on the lowest quality, which is in time if any is.
+  prove every quality in 0..current.quality {
+    lesson.size_at(current, 0) <= lesson.size_at(current, quality)
+  }
+
   if current.quality == 0 or outlook.can_deliver(unsent, outlook.kbps) { return none }
   smaller = best_below(current.quality, lesson, current.start, outlook)
   if smaller.size < unsent { smaller } else { none }
 }
 
-// Whether these bytes, sent now at the measured speed, arrive before the buffer runs out.
+// Whether these bytes, sent now at the measured speed, arrive before the player needs them.
 pub spec fn is_in_time(bytes: Int, outlook: Outlook) -> Bool {
-  8 * (outlook.bytes_in_flight + bytes) <= outlook.kbps * outlook.left_ms
+  8 * (outlook.bytes_in_flight + bytes) <= outlook.kbps * (outlook.left_ms + outlook.grace_ms)
 }
 
 fn best_below(limit: Int, lesson: Lesson, position: Position, outlook: Outlook) -> Segment {
@@ -81,7 +87,7 @@ fn is_suitable(lesson: Lesson, segment: Segment, outlook: Outlook) -> Bool {
 }
 
 fn Outlook.can_deliver(self, bytes: Size, kbps: Size) -> Bool {
-  i128(@bytes_in_flight + bytes) * 8 <= i128(kbps) * @left_ms
+  i128(@bytes_in_flight + bytes) * 8 <= i128(kbps) * (@left_ms + @grace_ms)
 }
 
 // The bytes of the safety mark, the segment that's playing and the one that's arriving.

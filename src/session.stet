@@ -6,6 +6,9 @@ import ./lesson { Lesson, Quality, Segment }
 import ./link { Link, PieceSize, max_piece_size }
 import ./policy { Outlook }
 
+// A seek empties the buffer, so nothing could be in time. Its first segment gets this long instead.
+const seek_grace_ms = 1000
+
 // What the server sends next. A retreat starts a segment in place of the one that's on its way.
 pub type Delivery = start(Segment) | retreat(Segment) | piece(Piece)
 pub data Piece { number: Size, segment: Segment, offset: Size, size: PieceSize }
@@ -21,6 +24,7 @@ pub type Session {
   buffer: Buffer,
   link: Link = Link(),
   transfer: Transfer? = none,
+  grace_ms: Size = 0,
 
   // The quality of the last segment that was started, and of the last that was completed. A segment
   // that's better than either is a rise.
@@ -58,6 +62,7 @@ pub fn Session.is_finished(self) -> Bool { @buffer.playhead == @lesson.duration_
 pub fn Session.elapse(edit self, ms: Size) {
   @buffer.elapse(ms)
   @link.elapse(ms)
+  @grace_ms = max(@grace_ms - ms, 0)
 }
 
 // Returns what to send now, and counts it as sent. After none, there's nothing more to send until
@@ -139,6 +144,7 @@ fn Session.outlook(self) -> Outlook {
     kbps: @link.kbps(),
     bytes_in_flight: @link.bytes_in_flight,
     left_ms: @buffer.left_ms,
+    grace_ms: if @buffer.has_begun() { 0 } else { @grace_ms },
     capacity: @buffer.capacity,
     steady: min(@started_quality, @completed_quality),
   }
@@ -170,4 +176,18 @@ pub fn Session.acknowledge(edit self, number: Size) fails Mistake {
 // The player has this much left to play, in the segments that it has acknowledged.
 pub fn Session.report(edit self, left_ms: Size) fails Mistake {
   if not @buffer.report(left_ms) { fail Mistake.bad_report }
+}
+
+// The player has emptied its buffer, and wants to play from here. The pieces that are in flight
+// still have to be acknowledged, but they no longer complete anything.
+pub fn Session.seek(edit self, position: Size) fails Mistake {
+  claim fails == (position >= @lesson.duration_ms)
+  claim if succeeds {
+    identical(@buffer, Buffer(old @buffer.capacity, position)) and @transfer is none
+  }
+
+  if position >= @lesson.duration_ms { fail Mistake.bad_position }
+  @buffer = Buffer(@buffer.capacity, position)
+  @transfer = none
+  @grace_ms = seek_grace_ms
 }

@@ -87,6 +87,44 @@ test "a segment that's been sent in full is never abandoned" {
   expect session.next() is none
 }
 
+test "a seek starts again with the segment that holds its position" {
+  var session = cruising()
+  (position, start) = each((0, 0), (7999, 6000), (30_000, 30_000))
+  session.seek(position)
+  expect session.deliver(4000).start == start
+  expect session.buffer.left_ms == start + 2000 - position
+  expect session.deliver(4000).start == start + 2000
+}
+
+test "pieces from before a seek complete nothing" {
+  var session = Session(knots, roomy, 0)
+  _ = session.send_all()
+  session.seek(0)
+  expect session.send_all().map(piece => piece.number) == [4, 5]
+  session.acknowledge(3)
+  expect session.send_all().map(piece => piece.number) == [6]
+  session.acknowledge(5)
+  expect not session.buffer.has_begun()
+  session.acknowledge(6)
+  expect session.buffer.end == 2000
+}
+
+test "a seek keeps the best quality that can arrive within a second" {
+  var session = Session(knots, roomy, 0)
+  (kbps, quality) = each((16_000, 2), (4000, 1))
+  for _ in 0..4 { _ = session.deliver(kbps) }
+  session.seek(20_000)
+  expect session.deliver(kbps).quality == quality
+}
+
+test "a seek doesn't keep a rise that was started but never completed" {
+  var session = Session(knots, roomy, 0)
+  for _ in 0..3 { _ = session.deliver(16_000) }
+  expect session.next() is some(:start(Segment { quality: 2, .. }))
+  session.seek(20_000)
+  expect session.deliver(16_000).quality == 0
+}
+
 test "a session is finished once the last segment has been played" {
   var session = Session(knots, roomy, 57_000)
   expect session.deliver(1000).start == 56_000
@@ -106,4 +144,5 @@ test "mistakes are refused" {
   _ = session.send_all()
   expect session.acknowledge(4) fails :bad_ack
   expect session.report(1) fails :bad_report
+  expect session.seek(59_000) fails :bad_position
 }

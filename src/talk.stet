@@ -61,6 +61,10 @@ fn stream(edit connection: listener.Connection, edit session: Session) -> Ending
     match wire.parse_command(line) {
       :ack(number) => session.acknowledge(number)
       :buffer(left_ms) => session.report(left_ms)
+      :seek(position) => {
+        session.seek(position)
+        connection.send(wire.seeked_line(position))
+      }
       :stop => return :stopped
       none => return :bad_command
     }

@@ -7,7 +7,7 @@ pub const max_line_size = 256
 
 // What a player sends before its session, and what it sends during it.
 pub type Request = list | play(name: Text, capacity: Capacity, position: Size)
-pub type Command = ack(number: Size) | buffer(left_ms: Size) | stop
+pub type Command = ack(number: Size) | buffer(left_ms: Size) | seek(position: Size) | stop
 
 pub fn parse_request(line: [u8]) -> Request? {
   match (try line.utf8()).words().list() {
@@ -24,6 +24,7 @@ pub fn parse_command(line: [u8]) -> Command? {
   match (try line.utf8()).words().list() {
     ["ack", number] => :ack(try parse_number(number))
     ["buffer", left_ms] => :buffer(try parse_number(left_ms))
+    ["seek", position] => :seek(try parse_number(position))
     ["stop"] => :stop
     else => none
   }
@@ -51,6 +52,8 @@ pub fn end_line(ending: Ending) -> Text { "end {ending_word(ending)}\n" }
 pub fn lesson_line(lesson: Lesson) -> Text { "lesson {describe_lesson(lesson)}\n" }
 
 pub fn playing_line(lesson: Lesson) -> Text { "playing {describe_lesson(lesson)}\n" }
+
+pub fn seeked_line(position: Size) -> Text { "seeked {position}\n" }
 
 fn describe_lesson(lesson: Lesson) -> Text {
   ladder = lesson.kbps.map(kbps => "{kbps}").join(",")
