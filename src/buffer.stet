@@ -41,6 +41,15 @@ pub fn Buffer.new(capacity: Capacity, origin: Position) -> Buffer {
 
 pub fn Buffer.held_bytes(self) -> Int { @segments.sum(segment => segment.size) }
 
+// The size of the segment that's been played in part, or 0 if there's none.
+pub fn Buffer.playing_bytes(self) -> Int {
+  if @segments.first() is some(first) and @playhead > max(first.start, @origin) {
+    first.size
+  } else {
+    0
+  }
+}
+
 pub fn Buffer.has_room_for(self, segment: Segment) -> Bool {
   @segments.size < max_segments and @held_bytes() + segment.size <= @capacity
 }
@@ -56,7 +65,7 @@ pub spec fn Buffer.is_continued_by(self, segment: Segment) -> Bool {
 // Records that the player has acknowledged the whole of this segment.
 pub fn Buffer.add(edit self, segment: Segment) {
   proved require @is_continued_by(segment) and @has_room_for(segment)
-  claim @completed == old @completed + [segment]
+  claim @completed == old @completed + [segment] and @segments == old @segments + [segment]
 
   @left_ms += segment.end - @end
   @end = segment.end

@@ -71,7 +71,12 @@ test "a lesson is played to its end, no faster than the player makes room" {
       == "segment 200 400 1 25\npiece 2 25\ntiny/1/200;tiny/1/200;tin\n"
     expect send("ann", "ack 2\nbuffer 0\n") == "segment 400 500 1 13\npiece 3 13\ntiny/1/400;ti\n"
     expect send("ann", "ack 3\n") == ""
-    expect send_last("ann", "buffer 0\n") == "end finished\n"
+
+    // It ran dry twice, and each time took the 106 ms of a `send` to acknowledge the next segment.
+    expect send_last("ann", "buffer 0\n").lines() == [
+      "account segments=3 switches=0 retreats=0 seeks=0 stalls=2 stalled_ms=212 sent=63 played=63 wasted=0",
+      "end finished",
+    ]
   })
 }
 
@@ -115,7 +120,10 @@ test "a request that can't be played is refused" {
   with_server(() => { expect send_last("ann", "{request}\n") == "end {reason}\n" })
 }
 
-test "a session ends when the player stops or makes a mistake" {
+const one_wasted_piece =
+  "segments=0 switches=0 retreats=0 seeks=0 stalls=0 stalled_ms=0 sent=25 played=0 wasted=25"
+
+test "a session ends with an account when the player stops or makes a mistake" {
   (line, reason) = each(
     ("stop", "stopped"),
     ("ack 2", "bad-ack"),
@@ -127,7 +135,7 @@ test "a session ends when the player stops or makes a mistake" {
 
   with_server(() => {
     _ = send("ann", "play tiny 1000\n")
-    expect send_last("ann", "{line}\n") == "end {reason}\n"
+    expect send_last("ann", "{line}\n") == "account {one_wasted_piece}\nend {reason}\n"
   })
 }
 

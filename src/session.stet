@@ -1,6 +1,7 @@
 // One player's viewing of one lesson: what it has, and what to send it next.
 //
 // Segments go one at a time, in pieces. Nothing here waits or reads a clock.
+import ./account { Account }
 import ./buffer { Buffer, Capacity }
 import ./lesson { Lesson, Quality, Segment }
 import ./link { Link, PieceSize, max_piece_size }
@@ -25,6 +26,8 @@ pub type Session {
   link: Link = Link(),
   transfer: Transfer? = none,
   grace_ms: Size = 0,
+  is_stalled: Bool = false,
+  tally: Account = Account {},  // leaves out the fate of what's in the buffer or on its way
 
   // The quality of the last segment that was started, and of the last that was completed. A segment
   // that's better than either is a rise.
@@ -44,6 +47,13 @@ pub type Session {
       and @started_quality == transfer.segment.quality
   }
 
+  // No byte is lost from the account, or counted twice.
+  claim @tally.sent_bytes
+    == @tally.played_bytes
+      + @tally.wasted_bytes
+      + @buffer.segments.sum(segment => segment.size)
+      + (@transfer?.sent else 0)
+
 pub fn Session.new(lesson: Lesson, capacity: Capacity, position: Size) -> Session fails Mistake {
   claim if succeeds {
     result.buffer.capacity == capacity and result.buffer.origin == position
@@ -59,10 +69,25 @@ pub fn Session.new(lesson: Lesson, capacity: Capacity, position: Size) -> Sessio
 // Whether the player has played the lesson to its end.
 pub fn Session.is_finished(self) -> Bool { @buffer.playhead == @lesson.duration_ms }
 
+// Returns the account as it stands if the player now drops all that it holds.
+pub fn Session.account(self) -> Account {
+  claim result.sent_bytes == @tally.sent_bytes
+  claim result.sent_bytes == result.played_bytes + result.wasted_bytes
+
+  playing = @buffer.playing_bytes()
+  unplayed = @buffer.held_bytes() - playing + (@transfer?.sent else 0)
+  Account {
+    ..@tally,
+    played_bytes: @tally.played_bytes + playing,
+    wasted_bytes: @tally.wasted_bytes + unplayed,
+  }
+}
+
 pub fn Session.elapse(edit self, ms: Size) {
   @buffer.elapse(ms)
   @link.elapse(ms)
   @grace_ms = max(@grace_ms - ms, 0)
+  if @is_stalled { @tally.stalled_ms += ms }
 }
 
 // Returns what to send now, and counts it as sent. After none, there's nothing more to send until
@@ -110,6 +135,9 @@ pub fn Session.next(edit self) -> Delivery? {
 
   claim @completed_quality == old @completed_quality
 
+  claim @tally.sent_bytes
+    == old @tally.sent_bytes + if result is some(:piece(piece)) { piece.size } else { 0 }
+
   // The player can hold it, even if it has played nothing since its last report.
   claim if result is some(:piece(piece)) {
     @buffer.held_bytes() + piece.offset + piece.size <= @buffer.capacity
@@ -121,15 +149,20 @@ pub fn Session.next(edit self) -> Delivery? {
   if policy.retreat(@lesson, segment, segment.size - sent, @outlook()) is some(smaller) {
     @transfer = Transfer { segment: smaller }
     @started_quality = smaller.quality
+    @tally.retreats += 1
+    @tally.wasted_bytes += sent
     return :retreat(smaller)
   }
 
   size = min(segment.size - sent, max_piece_size)
   @transfer = Transfer { segment, sent: sent + size }
+  @tally.sent_bytes += size
   :piece(Piece { number: @link.send(size), segment, offset: sent, size })
 }
 
 fn Session.start_segment(edit self) -> Delivery? {
+  proved require @transfer is none
+
   if @buffer.end == @lesson.duration_ms { return none }
   segment = policy.choose(@lesson, @buffer.end, @outlook())
   if not @buffer.has_room_for(segment) { return none }
@@ -168,6 +201,9 @@ pub fn Session.acknowledge(edit self, number: Size) fails Mistake {
   Transfer { segment, sent } = @transfer else return
   if sent < segment.size or not @link.is_idle() { return }
 
+  if @tally.segments > 0 and segment.quality != @completed_quality { @tally.switches += 1 }
+  @tally.segments += 1
+  @is_stalled = false
   @buffer.add(segment)
   @completed_quality = segment.quality
   @transfer = none
@@ -175,7 +211,15 @@ pub fn Session.acknowledge(edit self, number: Size) fails Mistake {
 
 // The player has this much left to play, in the segments that it has acknowledged.
 pub fn Session.report(edit self, left_ms: Size) fails Mistake {
+  held = @buffer.held_bytes()
   if not @buffer.report(left_ms) { fail Mistake.bad_report }
+  @tally.played_bytes += held - @buffer.held_bytes()
+
+  // Waiting for the first segment after a seek isn't a stall, and nor is reaching the end.
+  if left_ms == 0 and @buffer.has_begun() and not @is_finished() and not @is_stalled {
+    @is_stalled = true
+    @tally.stalls += 1
+  }
 }
 
 // The player has emptied its buffer, and wants to play from here. The pieces that are in flight
@@ -187,6 +231,9 @@ pub fn Session.seek(edit self, position: Size) fails Mistake {
   }
 
   if position >= @lesson.duration_ms { fail Mistake.bad_position }
+  @tally = @account()
+  @tally.seeks += 1
+  @is_stalled = false
   @buffer = Buffer(@buffer.capacity, position)
   @transfer = none
   @grace_ms = seek_grace_ms

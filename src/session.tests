@@ -146,3 +146,51 @@ test "mistakes are refused" {
   expect session.report(1) fails :bad_report
   expect session.seek(59_000) fails :bad_position
 }
+
+test "a stall lasts from a report of nothing left until the next segment" {
+  var session = Session(knots, roomy, 0)
+  session.report(0)
+  session.elapse(700)
+  _ = session.deliver(1000)
+  expect session.account().stalls == 0
+
+  for _ in 0..2 {
+    session.report(0)
+    session.elapse(500)
+  }
+
+  _ = session.deliver(1000)  // This takes 78 ms.
+  session.elapse(500)
+  expect session.account() is Account { stalls: 1, stalled_ms: 1078, .. }
+}
+
+test "a seek ends a stall" {
+  var session = cruising()
+  session.report(0)
+  session.elapse(300)
+  session.seek(0)
+  session.elapse(300)
+  session.report(0)
+  expect session.account() is Account { stalls: 1, stalled_ms: 300, seeks: 1, .. }
+}
+
+test "a seek wastes what's unplayed, but not a segment that was begun" {
+  var session = Session(knots, roomy, 500)
+  for _ in 0..2 { _ = session.deliver(1000) }
+  _ = session.send_all()
+  (left_ms, played) = each((3500, 0), (3499, 10_000), (2000, 10_000), (1999, 20_000))
+  session.report(left_ms)
+  session.seek(0)
+  account = session.account()
+  expect account.played_bytes == played and account.wasted_bytes == 30_000 - played
+}
+
+test "a retreat wastes what was sent, and only completed segments count as switches" {
+  var session = cruising()
+  expect session.account().switches == 1
+  _ = session.deliver(200)
+  session.report(0)
+  account = session.account()
+  expect account is Account { segments: 5, switches: 2, retreats: 1, played_bytes: 440_000, .. }
+  expect account.wasted_bytes == account.sent_bytes - 440_000 and account.wasted_bytes > 0
+}

@@ -39,7 +39,7 @@ pub fn handle_connection(edit connection: listener.Connection, catalog: Catalog)
 
 fn run_session(edit connection: listener.Connection, take session: Session) {
   ending = stream(edit connection, edit session) catch Mistake(mistake) { :mistake(mistake) }
-  connection.send(wire.end_line(ending))
+  connection.send(wire.account_line(session.account()) + wire.end_line(ending))
 }
 
 // There's no timer. While the window is open the server has sent all that it can, and a retreat
@@ -53,7 +53,7 @@ fn stream(edit connection: listener.Connection, edit session: Session) -> Ending
     if not connection.buffered().has('\n') { send_deliveries(edit connection, edit session) }
 
     connection.mark_idle()
-    line = connection.read_line(wire.max_line_size)
+    line = connection.read_line(wire.max_line_size) catch :too_long { return :bad_command }
     now_ms = (Clock.monotonic() - started).ms()
     session.elapse(now_ms - age_ms)
     age_ms = now_ms

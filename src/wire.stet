@@ -1,4 +1,5 @@
 // The protocol's lines, in both directions. README.md describes them.
+import ./account { Account }
 import ./buffer { Capacity }
 import ./lesson { Lesson, Segment }
 import ./session { Delivery, Mistake }
@@ -48,6 +49,8 @@ pub table ending_word(ending: Ending) -> Literal {
 }
 
 pub fn end_line(ending: Ending) -> Text { "end {ending_word(ending)}\n" }
+
+pub fn account_line(account: Account) -> Text { "account {account.summary()}\n" }
 
 pub fn lesson_line(lesson: Lesson) -> Text { "lesson {describe_lesson(lesson)}\n" }
 
