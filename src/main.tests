@@ -1,6 +1,8 @@
 // These tests run the real main on a simulated network and clock.
 import tasks
-import server/scenarios { checkpoint, run_command, send_sigterm, wait, write_bytes, write_file }
+import server/scenarios {
+  checkpoint, close, run_command, send_sigterm, wait, write_bytes, write_file,
+}
 
 with scenarios
 
@@ -167,12 +169,40 @@ test "the server doesn't start with a bad catalog" {
   })
 }
 
-test "a shutdown doesn't wait for an idle player" {
+test "a shutdown doesn't wait for players, and gives each its account" {
   with_server(() => {
     _ = send("ann", "list\n")
+    _ = send("bob", "play tiny 1000\n")
     since = checkpoint()
     send_sigterm()
     expect since.exit_codes() == [0]
     expect checkpoint().at - since.at < 1000
+    expect send_last("ann", "") == "end shutdown\n"
+    expect send_last("bob", "") == "account {one_wasted_piece}\nend shutdown\n"
+  })
+}
+
+test "a paused player stays for as long as it reports, and a silent one gets its account" {
+  with_server(() => {
+    _ = send("ann", "play tiny 25\n")
+    _ = send("ann", "ack 1\n")
+    _ = send("bob", "play tiny 25\n")
+    for _ in 0..3 {
+      wait(50s)
+      expect send("ann", "buffer 200\n") == ""
+    }
+
+    expect send_last("ann", "stop\n").ends_with("end stopped\n")
+    expect send_last("bob", "") == "account {one_wasted_piece}\nend idle\n"
+  })
+}
+
+test "the account of a player that hangs up is logged" {
+  with_server(() => {
+    _ = send("ann", "play tiny 1000\n")
+    since = checkpoint()
+    close("ann")
+    wait(1s)
+    expect since.was_logged("closed") and since.was_logged(one_wasted_piece)
   })
 }

@@ -38,26 +38,48 @@ pub fn handle_connection(edit connection: listener.Connection, catalog: Catalog)
 }
 
 fn run_session(edit connection: listener.Connection, take session: Session) {
-  ending = stream(edit connection, edit session) catch Mistake(mistake) { :mistake(mistake) }
-  connection.send(wire.account_line(session.account()) + wire.end_line(ending))
+  var stopwatch = Stopwatch { started: Clock.monotonic() }
+  ending: Ending = stream(edit connection, edit session, edit stopwatch) catch e {
+    match e {
+      Mistake(mistake) => :mistake(mistake)
+      listener.EndReason(reason) => ending_for(reason)
+    }
+  }
+
+  // It's logged first, since the player may not be there to be told.
+  session.elapse(stopwatch.lap_ms())
+  account = session.account()
+  Log.line(
+    "session of {session.lesson.name} ended, {wire.ending_word(ending)}: {account.summary()}"
+  )
+  if ending is :lost { fail listener.EndReason.aborted }
+  connection.send(wire.account_line(account) + wire.end_line(ending))
+  connection.mark_idle()  // Otherwise a shutdown resets the connection, and the account is lost.
+}
+
+// Counts whole milliseconds, and carries the fractions over to the next lap.
+type Stopwatch { started: MonotonicTime, counted_ms: Int = 0 }
+
+fn Stopwatch.lap_ms(edit self) -> Size {
+  total_ms = (Clock.monotonic() - @started).ms()
+  total_ms - replace(edit @counted_ms, total_ms)
 }
 
 // There's no timer. While the window is open the server has sent all that it can, and a retreat
 // would gain nothing while it's shut, so only a line from the player changes what to do.
-fn stream(edit connection: listener.Connection, edit session: Session) -> Ending {
-  started = Clock.monotonic()
-  var age_ms = 0
+fn stream(
+  edit connection: listener.Connection,
+  edit session: Session,
+  edit stopwatch: Stopwatch,
+) -> Ending {
   connection.send(wire.playing_line(session.lesson))
   while not session.is_finished() {
     // Hear all that the player has said before deciding anything.
     if not connection.buffered().has('\n') { send_deliveries(edit connection, edit session) }
 
     connection.mark_idle()
-    line = connection.read_line(wire.max_line_size) catch :too_long { return :bad_command }
-    now_ms = (Clock.monotonic() - started).ms()
-    session.elapse(now_ms - age_ms)
-    age_ms = now_ms
-
+    line = connection.read_line(wire.max_line_size)
+    session.elapse(stopwatch.lap_ms())
     match wire.parse_command(line) {
       :ack(number) => session.acknowledge(number)
       :buffer(left_ms) => session.report(left_ms)
@@ -88,11 +110,20 @@ fn send_deliveries(edit connection: listener.Connection, edit session: Session) 
   }
 }
 
+table ending_for(reason: listener.EndReason) -> Ending {
+  :full                   => :full
+  :idle                   => :idle
+  :draining               => :shutdown
+  :too_long               => :bad_command
+  :closed                 => :closed
+  :aborted or :stopped(_) => :lost
+}
+
 // The listener calls this whenever a connection ends, unless handle_connection returned normally.
 pub fn send_goodbye(socket: net.Conn, reason: listener.EndReason) {
   match reason {
-    :full => _ = Net.write(socket, wire.end_line(:full))
-    :too_long => _ = Net.write(socket, wire.end_line(:bad_command))
-    :draining | :idle | :stopped(_) | :closed | :aborted => {}
+    :full | :idle | :draining | :too_long =>
+      _ = Net.write(socket, wire.end_line(ending_for(reason)))
+    :stopped(_) | :closed | :aborted => {}
   }
 }

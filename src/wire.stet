@@ -34,7 +34,17 @@ pub fn parse_command(line: [u8]) -> Command? {
 fn parse_number(word: Str) -> Size? { Size.of(try word.parse_digits(10)) }
 
 // Why a connection is about to close.
-pub type Ending = finished | stopped | bad_command | unknown_lesson | mistake(Mistake) | full
+pub type Ending =
+  | finished
+  | stopped
+  | bad_command
+  | unknown_lesson
+  | mistake(Mistake)
+  | full
+  | idle
+  | shutdown
+  | closed
+  | lost
 
 pub table ending_word(ending: Ending) -> Literal {
   :finished               => "finished"
@@ -46,6 +56,10 @@ pub table ending_word(ending: Ending) -> Literal {
   :mistake(:bad_ack)      => "bad-ack"
   :mistake(:bad_report)   => "bad-report"
   :full                   => "full"
+  :idle                   => "idle"
+  :shutdown               => "shutdown"
+  :closed                 => "closed"
+  :lost                   => "lost"
 }
 
 pub fn end_line(ending: Ending) -> Text { "end {ending_word(ending)}\n" }
