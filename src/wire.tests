@@ -1,0 +1,174 @@
+// Whole viewings, in which a session and the tests' own player talk over a simulated link. The
+// player checks every rule as it goes.
+import ./session { Session }
+import /test/support/player { Player }
+
+const tick_ms = 20
+const report_every_ms = 500
+
+type Viewing {
+  session: Session,
+  player: Player,
+  lag_ms: Int,  // how long the player's lines take to arrive
+  kbps: Int = 10_000,
+  now_ms: Int = 0,
+  downlink: List<u8>,
+  uplink: Deque<(Int, Text)> = Deque(),
+}
+
+fn Viewing.new(lesson: Lesson, capacity: Capacity, lag_ms: Int) -> Viewing {
+  var player = Player(lesson.name, capacity)
+  expect parse_request(player.take_output().trim()) == :play(lesson.name, capacity, 0)
+  session = Session(lesson, capacity, 0)
+  Viewing { session, player, lag_ms, downlink: playing_line(lesson).into_bytes() }
+}
+
+fn Viewing.run(edit self, ms: Int) {
+  for _ in 0..ms / tick_ms {
+    if @session.is_finished() { return }
+    @now_ms += tick_ms
+    @session.elapse(tick_ms)
+    @player.elapse(tick_ms)
+
+    arrived = min(@kbps * tick_ms / 8, @downlink.size)
+    @player.receive(@downlink[..arrived])
+    @downlink.remove_range(0, arrived)
+    if @now_ms % report_every_ms == 0 { @player.report() }
+    @uplink.push_back((@now_ms + @lag_ms, @player.take_output()))
+
+    while @uplink.first() is some((due_ms, _)) and due_ms <= @now_ms { @hear() }
+    while @session.next() is some(delivery) {
+      if delivery is :start(segment) | :retreat(segment) { @check_rise(segment) }
+      put_delivery(edit @downlink, @session.lesson, delivery)
+    }
+  }
+}
+
+fn Viewing.hear(edit self) {
+  (_, text) = @uplink.pop_front() else return
+  for line in text.lines() {
+    match parse_command(line) {
+      :ack(number) => @session.acknowledge(number)
+      :buffer(left_ms) => @session.report(left_ms)
+      :seek(position) => {
+        @session.seek(position)
+        @downlink.extend(seeked_line(position))
+      }
+      :stop => @downlink.extend(account_line(@session.account()))
+      none => panic("the player sent {line}")
+    }
+  }
+}
+
+// Judges a rise by the player's real buffer, which the server's picture can only trail by the lag.
+fn Viewing.check_rise(self, segment: Segment) {
+  before = @player.history_kbps.last() else return
+  if @player.pending_seeks == 0 and @session.lesson.kbps[segment.quality] > before {
+    expect @player.left_ms() + @lag_ms >= @player.safety_ms
+  }
+}
+
+// Stops the session, and compares the two accounts.
+fn Viewing.settle(edit self) {
+  @player.stop()
+  @uplink.push_back((@now_ms, @player.take_output()))
+  while not @uplink.is_empty() { @hear() }
+  @player.receive(@downlink)
+  @player.check_account()
+}
+
+const knots = Lesson { name: "knots", duration_ms: 120_500, segment_ms: 2000, kbps: [40, 200, 800] }
+
+test "on a steady link, a viewing settles at the best quality that fits, and never stalls" {
+  // The measured speed includes a round trip for each segment, so lag can cost a borderline rise.
+  (kbps, lag_ms, best) = each(
+    (60, 0, 40),
+    (60, 100, 40),
+    (300, 0, 200),
+    (300, 100, 40),
+    (400, 100, 40),  // 10,000 bytes in 300 ms measure 266, and rising to 200 takes 267.
+    (450, 100, 200),
+    (1500, 0, 800),
+    (1500, 100, 800),
+  )
+
+  var viewing = Viewing(knots, 3_000_000, lag_ms)
+  viewing.kbps = kbps
+  viewing.run(130_000)
+  expect viewing.session.is_finished()
+  expect viewing.player.history_kbps.is_sorted() and viewing.player.history_kbps.last() == best
+  expect viewing.player.stalls == 0 and viewing.session.account().wasted_bytes == 0
+  viewing.settle()
+}
+
+test "a collapse is ridden out without a stall, and quality comes back afterward" {
+  var viewing = Viewing(knots, 1_000_000, 20)
+  viewing.kbps = 1500
+
+  // By 21.5 s, all of the large segment has been sent, so there's nothing to abandon.
+  (collapse_ms, retreats) = each((20_000, 1), (20_500, 1), (21_000, 1), (21_500, 0))
+  viewing.run(collapse_ms)
+  viewing.kbps = 100
+  viewing.run(30_000)
+  expect viewing.player.history_kbps.last() == 40 and viewing.player.retreats == retreats
+
+  viewing.kbps = 1500
+  viewing.run(30_000)
+  expect viewing.player.history_kbps.last() == 800 and viewing.player.stalls == 0
+  viewing.settle()
+}
+
+test "an outage is one stall, and the account has its length" {
+  var viewing = Viewing(knots, 1_000_000, 100)
+  viewing.run(20_000)
+  viewing.kbps = 0
+  viewing.run(20_000)
+  viewing.kbps = 1500
+  viewing.run(10_000)
+  expect viewing.player.stalls == 1 and viewing.player.stalled_ms > 10_000
+  expect viewing.session.account().stalled_ms == viewing.player.stalled_ms
+  viewing.settle()
+}
+
+type Speed = Int where 0 <= it <= 8
+type Ticks = Int where 1 <= it <= 150
+type Lag = Int where 0 <= it <= 20
+type Spare = Int where 0 <= it <= 40
+type Event = speed(Speed) | seek(u16) | pause | resume
+
+test "whatever the link and the viewer do, the rules hold and the lesson can be finished" (
+  events: List<(Event, Ticks)>,
+  lag: Lag,
+  spare: Spare,
+) {
+  lesson = Lesson {
+    name: "short",
+    duration_ms: 15_300,
+    segment_ms: 1000,
+    safety_ms: 1500,
+    kbps: [16, 100, 400],
+  }
+
+  var viewing = Viewing(lesson, 2000 + spare * 10_000, lag * tick_ms)
+  viewing.run(2000)
+  for (event, ticks) in events {
+    if viewing.player.has_everything() and viewing.player.left_ms() == 0 { break }
+    match event {
+      :speed(level) => viewing.kbps = level * level * level * 4
+      :seek(position) => viewing.player.seek(position % lesson.duration_ms)
+      :pause => viewing.player.is_paused = true
+      :resume => viewing.player.is_paused = false
+    }
+
+    viewing.run(ticks * tick_ms)
+  }
+
+  var stopped_here = copy viewing
+  stopped_here.settle()
+
+  viewing.kbps = 2000
+  viewing.player.is_paused = false
+  viewing.run(60_000)
+  expect viewing.session.is_finished()
+  viewing.settle()
+}
