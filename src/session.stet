@@ -54,6 +54,19 @@ pub type Session {
       + @buffer.segments.sum(segment => segment.size)
       + (@transfer?.sent else 0)
 
+  claim every method {
+    @buffer.capacity == old @buffer.capacity and @lesson == old @lesson
+  }
+
+// No segment has been started, completed or forgotten since `before`.
+spec fn Session.carries_on_from(self, before: Session) -> Bool {
+  @buffer.origin == before.buffer.origin
+    and @buffer.completed == before.buffer.completed
+    and @transfer == before.transfer
+    and @started_quality == before.started_quality
+    and @completed_quality == before.completed_quality
+}
+
 pub fn Session.new(lesson: Lesson, capacity: Capacity, position: Size) -> Session fails Mistake {
   claim if succeeds {
     result.buffer.capacity == capacity and result.buffer.origin == position
@@ -84,6 +97,10 @@ pub fn Session.account(self) -> Account {
 }
 
 pub fn Session.elapse(edit self, ms: Size) {
+  // Time runs the buffer down, but frees no room, since the player may be paused.
+  claim @buffer.left_ms == max(old @buffer.left_ms - ms, 0)
+  claim @buffer.playhead == old @buffer.playhead and @carries_on_from(old self)
+
   @buffer.elapse(ms)
   @link.elapse(ms)
   @grace_ms = max(@grace_ms - ms, 0)
@@ -193,6 +210,9 @@ pub fn Session.acknowledge(edit self, number: Size) fails Mistake {
     @buffer.completed == old @buffer.completed + [was.segment]
       and @completed_quality == was.segment.quality
       and @transfer is none
+      and @started_quality == old @started_quality
+      and @buffer.playhead == old @buffer.playhead
+      and @buffer.left_ms == old @buffer.left_ms + was.segment.end - old @buffer.end
   } else {
     identical(self, Session { ..old self, link: @link })
   }
@@ -211,6 +231,12 @@ pub fn Session.acknowledge(edit self, number: Size) fails Mistake {
 
 // The player has this much left to play, in the segments that it has acknowledged.
 pub fn Session.report(edit self, left_ms: Size) fails Mistake {
+  claim if succeeds {
+    @buffer.left_ms == left_ms and @buffer.playhead == @buffer.end - left_ms
+  }
+
+  claim @carries_on_from(old self)
+
   held = @buffer.held_bytes()
   if not @buffer.report(left_ms) { fail Mistake.bad_report }
   @tally.played_bytes += held - @buffer.held_bytes()
@@ -229,6 +255,8 @@ pub fn Session.seek(edit self, position: Size) fails Mistake {
   claim if succeeds {
     identical(@buffer, Buffer(old @buffer.capacity, position)) and @transfer is none
   }
+
+  claim @started_quality == old @started_quality and @completed_quality == old @completed_quality
 
   if position >= @lesson.duration_ms { fail Mistake.bad_position }
   @tally = @account()
