@@ -14,6 +14,7 @@ const window_slack_ms = 50
 pub type PieceSize = Int where 1 <= it <= max_piece_size
 
 pub type Link {
+  useful_kbps: Size,
   sent_count: Size = 0,
   in_flight: Deque<PieceSize> = Deque(),
   pub readonly bytes_in_flight: Size = 0,
@@ -26,7 +27,9 @@ pub type Link {
   trips_ms: (Size, Size) = (0, 0),
 }
 
-pub fn Link.new() -> Link { Link {} }
+// The window is never sized for more than `useful_kbps`. Otherwise a very fast link would have a
+// whole segment in flight, and nothing left to abandon if it collapsed.
+pub fn Link.new(useful_kbps: Size) -> Link { Link { useful_kbps } }
 
 pub fn Link.kbps(self) -> Size { @meter.kbps() }
 
@@ -34,7 +37,7 @@ pub fn Link.is_idle(self) -> Bool { @in_flight.is_empty() }
 
 pub fn Link.can_send(self) -> Bool {
   window_ms = 2 * min(@trips_ms.0, @trips_ms.1) + window_slack_ms
-  window = (@kbps() * window_ms / 8).clamp(min_window, max_window)
+  window = (min(@kbps(), @useful_kbps) * window_ms / 8).clamp(min_window, max_window)
   @bytes_in_flight < window and @in_flight.size < max_pieces
 }
 

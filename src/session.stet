@@ -10,6 +10,9 @@ import ./policy { Outlook }
 // A seek empties the buffer, so nothing could be in time. Its first segment gets this long instead.
 const seek_grace_ms = 1000
 
+// Sending more than this many times faster than the best quality plays gains a viewer very little.
+const useful_speedup = 4
+
 // What the server sends next. A retreat starts a segment in place of the one that's on its way.
 pub type Delivery = start(Segment) | retreat(Segment) | piece(Piece)
 pub data Piece { number: Size, segment: Segment, offset: Size, size: PieceSize }
@@ -23,7 +26,7 @@ data Transfer { segment: Segment, sent: Size = 0 } where sent <= segment.size
 pub type Session {
   pub readonly lesson: Lesson,
   buffer: Buffer,
-  link: Link = Link(),
+  link: Link,
   transfer: Transfer? = none,
   grace_ms: Size = 0,
   is_stalled: Bool = false,
@@ -76,7 +79,8 @@ pub fn Session.new(lesson: Lesson, capacity: Capacity, position: Size) -> Sessio
 
   // No segment is longer than the first, so the lowest quality always fits in an empty buffer.
   if lesson.segment_at(0, 0).size > capacity { fail Mistake.too_small }
-  Session { lesson, buffer: Buffer(capacity, position) }
+  best_kbps = lesson.kbps[lesson.kbps.size - 1]
+  Session { lesson, buffer: Buffer(capacity, position), link: Link(useful_speedup * best_kbps) }
 }
 
 // Whether the player has played the lesson to its end.

@@ -118,6 +118,16 @@ test "a collapse is ridden out without a stall, and quality comes back afterward
   viewing.settle()
 }
 
+test "a link that was far faster than the lesson needs still leaves something to abandon" {
+  var viewing = Viewing(knots, 1_000_000, 0)
+  viewing.kbps = 1_000_000
+  viewing.run(60_000)
+  viewing.kbps = 100
+  viewing.run(30_000)
+  expect viewing.player.retreats == 1 and viewing.player.stalls == 0
+  viewing.settle()
+}
+
 test "an outage is one stall, and the account has its length" {
   var viewing = Viewing(knots, 1_000_000, 100)
   viewing.run(20_000)
