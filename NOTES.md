@@ -18,3 +18,25 @@
 5. If my segment would be late and a smaller one could still arrive in time, I get a smaller one.
    A retreat never makes me wait longer.
 6. My session ends with an account, in which every byte that I was sent was either played or wasted.
+
+## Other rules
+- Speed is what was acknowledged in about the last second that had pieces in flight. Segments go one
+  at a time, so it includes a round trip for each, and a distant player needs a faster link to rise.
+- A session starts at the lowest quality. After that, each segment is the best that would arrive
+  before the buffer runs out and whose bitrate is within the speed, or else the lowest.
+- To rise, or while the buffer is below the mark, only three quarters of the speed is counted.
+- A quality above the lowest is only used if the player can hold the safety mark plus two segments
+  of it.
+- Between reports, the buffer is taken to run down at normal speed, but no room is freed.
+- The server sends as far ahead as the player has room for, up to 1,024 segments.
+- A segment whose last piece has been sent is never abandoned.
+- A seek empties the buffer, even if its position was in there. The whole segment that holds the
+  position is sent, and has a second to arrive before it counts as late.
+- A stall lasts from a report of 0 until the next completed segment, seek or the session's end.
+  Waiting for the first segment, at the start or after a seek, isn't one.
+- A switch is a completed segment whose quality differs from the completed one before it, even
+  across a seek.
+- A segment that was played at all counts as played in full. Every other byte of a segment that was
+  sent is wasted, whether by a retreat, a seek or the session's end.
+- Any mistake by the player ends its session, with an account. If its connection is broken, the
+  account is only logged, with the reason `lost`.
