@@ -8,6 +8,8 @@
   each lesson, in milliseconds. A player gives its room in bytes.
 - **When does quality "rise"?** When the server starts the better segment. That one may still
   finish after the buffer has fallen below the mark, as long as it isn't expected to be late.
+- **How long may a shutdown wait for an account to arrive?** It takes 4 s at most. A player whose
+  link is too slow to clear its pieces by then isn't told its account, which is still logged.
 
 ## Rules that must always hold
 1. Between seeks, the segments that I complete cover the lesson from the moment that I asked for,
@@ -40,3 +42,5 @@
   sent is wasted, whether by a retreat, a seek or the session's end.
 - Any mistake by the player ends its session, with an account. If its connection is broken, the
   account is only logged, with the reason `lost`.
+- After `end`, the server goes on reading until the player hangs up or is silent for a minute. It
+  waits at most a minute for each piece that was in flight, and one more.

@@ -59,6 +59,8 @@ A player has to:
   it at least once a minute.
 - Keep a segment until it has played to the segment's end, and then drop it.
 - After `seek`, acknowledge but drop all that arrives until the matching `seeked`.
+- Read on until `end`, even if a write fails, and then hang up. The account comes after the pieces
+  that were already on their way.
 
 REASON is `finished` (it played to the end), `stopped`, `closed` (it closed its sending side),
 `idle`, `shutdown` or `full` (the server is). Or it's a mistake: `bad-command`, `unknown-lesson`,

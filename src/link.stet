@@ -35,6 +35,8 @@ pub fn Link.kbps(self) -> Size { @meter.kbps() }
 
 pub fn Link.is_idle(self) -> Bool { @in_flight.is_empty() }
 
+pub fn Link.pieces_in_flight(self) -> Size { @in_flight.size }
+
 pub fn Link.can_send(self) -> Bool {
   window_ms = 2 * min(@trips_ms.0, @trips_ms.1) + window_slack_ms
   window = (min(@kbps(), @useful_kbps) * window_ms / 8).clamp(min_window, max_window)

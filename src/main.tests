@@ -182,6 +182,16 @@ test "a shutdown doesn't wait for players, and gives each its account" {
   })
 }
 
+test "a shutdown doesn't wait for a player that has its account and hasn't hung up" {
+  with_server(() => {
+    expect send_last("ann", "play tiny 1000\nstop\n").ends_with("end stopped\n")
+    since = checkpoint()
+    send_sigterm()
+    expect since.exit_codes() == [0]
+    expect checkpoint().at - since.at < 1000
+  })
+}
+
 test "a paused player stays for as long as it reports, and a silent one gets its account" {
   with_server(() => {
     _ = send("ann", "play tiny 25\n")

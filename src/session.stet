@@ -26,7 +26,7 @@ data Transfer { segment: Segment, sent: Size = 0 } where sent <= segment.size
 pub type Session {
   pub readonly lesson: Lesson,
   buffer: Buffer,
-  link: Link,
+  pub readonly link: Link,
   transfer: Transfer? = none,
   grace_ms: Size = 0,
   is_stalled: Bool = false,

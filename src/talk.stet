@@ -7,8 +7,10 @@ import ./session { Delivery, Mistake, Session }
 import ./wire { Ending }
 
 const batch_size = 32 << 10  // Pieces are joined into writes of about this size.
+const idle_timeout = 60s
 
 pub const options: listener.Options = listener.Options {
+  idle_timeout,
   shutdown_timeout: 4s,
   files_per_connection: 0,
   memory_per_connection: 256 << 10,
@@ -55,6 +57,21 @@ fn run_session(edit connection: listener.Connection, take session: Session) {
   if ending is :lost { fail listener.EndReason.aborted }
   connection.send(wire.account_line(account) + wire.end_line(ending))
   connection.mark_idle()  // Otherwise a shutdown resets the connection, and the account is lost.
+  wait_for_hang_up(edit connection, session.link.pieces_in_flight())
+}
+
+// The account is queued behind the pieces in flight, and the player acknowledges those as they
+// arrive. If the socket were closed by then, that would reset the connection and lose the account.
+// So the player gets as long for each piece, and for the account, as it may be silent in a session.
+fn wait_for_hang_up(edit connection: listener.Connection, pieces_in_flight: Size) {
+  connection.flush()
+  Net.shutdown(connection.socket)
+  tasks.limit_waits(idle_timeout * (pieces_in_flight + 1), () => {
+    loop {
+      _ = connection.read_some(4096) catch _ { return }  // There's nothing more to tell the player.
+      connection.mark_idle()
+    }
+  })
 }
 
 // Counts whole milliseconds, and carries the fractions over to the next lap.

@@ -29,6 +29,7 @@ fn main() {
   _ = tasks.map_index(crowd_size, number => watch_and_seek(port, number))
   fill_to_the_quota(port)
   start_the_largest_segment(port)
+  _ = tasks.map([300ms, 3s], gap => give_up_on_a_collapsed_link(port, gap))
 
   if exec.stop(server, :term, 10s) is not :exited(0) { panic("the server didn't stop cleanly") }
 }
@@ -59,6 +60,28 @@ fn start_the_largest_segment(port: net.Port) {
   var player = Player("wide", 1 << 50)
   play_until(socket, edit player, now => now.received_bytes > 200_000_000)
   player.stop()
+  finish(socket, edit player, "stopped")
+}
+
+// The account is queued behind a full window of pieces. The player goes on talking while they
+// trickle in, which would reset the connection if the server had closed it. Left to itself, the
+// listener closes after 2 s of silence, or 8 s in all.
+fn give_up_on_a_collapsed_link(port: net.Port, gap: Duration) {
+  socket = net.connect("127.0.0.1", port)
+  var player = Player("wide", 1 << 50)
+  play_until(socket, edit player, now => now.received_bytes >= 600 * 4096)
+  player.stop()
+
+  stopped = Clock.monotonic()
+  while player.ending is none and Clock.monotonic() - stopped < 10s {
+    socket.add(player.take_output())
+    _ = tasks.sleep(gap)
+    var bytes = List<u8>()
+    if Net.read(socket, edit bytes, 1000) is not :ok(_) { panic("the connection broke") }
+    player.receive(bytes)
+    player.report()
+  }
+
   finish(socket, edit player, "stopped")
 }
 
