@@ -27,6 +27,8 @@
 - A session starts at the lowest quality. After that, each segment is the best that would arrive
   before the buffer runs out and whose bitrate is within the speed, or else the lowest.
 - To rise, or while the buffer is below the mark, only three quarters of the speed is counted.
+- A rise goes by the least that the player can have left. A report may be as old as the last piece
+  that was acknowledged before it, so after a pause, a rise can come one segment later.
 - A quality above the lowest is only used if the player can hold the safety mark plus two segments
   of it.
 - Between reports, the buffer is taken to run down at normal speed, but no room is freed.

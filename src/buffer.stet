@@ -1,7 +1,8 @@
 // The server's picture of a player's buffer, from one seek to the next.
 //
 // It errs both ways on purpose. Room is only freed by a report, since the player may be paused. The
-// time left runs down between reports, since it may be playing.
+// time left runs down between reports, since it may be playing. A rise in quality goes by the
+// furthest that it can have played, since its reports are out of date by the time they arrive.
 import ./lesson { Position, Segment }
 
 // A quota on the server's memory. It's more than any safety mark needs, even in short segments.
@@ -14,12 +15,14 @@ pub type Buffer {
   pub readonly capacity: Capacity,
   pub readonly origin: Position,  // where playing began, or where the last seek went
   pub readonly playhead: Position,  // how far the player has said that it has played
+  pub readonly furthest: Size,  // it can't have played past this, at normal speed
   pub readonly end: Position,  // how far the completed segments reach
   pub readonly left_ms: Position = 0,  // what's left to play, if it has played since its report
   pub readonly segments: List<Segment> = [],  // those that it hasn't played to their end
   pub readonly completed: ProofOnly<List<Segment>> = proof_only([]),  // all since `origin`
 }
   claim @origin <= @playhead <= @end and @left_ms <= @end - @playhead
+  claim @end - @furthest <= @left_ms
 
   // The completed segments cover the timeline from `origin` to `end`, with no gap or overlap.
   claim if @completed.size == 0 {
@@ -36,10 +39,14 @@ pub type Buffer {
   claim @segments.sum(segment => segment.size) <= @capacity
 
 pub fn Buffer.new(capacity: Capacity, origin: Position) -> Buffer {
-  Buffer { capacity, origin, playhead: origin, end: origin }
+  Buffer { capacity, origin, playhead: origin, furthest: origin, end: origin }
 }
 
 pub fn Buffer.held_bytes(self) -> Int { @segments.sum(segment => segment.size) }
+
+// The least that the player can really have left to play. The clock counts whole milliseconds, so
+// it may be one behind.
+pub fn Buffer.sure_ms(self) -> Size { max(@end - @furthest - 1, 0) }
 
 // The size of the segment that's been played in part, or 0 if there's none.
 pub fn Buffer.playing_bytes(self) -> Int {
@@ -62,22 +69,27 @@ pub spec fn Buffer.is_continued_by(self, segment: Segment) -> Bool {
   if @end > @origin { segment.start == @end } else { segment.start <= @origin < segment.end }
 }
 
-// Records that the player has acknowledged the whole of this segment.
-pub fn Buffer.add(edit self, segment: Segment) {
+// Records that the player has acknowledged the whole of this segment, which it has had for at most
+// `lag_ms`.
+pub fn Buffer.add(edit self, segment: Segment, lag_ms: Size) {
   proved require @is_continued_by(segment) and @has_room_for(segment)
   claim @completed == old @completed + [segment] and @segments == old @segments + [segment]
 
+  @furthest = min(@furthest, @end + lag_ms)
   @left_ms += segment.end - @end
   @end = segment.end
   @segments.push(segment)
   @completed = proof_only(@completed + [segment])
 }
 
-pub fn Buffer.elapse(edit self, ms: Size) { @left_ms = max(@left_ms - ms, 0) }
+pub fn Buffer.elapse(edit self, ms: Size) {
+  @left_ms = max(@left_ms - ms, 0)
+  @furthest += ms
+}
 
-// Takes the player's word for what it has left to play. Returns false, and changes nothing, if
-// that's more than it can have.
-pub fn Buffer.report(edit self, left_ms: Size) -> Bool {
+// Takes the player's word for what it had left to play, at most `lag_ms` ago. Returns false, and
+// changes nothing, if that's more than it can have.
+pub fn Buffer.report(edit self, left_ms: Size, lag_ms: Size) -> Bool {
   claim result == (left_ms <= old @end - old @playhead)
   claim if result {
     @left_ms == left_ms and @playhead == @end - left_ms
@@ -93,6 +105,14 @@ pub fn Buffer.report(edit self, left_ms: Size) -> Bool {
   @segments.retain(segment => segment.end > playhead)
   @playhead = playhead
   @left_ms = left_ms
+
+  // A player that's past `furthest` plays faster than normal, so only this report counts.
+  @furthest = if playhead > @furthest {
+    playhead + lag_ms
+  } else {
+    min(@furthest, playhead + lag_ms)
+  }
+
   true
 }
 

@@ -5,8 +5,8 @@ fn second(start: Position) -> Segment {
 // It has 1.6 s to play, in two segments, and room for half of another.
 fn sample() -> Buffer {
   var buffer = Buffer(250, 1400)
-  buffer.add(second(1000))
-  buffer.add(second(2000))
+  buffer.add(second(1000), 0)
+  buffer.add(second(2000), 0)
   buffer
 }
 
@@ -25,26 +25,49 @@ test "time runs the buffer down, but frees no room" {
 
 test "a segment's room is freed once it's been played to its end" {
   var buffer = sample()
-  expect buffer.report(1001) and buffer.held_bytes() == 200
-  expect buffer.report(1000) and buffer.held_bytes() == 100
+  expect buffer.report(1001, 0) and buffer.held_bytes() == 200
+  expect buffer.report(1000, 0) and buffer.held_bytes() == 100
   expect buffer.has_room_for(second(3000))
 }
 
 test "a paused player's report puts the time back" {
   var buffer = sample()
   buffer.elapse(5000)
-  expect buffer.report(1600) and buffer.left_ms == 1600
+  expect buffer.report(1600, 0) and buffer.left_ms == 1600
 }
 
 test "a report can't move the playhead back" {
   var buffer = sample()
-  expect not buffer.report(1601)
-  expect buffer.report(500)
-  expect not buffer.report(501)
+  expect not buffer.report(1601, 0)
+  expect buffer.report(500, 0)
+  expect not buffer.report(501, 0)
+}
+
+test "the player may have been playing a segment since its last piece was sent" {
+  var buffer = Buffer(250, 0)
+  buffer.elapse(5000)
+  buffer.add(second(0), 300)
+  expect buffer.left_ms == 1000 and buffer.sure_ms() == 699
+
+  // It can't have reached this one yet, so the lag isn't taken off twice.
+  buffer.add(second(1000), 300)
+  expect buffer.sure_ms() == 1699
+}
+
+test "a report only adds to what's sure if it's recent enough" {
+  var buffer = sample()
+  buffer.elapse(1000)
+  (lag_ms, sure_ms) = each((0, 1599), (300, 1299), (1000, 599), (9000, 599))
+  expect buffer.report(1600, lag_ms) and buffer.sure_ms() == sure_ms
+}
+
+test "a player that plays faster than normal is judged by its latest report" {
+  var buffer = sample()
+  expect buffer.report(1000, 300) and buffer.sure_ms() == 699
 }
 
 test "the quota on segments holds however much room there is" {
   var buffer = Buffer(1 << 50, 0)
-  while buffer.has_room_for(second(buffer.end)) { buffer.add(second(buffer.end)) }
+  while buffer.has_room_for(second(buffer.end)) { buffer.add(second(buffer.end), 0) }
   expect buffer.segments.size == 1024
 }

@@ -13,11 +13,15 @@ const window_slack_ms = 50
 
 pub type PieceSize = Int where 1 <= it <= max_piece_size
 
+data Flight { size: PieceSize, sent_ms: Size }
+
 pub type Link {
   useful_kbps: Size,
+  now_ms: Size = 0,
   sent_count: Size = 0,
-  in_flight: Deque<PieceSize> = Deque(),
+  in_flight: Deque<Flight> = Deque(),
   pub readonly bytes_in_flight: Size = 0,
+  acknowledged_sent_ms: Size = 0,  // when the last piece that's been acknowledged was sent
   waited_ms: Size = 0,  // how long pieces have been in flight since the last acknowledgment
   meter: Meter = Meter(),
 
@@ -37,6 +41,10 @@ pub fn Link.is_idle(self) -> Bool { @in_flight.is_empty() }
 
 pub fn Link.pieces_in_flight(self) -> Size { @in_flight.size }
 
+// The longest ago that the player can have said what the server is hearing now. It said it after it
+// had the pieces that it has acknowledged, so this holds however slow the link has become.
+pub fn Link.max_lag_ms(self) -> Size { @now_ms - @acknowledged_sent_ms }
+
 pub fn Link.can_send(self) -> Bool {
   window_ms = 2 * min(@trips_ms.0, @trips_ms.1) + window_slack_ms
   window = (min(@kbps(), @useful_kbps) * window_ms / 8).clamp(min_window, max_window)
@@ -46,13 +54,14 @@ pub fn Link.can_send(self) -> Bool {
 // Returns the piece's number. They count from 1.
 pub fn Link.send(edit self, size: PieceSize) -> Size {
   if @is_idle() { @is_timing_trip = true }
-  @in_flight.push_back(size)
+  @in_flight.push_back(Flight { size, sent_ms: @now_ms })
   @bytes_in_flight += size
   @sent_count += 1
   @sent_count
 }
 
 pub fn Link.elapse(edit self, ms: Size) {
+  @now_ms += ms
   if not @is_idle() { @waited_ms += ms }
 }
 
@@ -60,8 +69,9 @@ pub fn Link.elapse(edit self, ms: Size) {
 pub fn Link.acknowledge(edit self, number: Size) -> Bool {
   if number > @sent_count { return false }
   var bytes = 0
-  while @in_flight.size > @sent_count - number and @in_flight.pop_front() is some(size) {
-    bytes += size
+  while @in_flight.size > @sent_count - number and @in_flight.pop_front() is some(flight) {
+    bytes += flight.size
+    @acknowledged_sent_ms = flight.sent_ms
   }
 
   if bytes == 0 { return true }  // They'd all been acknowledged already.

@@ -27,6 +27,21 @@ test "an acknowledgment covers the pieces before it, and may be repeated" {
   expect link.acknowledge(4) and link.is_idle()
 }
 
+test "the player's lines are no older than the last piece that it has acknowledged" {
+  var link = Link(any_speed)
+  for _ in 0..3 {
+    link.elapse(100)
+    _ = link.send(1000)
+  }
+
+  link.elapse(50)
+  expect link.acknowledge(2) and link.max_lag_ms() == 150
+  expect link.acknowledge(1) and link.max_lag_ms() == 150
+  expect link.acknowledge(3) and link.max_lag_ms() == 50
+  link.elapse(1000)
+  expect link.max_lag_ms() == 1050
+}
+
 test "time with nothing in flight doesn't lower the speed" {
   var link = Link(any_speed)
   link.elapse(60_000)

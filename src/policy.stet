@@ -6,6 +6,7 @@ pub data Outlook {
   kbps: Size,             // the measured speed, or 0 before there is one
   bytes_in_flight: Size,  // whatever is sent next has to wait for these
   left_ms: Size,          // what the player has left to play
+  sure_ms: Size,          // the least that it can have left, however old its reports are
   grace_ms: Size = 0,     // how much longer it can fairly be kept waiting, after a seek
   capacity: Size,
   steady: Quality,  // anything above this would be a rise
@@ -16,7 +17,7 @@ pub data Outlook {
 pub fn choose(lesson: Lesson, position: Position, outlook: Outlook) -> Segment {
   require position < lesson.duration_ms
   claim lesson.has_segment(result) and result.start <= position < result.end
-  claim if outlook.left_ms < lesson.safety_ms { result.quality <= outlook.steady }
+  claim if is_below_mark(lesson, outlook) { result.quality <= outlook.steady }
 
   best_below(lesson.kbps.size, lesson, position, outlook)
 }
@@ -29,7 +30,7 @@ pub fn retreat(lesson: Lesson, current: Segment, unsent: Size, outlook: Outlook)
     lesson.has_segment(smaller)
       and smaller.start == current.start
       and smaller.quality < current.quality
-      and if outlook.left_ms < lesson.safety_ms { smaller.quality <= outlook.steady }
+      and if is_below_mark(lesson, outlook) { smaller.quality <= outlook.steady }
   }
 
   // Only a late segment is abandoned, and never for one that would take as long.
@@ -52,6 +53,11 @@ pub fn retreat(lesson: Lesson, current: Segment, unsent: Size, outlook: Outlook)
   if smaller.size < unsent { smaller } else { none }
 }
 
+// Whether the player has, or may have, less than the safety mark left to play.
+spec fn is_below_mark(lesson: Lesson, outlook: Outlook) -> Bool {
+  min(outlook.left_ms, outlook.sure_ms) < lesson.safety_ms
+}
+
 // Whether these bytes, sent now at the measured speed, arrive before the player needs them.
 pub spec fn is_in_time(bytes: Int, outlook: Outlook) -> Bool {
   8 * (outlook.bytes_in_flight + bytes) <= outlook.kbps * (outlook.left_ms + outlook.grace_ms)
@@ -61,7 +67,7 @@ fn best_below(limit: Int, lesson: Lesson, position: Position, outlook: Outlook) 
   require 1 <= limit <= lesson.kbps.size and position < lesson.duration_ms
   claim lesson.has_segment(result) and result.start <= position < result.end
   claim result.quality < limit
-  claim if outlook.left_ms < lesson.safety_ms { result.quality <= outlook.steady }
+  claim if is_below_mark(lesson, outlook) { result.quality <= outlook.steady }
   claim result.quality == 0 or is_in_time(result.size, outlook)
 
   for quality in reverse 1..limit {
@@ -75,7 +81,7 @@ fn best_below(limit: Int, lesson: Lesson, position: Position, outlook: Outlook) 
 fn is_suitable(lesson: Lesson, segment: Segment, outlook: Outlook) -> Bool {
   is_safe = outlook.left_ms >= lesson.safety_ms
   is_rise = segment.quality > outlook.steady
-  if is_rise and not is_safe { return false }
+  if is_rise and not (is_safe and outlook.sure_ms >= lesson.safety_ms) { return false }
 
   // It takes speed to spare to rise, or to refill the buffer, but not to stay. So a link that
   // wavers a little doesn't keep switching.

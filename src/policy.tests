@@ -5,6 +5,7 @@ const easy = Outlook {
   kbps: 100_000,
   bytes_in_flight: 0,
   left_ms: 10_000,
+  sure_ms: 10_000,
   capacity: 1 << 30,
   steady: 0,
 }
@@ -19,6 +20,12 @@ test "quality can rise at the safety mark, and not below it" {
   expect chosen(Outlook { ..easy, left_ms: 4000 }) == 2
   expect chosen(Outlook { ..easy, left_ms: 3999 }) == 0
   expect chosen(Outlook { ..easy, left_ms: 3999, steady: 1 }) == 1
+}
+
+test "a player that may be below the mark keeps its quality, but can't rise" {
+  expect chosen(Outlook { ..easy, sure_ms: 4000 }) == 2
+  expect chosen(Outlook { ..easy, sure_ms: 3999 }) == 0
+  expect chosen(Outlook { ..easy, sure_ms: 0, kbps: 1600, steady: 2 }) == 2
 }
 
 test "rising takes a third more speed than staying" {

@@ -146,8 +146,8 @@ pub fn Session.next(edit self) -> Delivery? {
   claim if result is none { @transfer == old @transfer }
   claim identical(@buffer, old @buffer)
 
-  // Quality never rises while the buffer is below its safety mark.
-  claim if @buffer.left_ms < @lesson.safety_ms {
+  // Quality never rises while the buffer is, or may be, below its safety mark.
+  claim if min(@buffer.left_ms, @buffer.end - @buffer.furthest - 1) < @lesson.safety_ms {
     @started_quality <= old @started_quality
       and if result is some(:start(segment) | :retreat(segment)) {
         segment.quality <= @completed_quality
@@ -198,6 +198,7 @@ fn Session.outlook(self) -> Outlook {
     kbps: @link.kbps(),
     bytes_in_flight: @link.bytes_in_flight,
     left_ms: @buffer.left_ms,
+    sure_ms: @buffer.sure_ms(),
     grace_ms: if @buffer.has_begun() { 0 } else { @grace_ms },
     capacity: @buffer.capacity,
     steady: min(@started_quality, @completed_quality),
@@ -228,7 +229,7 @@ pub fn Session.acknowledge(edit self, number: Size) fails Mistake {
   if @tally.segments > 0 and segment.quality != @completed_quality { @tally.switches += 1 }
   @tally.segments += 1
   @is_stalled = false
-  @buffer.add(segment)
+  @buffer.add(segment, @link.max_lag_ms())
   @completed_quality = segment.quality
   @transfer = none
 }
@@ -242,7 +243,7 @@ pub fn Session.report(edit self, left_ms: Size) fails Mistake {
   claim @carries_on_from(old self)
 
   held = @buffer.held_bytes()
-  if not @buffer.report(left_ms) { fail Mistake.bad_report }
+  if not @buffer.report(left_ms, @link.max_lag_ms()) { fail Mistake.bad_report }
   @tally.played_bytes += held - @buffer.held_bytes()
 
   // Waiting for the first segment after a seek isn't a stall, and nor is reaching the end.

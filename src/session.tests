@@ -62,6 +62,21 @@ test "time since the last report counts against the safety mark" {
   expect session.deliver(4000).quality == 0
 }
 
+test "exactly the safety mark isn't enough, since part of a millisecond may have passed" {
+  var session = Session(knots, roomy, 0)
+  expect List.filled_by(4, _ => session.deliver(1_000_000).quality) == [0, 0, 0, 2]
+}
+
+test "after a pause, a rise waits for a report that's known to be recent" {
+  var session = Session(knots, roomy, 0)
+  for _ in 0..3 { _ = session.deliver(4000) }
+  session.elapse(60_000)
+  session.report(6000)
+  expect session.deliver(4000).quality == 0
+  session.report(8000)
+  expect session.deliver(4000).quality == 2
+}
+
 // It has played a segment at the best quality, and has 6 s left.
 fn cruising() -> Session {
   var session = Session(knots, roomy, 0)

@@ -4,15 +4,17 @@ import ./session { Session }
 import /test/support/player { Player }
 
 const tick_ms = 20
-const report_every_ms = 500
 
 type Viewing {
   session: Session,
   player: Player,
-  lag_ms: Int,  // how long the player's lines take to arrive
+  lag_ms: Int,           // how long the player's lines take to arrive
+  down_lag_ms: Int = 0,  // how long the server's bytes take, once the link has carried them
   kbps: Int = 10_000,
+  report_every_ms: Int = 500,
   now_ms: Int = 0,
   downlink: List<u8>,
+  carried: Deque<(Int, List<u8>)> = Deque(),
   uplink: Deque<(Int, Text)> = Deque(),
 }
 
@@ -30,10 +32,11 @@ fn Viewing.run(edit self, ms: Int) {
     @session.elapse(tick_ms)
     @player.elapse(tick_ms)
 
-    arrived = min(@kbps * tick_ms / 8, @downlink.size)
-    @player.receive(@downlink[..arrived])
-    @downlink.remove_range(0, arrived)
-    if @now_ms % report_every_ms == 0 { @player.report() }
+    size = min(@kbps * tick_ms / 8, @downlink.size)
+    @carried.push_back((@now_ms + @down_lag_ms, copy @downlink[..size]))
+    @downlink.remove_range(0, size)
+    while @carried.first() is some((due_ms, _)) and due_ms <= @now_ms { @arrive() }
+    if @now_ms % @report_every_ms == 0 { @player.report() }
     @uplink.push_back((@now_ms + @lag_ms, @player.take_output()))
 
     while @uplink.first() is some((due_ms, _)) and due_ms <= @now_ms { @hear() }
@@ -42,6 +45,11 @@ fn Viewing.run(edit self, ms: Int) {
       put_delivery(edit @downlink, @session.lesson, delivery)
     }
   }
+}
+
+fn Viewing.arrive(edit self) {
+  (_, bytes) = @carried.pop_front() else return
+  @player.receive(bytes)
 }
 
 fn Viewing.hear(edit self) {
@@ -60,11 +68,11 @@ fn Viewing.hear(edit self) {
   }
 }
 
-// Judges a rise by the player's real buffer, which the server's picture can only trail by the lag.
+// Judges a rise by what the player really has left, at the moment that the server starts it.
 fn Viewing.check_rise(self, segment: Segment) {
   before = @player.history_kbps.last() else return
   if @player.pending_seeks == 0 and @session.lesson.kbps[segment.quality] > before {
-    expect @player.left_ms() + @lag_ms >= @player.safety_ms
+    expect @player.left_ms() >= @player.safety_ms
   }
 }
 
@@ -73,6 +81,7 @@ fn Viewing.settle(edit self) {
   @player.stop()
   @uplink.push_back((@now_ms, @player.take_output()))
   while not @uplink.is_empty() { @hear() }
+  while not @carried.is_empty() { @arrive() }
   @player.receive(@downlink)
   @player.check_account()
 }
@@ -140,11 +149,45 @@ test "an outage is one stall, and the account has its length" {
   viewing.settle()
 }
 
+fn close_rungs(safety_ms: lesson.SafetyMs) -> Lesson {
+  Lesson { name: "close", duration_ms: 60_000, segment_ms: 1000, safety_ms, kbps: [50, 100] }
+}
+
+test "a distant player's quality rises, but not before it really has the safety mark" {
+  var viewing = Viewing(close_rungs(each(2200, 2250, 2300, 2350, 2400, 2450)), 1_000_000, 150)
+  viewing.down_lag_ms = 150
+  viewing.kbps = 5000
+  viewing.report_every_ms = 200
+  viewing.run(10_000)
+  expect viewing.player.history_kbps.last() == 100
+  viewing.settle()
+}
+
+test "reports that are held up for longer than any round trip so far don't cause a rise" {
+  // The player fills up at the lowest quality, and only the last segment shows a fast link.
+  var viewing = Viewing(close_rungs(3000), 62_500, 0)
+  viewing.kbps = 100
+  viewing.player.is_paused = true
+  while viewing.player.history_kbps.size < 9 { viewing.run(tick_ms) }
+  viewing.kbps = 5000
+  viewing.run(5000)
+  expect viewing.player.history_kbps == List.filled(10, 50)
+
+  // Nothing is in flight, so the server can't tell that the player's lines now take 6 s.
+  viewing.player.is_paused = false
+  viewing.lag_ms = 6000
+  viewing.run(10_000)
+  viewing.lag_ms = 0
+  viewing.run(20_000)
+  expect viewing.player.history_kbps.last() == 100
+  viewing.settle()
+}
+
 type Speed = Int where 0 <= it <= 8
 type Ticks = Int where 1 <= it <= 150
 type Lag = Int where 0 <= it <= 20
 type Spare = Int where 0 <= it <= 40
-type Event = speed(Speed) | seek(u16) | pause | resume
+type Event = speed(Speed) | lags(up: Lag, down: Lag) | seek(u16) | pause | resume
 
 test "whatever the link and the viewer do, the rules hold and the lesson can be finished" (
   events: List<(Event, Ticks)>,
@@ -165,6 +208,10 @@ test "whatever the link and the viewer do, the rules hold and the lesson can be 
     if viewing.player.has_everything() and viewing.player.left_ms() == 0 { break }
     match event {
       :speed(level) => viewing.kbps = level * level * level * 4
+      :lags(up, down) => {
+        viewing.lag_ms = up * tick_ms
+        viewing.down_lag_ms = down * tick_ms
+      }
       :seek(position) => viewing.player.seek(position % lesson.duration_ms)
       :pause => viewing.player.is_paused = true
       :resume => viewing.player.is_paused = false

@@ -99,14 +99,16 @@ fn play_until(socket: net.Conn, edit player: Player, is_done: fn(Player) -> Bool
     if player.ending is some(reason) { panic("the session ended early, with {reason}") }
     socket.add(player.take_output())
     var bytes = List<u8>()
-    match tasks.limit_waits(50ms, () => Net.read(socket, edit bytes, 1 << 16)) {
+    outcome = tasks.limit_waits(50ms, () => Net.read(socket, edit bytes, 1 << 16))
+
+    // The wait comes first, or the player would play these bytes before they had arrived.
+    now_ms = (Clock.monotonic() - started).ms()
+    player.elapse(now_ms - played_ms)
+    played_ms = now_ms
+    match outcome {
       :ok(_) => player.receive(bytes)
       :timed_out => if not player.has_everything() { player.report() }
       else => panic("the connection broke")
     }
-
-    now_ms = (Clock.monotonic() - started).ms()
-    player.elapse(now_ms - played_ms)
-    played_ms = now_ms
   }
 }

@@ -16,12 +16,14 @@ pub type Player {
   has_stopped: Bool = false,
   origin: Int = 0,
   playhead: Int = 0,
-  reported_playhead: Int = 0,
   end: Int = 0,
   held: List<Segment> = [],
   partial: Segment? = none,
   is_stalled: Bool = false,
-  could_be_safe: Bool = false,  // by what it had reported when it last completed a segment
+
+  // Whether it had the safety mark when it last completed a segment. The server starts the next one
+  // later than that, and the player can't tell how much later.
+  could_be_safe: Bool = false,
 
   pub readonly history_kbps: List<Int> = [],  // of each completed segment
   pieces: Int = 0,
@@ -46,10 +48,7 @@ pub fn Player.left_ms(self) -> Int { @end - @playhead }
 
 pub fn Player.has_everything(self) -> Bool { @duration_ms > 0 and @end == @duration_ms }
 
-pub fn Player.report(edit self) {
-  @outbox.add("buffer {@left_ms()}\n")
-  @reported_playhead = @playhead
-}
+pub fn Player.report(edit self) { @outbox.add("buffer {@left_ms()}\n") }
 
 pub fn Player.elapse(edit self, ms: Int) {
   if @is_stalled { @stalled_ms += ms }
@@ -76,7 +75,6 @@ pub fn Player.seek(edit self, position: Int) {
   @pending_seeks += 1
   @origin = position
   @playhead = position
-  @reported_playhead = position
   @end = position
   @held.clear()
   @partial = none
@@ -185,7 +183,7 @@ fn Player.receive_piece(edit self, number: Int, payload: [u8]) {
   @history_kbps.push(segment.kbps)
   @end = segment.end
   @is_stalled = false
-  @could_be_safe = @end - @reported_playhead >= @safety_ms
+  @could_be_safe = @left_ms() >= @safety_ms
 }
 
 // Checks the server's account against its own, apart from the length of the stalls. That depends on
