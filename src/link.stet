@@ -13,12 +13,13 @@ const window_slack_ms = 50
 
 pub type PieceSize = Int where 1 <= it <= max_piece_size
 
-data Flight { size: PieceSize, sent_ms: Size }
+pub data Flight { size: PieceSize, sent_ms: Size }
 
 pub type Link {
   useful_kbps: Size,
-  now_ms: Size = 0,
-  sent_count: Size = 0,
+  pub readonly now_ms: Size = 0,
+  pub readonly sent_count: Size = 0,
+  pub readonly history: ProofOnly<List<Flight>> = proof_only([]),  // every piece, from number 1
   in_flight: Deque<Flight> = Deque(),
   pub readonly bytes_in_flight: Size = 0,
   acknowledged_sent_ms: Size = 0,  // when the last piece that's been acknowledged was sent
@@ -30,20 +31,49 @@ pub type Link {
   is_timing_trip: Bool = false,
   trips_ms: (Size, Size) = (0, 0),
 }
+  claim @history.size == @sent_count and @in_flight.size <= @sent_count
+  claim every flight in @history { flight.sent_ms <= @now_ms }
+
+  // The pieces in flight are the ones that were sent and haven't been acknowledged.
+  claim every i in 0..@in_flight.size { @in_flight[i] == @history[@acknowledged() + i] }
+  claim @bytes_in_flight == @unacknowledged_bytes()
+  claim @acknowledged_sent_ms == @sent_ms_of(@acknowledged())
+
+// The highest number that the player has acknowledged.
+pub spec fn Link.acknowledged(self) -> Int { @sent_count - @in_flight.size }
+
+pub spec fn Link.unacknowledged_bytes(self) -> Int {
+  @history[@acknowledged()..].sum(flight => flight.size)
+}
+
+// When the piece with this number was sent. For 0, it's the start of the session.
+pub spec fn Link.sent_ms_of(self, number: Int) -> Int { @history.get(number - 1)?.sent_ms else 0 }
 
 // The window is never sized for more than `useful_kbps`. Otherwise a very fast link would have a
 // whole segment in flight, and nothing left to abandon if it collapsed.
-pub fn Link.new(useful_kbps: Size) -> Link { Link { useful_kbps } }
+pub fn Link.new(useful_kbps: Size) -> Link {
+  claim result.sent_count == 0 and result.now_ms == 0
+
+  Link { useful_kbps }
+}
 
 pub fn Link.kbps(self) -> Size { @meter.kbps() }
 
-pub fn Link.is_idle(self) -> Bool { @in_flight.is_empty() }
+pub fn Link.is_idle(self) -> Bool {
+  claim result == (@acknowledged() == @sent_count)
+
+  @in_flight.is_empty()
+}
 
 pub fn Link.pieces_in_flight(self) -> Size { @in_flight.size }
 
 // The longest ago that the player can have said what the server is hearing now. It said it after it
 // had the pieces that it has acknowledged, so this holds however slow the link has become.
-pub fn Link.max_lag_ms(self) -> Size { @now_ms - @acknowledged_sent_ms }
+pub fn Link.max_lag_ms(self) -> Size {
+  claim result == @now_ms - @sent_ms_of(@acknowledged())
+
+  @now_ms - @acknowledged_sent_ms
+}
 
 pub fn Link.can_send(self) -> Bool {
   window_ms = 2 * min(@trips_ms.0, @trips_ms.1) + window_slack_ms
@@ -53,23 +83,54 @@ pub fn Link.can_send(self) -> Bool {
 
 // Returns the piece's number. They count from 1.
 pub fn Link.send(edit self, size: PieceSize) -> Size {
+  claim result == old @sent_count + 1 == @sent_count
+  claim @history == old @history + [Flight { size, sent_ms: @now_ms }]
+  claim @acknowledged() == (old self).acknowledged() and @now_ms == old @now_ms
+
   if @is_idle() { @is_timing_trip = true }
-  @in_flight.push_back(Flight { size, sent_ms: @now_ms })
+  flight = Flight { size, sent_ms: @now_ms }
+  @in_flight.push_back(flight)
+  @history = proof_only(@history + [flight])
   @bytes_in_flight += size
   @sent_count += 1
   @sent_count
 }
 
 pub fn Link.elapse(edit self, ms: Size) {
-  @now_ms += ms
+  claim @now_ms == old @now_ms + ms
+  claim @history == old @history and @acknowledged() == (old self).acknowledged()
+
   if not @is_idle() { @waited_ms += ms }
+  @now_ms += ms
 }
 
 // Acknowledges every piece up to this one. Returns false if it was never sent.
 pub fn Link.acknowledge(edit self, number: Size) -> Bool {
+  claim result == (number <= @sent_count)
+  claim if result {
+    @acknowledged() == max((old self).acknowledged(), number)
+  } else {
+    identical(self, old self)
+  }
+
+  claim @history == old @history and @now_ms == old @now_ms
+
   if number > @sent_count { return false }
   var bytes = 0
   while @in_flight.size > @sent_count - number and @in_flight.pop_front() is some(flight) {
+    invariant (old self).acknowledged()
+      <= @sent_count - @in_flight.size
+      <= max((old self).acknowledged(), number)
+    invariant every i in 0..@in_flight.size {
+      @in_flight[i] == @history[@sent_count - @in_flight.size + i]
+    }
+
+    invariant @bytes_in_flight - bytes
+      == @history[@sent_count - @in_flight.size..].sum(each => each.size)
+    invariant @acknowledged_sent_ms
+      == (@history.get(@sent_count - @in_flight.size - 1)?.sent_ms else 0)
+    invariant bytes >= 0
+
     bytes += flight.size
     @acknowledged_sent_ms = flight.sent_ms
   }

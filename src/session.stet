@@ -4,7 +4,7 @@
 import ./account { Account }
 import ./buffer { Buffer, Capacity }
 import ./lesson { Lesson, Quality, Segment }
-import ./link { Link, PieceSize, max_piece_size }
+import ./link { Flight, Link, PieceSize, max_piece_size }
 import ./policy { Outlook }
 
 // A seek empties the buffer, so nothing could be in time. Its first segment gets this long instead.
@@ -28,6 +28,7 @@ pub type Session {
   buffer: Buffer,
   pub readonly link: Link,
   transfer: Transfer? = none,
+  last_piece: ProofOnly<Piece?> = proof_only(none),  // the latest that `next` has returned
   grace_ms: Size = 0,
   is_stalled: Bool = false,
   tally: Account = Account {},  // leaves out the fate of what's in the buffer or on its way
@@ -50,6 +51,19 @@ pub type Session {
       and @started_quality == transfer.segment.quality
   }
 
+  // Once some of it has been sent, the link's latest piece is the latest of this segment.
+  claim if @transfer is some(transfer) and transfer.sent > 0 {
+    @last_piece is some(piece)
+      and piece.number == @link.sent_count
+      and piece.segment == transfer.segment
+      and piece.offset + piece.size == transfer.sent
+  }
+
+  // A segment isn't left on its way once its last piece has been acknowledged.
+  claim if @transfer is some(transfer) and transfer.sent == transfer.segment.size {
+    @link.acknowledged() < @link.sent_count
+  }
+
   // No byte is lost from the account, or counted twice.
   claim @tally.sent_bytes
     == @tally.played_bytes
@@ -66,6 +80,9 @@ spec fn Session.carries_on_from(self, before: Session) -> Bool {
   @buffer.origin == before.buffer.origin
     and @buffer.completed == before.buffer.completed
     and @transfer == before.transfer
+    and @last_piece == before.last_piece
+    and @link.history == before.link.history
+    and @link.acknowledged() == before.link.acknowledged()
     and @started_quality == before.started_quality
     and @completed_quality == before.completed_quality
 }
@@ -143,6 +160,16 @@ pub fn Session.next(edit self) -> Delivery? {
       and now.sent == piece.offset + piece.size
   }
 
+  // Pieces are numbered in turn, and nothing else goes on the link.
+  claim if result is some(:piece(piece)) {
+    piece.number == old @link.sent_count + 1
+      and @last_piece == piece
+      and @link.history == old @link.history + [Flight { size: piece.size, sent_ms: @link.now_ms }]
+  } else {
+    identical(@link, old @link) and @last_piece == old @last_piece
+  }
+
+  claim @link.acknowledged() == (old @link).acknowledged() and @link.now_ms == old @link.now_ms
   claim if result is none { @transfer == old @transfer }
   claim identical(@buffer, old @buffer)
 
@@ -161,7 +188,7 @@ pub fn Session.next(edit self) -> Delivery? {
 
   // The player can hold it, even if it has played nothing since its last report.
   claim if result is some(:piece(piece)) {
-    @buffer.held_bytes() + piece.offset + piece.size <= @buffer.capacity
+    @buffer.segments.sum(held => held.size) + piece.offset + piece.size <= @buffer.capacity
   }
 
   if not @link.can_send() { return none }
@@ -178,7 +205,9 @@ pub fn Session.next(edit self) -> Delivery? {
   size = min(segment.size - sent, max_piece_size)
   @transfer = Transfer { segment, sent: sent + size }
   @tally.sent_bytes += size
-  :piece(Piece { number: @link.send(size), segment, offset: sent, size })
+  piece = Piece { number: @link.send(size), segment, offset: sent, size }
+  @last_piece = proof_only(piece)
+  :piece(piece)
 }
 
 fn Session.start_segment(edit self) -> Delivery? {
@@ -207,12 +236,21 @@ fn Session.outlook(self) -> Outlook {
 
 // The player has every piece up to this one.
 pub fn Session.acknowledge(edit self, number: Size) fails Mistake {
-  // A segment is completed just when all of it has been sent and acknowledged.
-  claim if succeeds
-      and old @transfer is some(was)
+  claim fails == (number > old @link.sent_count)
+  claim if succeeds {
+    @link.acknowledged() == max((old @link).acknowledged(), number)
+  }
+
+  claim @link.history == old @link.history and @link.now_ms == old @link.now_ms
+
+  // A segment is completed just when the player names the piece that holds its last byte.
+  claim if old @transfer is some(was)
       and was.sent == was.segment.size
-      and @link.is_idle() {
+      and @last_piece is some(piece)
+      and number == piece.number {
     @buffer.completed == old @buffer.completed + [was.segment]
+      and piece.segment == was.segment
+      and piece.offset + piece.size == was.segment.size
       and @completed_quality == was.segment.quality
       and @transfer is none
       and @started_quality == old @started_quality
@@ -262,6 +300,7 @@ pub fn Session.seek(edit self, position: Size) fails Mistake {
   }
 
   claim @started_quality == old @started_quality and @completed_quality == old @completed_quality
+  claim identical(@link, old @link)
 
   if position >= @lesson.duration_ms { fail Mistake.bad_position }
   @tally = @account()
