@@ -7,6 +7,8 @@ import ./lesson { Lesson, Quality, Segment }
 import ./link { Flight, Link, PieceSize, max_piece_size }
 import ./policy { Outlook }
 
+part viewer
+
 // A seek empties the buffer, so nothing could be in time. Its first segment gets this long instead.
 const seek_grace_ms = 1000
 
