@@ -80,3 +80,51 @@ test "tiny pieces are limited by their count" {
   while link.can_send() { _ = link.send(1) }
   expect link.bytes_in_flight == 1024
 }
+
+type Wait = Int where 0 <= it <= 400
+type Step = send(PieceSize) | wait(Wait) | acknowledge(u8)
+
+// One acknowledgment: the bytes that it added, and how long pieces had been in flight before it.
+data Arrival { bytes: Int, ms: Int }
+
+// Whether this is the speed of the latest arrivals, going back a second and not much further.
+fn is_recent_speed(kbps: Int, arrivals: [Arrival]) -> Bool {
+  for first in 0..arrivals.size {
+    ms = arrivals[first..].sum(each => each.ms)
+    if (first == 0 or ms >= 1000)
+        and ms - arrivals[first].ms < 1050
+        and kbps == 8 * arrivals[first..].sum(each => each.bytes) / max(ms, 1) {
+      return true
+    }
+  }
+
+  arrivals.is_empty() and kbps == 0
+}
+
+test "the speed agrees with a plain list of what was acknowledged" (steps: List<Step>) {
+  var link = Link(any_speed), sizes = List<Int>(), arrivals = List<Arrival>()
+  var acknowledged = 0, busy_ms = 0
+  for step in steps + steps + steps + steps {  // Repeated, so that the window has to move.
+    match step {
+      :send(size) => {
+        sizes.push(size)
+        expect link.send(size) == sizes.size
+      }
+      :wait(ms) => {
+        link.elapse(ms)
+        if acknowledged < sizes.size { busy_ms += ms }
+      }
+      :acknowledge(count) => {
+        number = min(acknowledged + count, sizes.size)
+        expect link.acknowledge(number)
+        if number > acknowledged {
+          arrivals.push(Arrival { bytes: sizes[acknowledged..number].sum(), ms: busy_ms })
+          acknowledged = number
+          busy_ms = 0
+        }
+      }
+    }
+
+    expect is_recent_speed(link.kbps(), arrivals)
+  }
+}

@@ -32,6 +32,7 @@ pub type Session {
   transfer: Transfer? = none,
   last_piece: ProofOnly<Piece?> = proof_only(none),  // the latest that `next` has returned
   grace_ms: Size = 0,
+  seeked_ms: ProofOnly<Size?> = proof_only(none),  // when the latest seek was heard
   is_stalled: Bool = false,
   tally: Account = Account {},  // leaves out the fate of what's in the buffer or on its way
 
@@ -66,6 +67,8 @@ pub type Session {
     @link.acknowledged() < @link.sent_count
   }
 
+  claim @grace_ms == @rest_of_second_after_seek()
+
   // No byte is lost from the account, or counted twice.
   claim @tally.sent_bytes
     == @tally.played_bytes
@@ -82,6 +85,7 @@ spec fn Session.carries_on_from(self, before: Session) -> Bool {
   @buffer.origin == before.buffer.origin
     and @buffer.completed == before.buffer.completed
     and @transfer == before.transfer
+    and @seeked_ms == before.seeked_ms
     and @last_piece == before.last_piece
     and @link.history == before.link.history
     and @link.acknowledged() == before.link.acknowledged()
@@ -89,9 +93,37 @@ spec fn Session.carries_on_from(self, before: Session) -> Bool {
     and @completed_quality == before.completed_quality
 }
 
+// Whether these bytes, sent now at the measured speed behind every piece that hasn't been
+// acknowledged, arrive before the player needs them. It doesn't use `outlook`, so that a slip there
+// breaks a proof.
+spec fn Session.is_in_time(self, bytes: Int) -> Bool {
+  needed_in_ms = if @buffer.completed.size > 0 {
+    @buffer.left_ms
+  } else {
+    @rest_of_second_after_seek()
+  }
+
+  8 * (@link.unacknowledged_bytes() + bytes) <= @link.kbps() * needed_in_ms
+}
+
+spec fn Session.rest_of_second_after_seek(self) -> Int {
+  if @seeked_ms is some(seeked_ms) { max(seeked_ms + 1000 - @link.now_ms, 0) } else { 0 }
+}
+
+// Whether the rest of this segment would be late, though all of it at a lower quality wouldn't.
+spec fn Session.should_retreat(self, transfer: Transfer) -> Bool {
+  not @is_in_time(transfer.segment.size - transfer.sent)
+    and any quality in 0..transfer.segment.quality {
+      @is_in_time(@lesson.size_at(transfer.segment, quality))
+    }
+}
+
 pub fn Session.new(lesson: Lesson, capacity: Capacity, position: Size) -> Session fails Mistake {
   claim if succeeds {
-    result.buffer.capacity == capacity and result.buffer.origin == position
+    result.buffer.capacity == capacity
+      and result.buffer.origin == position
+      and result.buffer.completed.size == 0
+      and result.seeked_ms is none
   }
 
   if position >= lesson.duration_ms { fail Mistake.bad_position }
@@ -122,6 +154,7 @@ pub fn Session.account(self) -> Account {
 pub fn Session.elapse(edit self, ms: Size) {
   // Time runs the buffer down, but frees no room, since the player may be paused.
   claim @buffer.left_ms == max(old @buffer.left_ms - ms, 0)
+  claim @link.now_ms == old @link.now_ms + ms
   claim @buffer.playhead == old @buffer.playhead and @carries_on_from(old self)
 
   @buffer.elapse(ms)
@@ -146,12 +179,21 @@ pub fn Session.next(edit self) -> Delivery? {
       and @transfer == Transfer { segment }
   }
 
-  // No more of a late segment is sent if a lower quality would still be in time.
-  claim if result is some(:piece(Piece { segment, offset, .. })) {
-    every quality in 0..segment.quality {
-      policy.is_in_time(segment.size - offset, (old self).outlook())
-        or not policy.is_in_time(@lesson.size_at(segment, quality), (old self).outlook())
-    }
+  // If a segment would be late and a lower quality wouldn't, the very next thing that's sent is a
+  // retreat that's in time.
+  claim if old @transfer is some(was)
+      and (old self).should_retreat(was)
+      and result is some(delivery) {
+    delivery is :retreat(smaller) and (old self).is_in_time(smaller.size)
+  }
+
+  // A segment that's in time isn't abandoned, and only the lowest quality is ever started late.
+  claim if result is some(:retreat(_)) and old @transfer is some(was) {
+    not (old self).is_in_time(was.segment.size - was.sent)
+  }
+
+  claim if result is some(:start(segment) | :retreat(segment)) {
+    segment.quality == 0 or (old self).is_in_time(segment.size)
   }
 
   // A piece carries on from the one before, in the same segment and at the same quality.
@@ -173,7 +215,7 @@ pub fn Session.next(edit self) -> Delivery? {
 
   claim @link.acknowledged() == (old @link).acknowledged() and @link.now_ms == old @link.now_ms
   claim if result is none { @transfer == old @transfer }
-  claim identical(@buffer, old @buffer)
+  claim identical(@buffer, old @buffer) and @seeked_ms == old @seeked_ms
 
   // Quality never rises while the buffer is, or may be, below its safety mark.
   claim if min(@buffer.left_ms, @buffer.end - @buffer.furthest - 1) < @lesson.safety_ms {
@@ -256,6 +298,7 @@ pub fn Session.acknowledge(edit self, number: Size) fails Mistake {
       and @completed_quality == was.segment.quality
       and @transfer is none
       and @started_quality == old @started_quality
+      and @seeked_ms == old @seeked_ms
       and @buffer.playhead == old @buffer.playhead
       and @buffer.left_ms == old @buffer.left_ms + was.segment.end - old @buffer.end
   } else {
@@ -280,7 +323,7 @@ pub fn Session.report(edit self, left_ms: Size) fails Mistake {
     @buffer.left_ms == left_ms and @buffer.playhead == @buffer.end - left_ms
   }
 
-  claim @carries_on_from(old self)
+  claim @carries_on_from(old self) and identical(@link, old @link)
 
   held = @buffer.held_bytes()
   if not @buffer.report(left_ms, @link.max_lag_ms()) { fail Mistake.bad_report }
@@ -298,7 +341,9 @@ pub fn Session.report(edit self, left_ms: Size) fails Mistake {
 pub fn Session.seek(edit self, position: Size) fails Mistake {
   claim fails == (position >= @lesson.duration_ms)
   claim if succeeds {
-    identical(@buffer, Buffer(old @buffer.capacity, position)) and @transfer is none
+    identical(@buffer, Buffer(old @buffer.capacity, position))
+      and @transfer is none
+      and @seeked_ms == @link.now_ms
   }
 
   claim @started_quality == old @started_quality and @completed_quality == old @completed_quality
@@ -311,4 +356,5 @@ pub fn Session.seek(edit self, position: Size) fails Mistake {
   @buffer = Buffer(@buffer.capacity, position)
   @transfer = none
   @grace_ms = seek_grace_ms
+  @seeked_ms = proof_only(@link.now_ms)
 }
