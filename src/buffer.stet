@@ -34,6 +34,8 @@ pub type Buffer {
   claim (@completed.size > 0) == (@end > @origin)
   claim every i in 1..@completed.size { @completed[i].start == @completed[i - 1].end }
 
+  claim every segment in @completed { segment.end <= @end }
+
   // A segment takes up room until it's been played to its end, and they all fit.
   claim @segments == @completed.filter(segment => segment.end > @playhead)
   claim @segments.sum(segment => segment.size) <= @capacity

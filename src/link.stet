@@ -76,6 +76,9 @@ pub fn Link.max_lag_ms(self) -> Size {
 }
 
 pub fn Link.can_send(self) -> Bool {
+  // The window always has room for 16 KiB, or 1,024 pieces if that's less.
+  claim if @unacknowledged_bytes() < 16 << 10 and @sent_count - @acknowledged() < 1024 { result }
+
   window_ms = 2 * min(@trips_ms.0, @trips_ms.1) + window_slack_ms
   window = (min(@kbps(), @useful_kbps) * window_ms / 8).clamp(min_window, max_window)
   @bytes_in_flight < window and @in_flight.size < max_pieces

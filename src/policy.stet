@@ -18,6 +18,11 @@ pub fn choose(lesson: Lesson, position: Position, outlook: Outlook) -> Segment {
   require position < lesson.duration_ms
   claim lesson.has_segment(result) and result.start <= position < result.end
   claim if is_below_mark(lesson, outlook) { result.quality <= outlook.steady }
+  claim result.quality == 0
+    or (is_in_time(result.size, outlook) and result.size <= outlook.capacity)
+  claim every quality in result.quality + 1..lesson.kbps.size {
+    not is_within_reach(lesson, result, quality, outlook)
+  }
 
   best_below(lesson.kbps.size, lesson, position, outlook)
 }
@@ -63,14 +68,34 @@ pub spec fn is_in_time(bytes: Int, outlook: Outlook) -> Bool {
   8 * (outlook.bytes_in_flight + bytes) <= outlook.kbps * (outlook.left_ms + outlook.grace_ms)
 }
 
+// Whether the buffer is safe, and the link and the player could take this part of the lesson at
+// this quality with speed to spare.
+spec fn is_within_reach(lesson: Lesson, segment: Segment, quality: Int, outlook: Outlook) -> Bool {
+  bitrate = lesson.kbps.get(quality) else 0
+  spare_kbps = outlook.kbps * 3 / 4
+  not is_below_mark(lesson, outlook)
+    and bitrate <= spare_kbps
+    and 8 * (outlook.bytes_in_flight + lesson.size_at(segment, quality))
+      <= spare_kbps * outlook.left_ms
+    and bitrate * (lesson.safety_ms + 2 * lesson.segment_ms) <= 8 * outlook.capacity
+}
+
 fn best_below(limit: Int, lesson: Lesson, position: Position, outlook: Outlook) -> Segment {
   require 1 <= limit <= lesson.kbps.size and position < lesson.duration_ms
   claim lesson.has_segment(result) and result.start <= position < result.end
   claim result.quality < limit
   claim if is_below_mark(lesson, outlook) { result.quality <= outlook.steady }
-  claim result.quality == 0 or is_in_time(result.size, outlook)
+  claim result.quality == 0
+    or (is_in_time(result.size, outlook) and result.size <= outlook.capacity)
+  claim every quality in result.quality + 1..limit {
+    not is_within_reach(lesson, result, quality, outlook)
+  }
 
   for quality in reverse 1..limit {
+    invariant every better in quality..limit {
+      not is_within_reach(lesson, lesson.segment_at(position, 0), better, outlook)
+    }
+
     segment = lesson.segment_at(position, quality)
     if is_suitable(lesson, segment, outlook) { return segment }
   }

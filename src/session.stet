@@ -46,6 +46,9 @@ pub type Session {
     @buffer.end % @lesson.segment_ms == 0
   }
 
+  // An empty buffer has room for any segment at the lowest quality.
+  claim (@lesson.kbps[0] * min(@lesson.segment_ms, @lesson.duration_ms) + 7) / 8 <= @buffer.capacity
+
   // The segment on its way is the lesson's next one, and the player has room for all of it.
   claim if @transfer is some(transfer) {
     @lesson.has_segment(transfer.segment)
@@ -118,7 +121,30 @@ spec fn Session.should_retreat(self, transfer: Transfer) -> Bool {
     }
 }
 
+// The size of the segment that comes after the completed ones, at this quality.
+spec fn Session.next_size(self, quality: Int) -> Int {
+  start = @buffer.end - @buffer.end % @lesson.segment_ms
+  ((@lesson.kbps.get(quality) else 0) * min(@lesson.segment_ms, @lesson.duration_ms - start) + 7)
+    / 8
+}
+
+spec fn Session.has_room_at(self, quality: Int) -> Bool {
+  @buffer.segments.size < 1024
+    and @buffer.segments.sum(held => held.size) + @next_size(quality) <= @buffer.capacity
+}
+
+// Whether the next segment has to wait for room. If the lowest quality would fit, it only waits for
+// a better one that would still be in time.
+spec fn Session.is_waiting_for_room(self) -> Bool {
+  @buffer.segments.size > 0 and any quality in 0..@lesson.kbps.size {
+    not @has_room_at(quality) and (quality == 0 or @is_in_time(@next_size(quality)))
+  }
+}
+
 pub fn Session.new(lesson: Lesson, capacity: Capacity, position: Size) -> Session fails Mistake {
+  claim fails
+    == (position >= lesson.duration_ms
+      or 8 * capacity < lesson.kbps[0] * min(lesson.segment_ms, lesson.duration_ms))
   claim if succeeds {
     result.buffer.capacity == capacity
       and result.buffer.origin == position
@@ -214,7 +240,22 @@ pub fn Session.next(edit self) -> Delivery? {
   }
 
   claim @link.acknowledged() == (old @link).acknowledged() and @link.now_ms == old @link.now_ms
-  claim if result is none { @transfer == old @transfer }
+
+  // While the window is open, it only holds back if all has been sent or there's no room.
+  claim if result is none and @link.can_send() {
+    match @transfer {
+      some(transfer) => transfer.sent == transfer.segment.size
+      none => @buffer.end == @lesson.duration_ms or @is_waiting_for_room()
+    }
+  }
+
+  // A player is never left with nothing to acknowledge and nothing to play, before the lesson's
+  // end.
+  claim if result is none {
+    @link.acknowledged() < @link.sent_count or @buffer.playhead < @buffer.end or @is_finished()
+  }
+
+  claim if result is none { identical(self, old self) }
   claim identical(@buffer, old @buffer) and @seeked_ms == old @seeked_ms
 
   // Quality never rises while the buffer is, or may be, below its safety mark.
@@ -223,6 +264,20 @@ pub fn Session.next(edit self) -> Delivery? {
       and if result is some(:start(segment) | :retreat(segment)) {
         segment.quality <= @completed_quality
       }
+  }
+
+  // Above the mark, a segment is at least as good as any quality that's comfortably within reach.
+  claim if result is some(:start(segment))
+      and @buffer.end - @buffer.furthest - 1 >= @lesson.safety_ms {
+    every quality, bitrate in @lesson.kbps {
+      spare_kbps = @link.kbps() * 3 / 4
+      if bitrate <= spare_kbps
+          and 8 * (@link.unacknowledged_bytes() + @lesson.size_at(segment, quality))
+            <= spare_kbps * @buffer.left_ms
+          and bitrate * (@lesson.safety_ms + 2 * @lesson.segment_ms) <= 8 * @buffer.capacity {
+        segment.quality >= quality
+      }
+    }
   }
 
   claim @completed_quality == old @completed_quality
@@ -259,6 +314,12 @@ fn Session.start_segment(edit self) -> Delivery? {
 
   if @buffer.end == @lesson.duration_ms { return none }
   segment = policy.choose(@lesson, @buffer.end, @outlook())
+  prove segment.start == @buffer.end - @buffer.end % @lesson.segment_ms
+  prove segment.size == @next_size(segment.quality)
+  prove @lesson.kbps[0] * (segment.end - segment.start)
+    <= @lesson.kbps[0] * min(@lesson.segment_ms, @lesson.duration_ms)
+  prove segment.size <= @buffer.capacity
+  prove if @buffer.playhead == @buffer.end { @buffer.segments.size == 0 }
   if not @buffer.has_room_for(segment) { return none }
 
   @transfer = Transfer { segment }
@@ -323,6 +384,7 @@ pub fn Session.report(edit self, left_ms: Size) fails Mistake {
     @buffer.left_ms == left_ms and @buffer.playhead == @buffer.end - left_ms
   }
 
+  claim fails == (left_ms > old @buffer.end - old @buffer.playhead)
   claim @carries_on_from(old self) and identical(@link, old @link)
 
   held = @buffer.held_bytes()
