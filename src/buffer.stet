@@ -50,8 +50,23 @@ pub fn Buffer.held_bytes(self) -> Int { @segments.sum(segment => segment.size) }
 // it may be one behind.
 pub fn Buffer.sure_ms(self) -> Size { max(@end - @furthest - 1, 0) }
 
+// The bytes of the segments that have been played at all since `origin`.
+pub spec fn Buffer.played_bytes(self) -> Int { bytes_begun(@completed, @origin, @playhead) }
+
+// The bytes of the segments that no longer take up room.
+pub spec fn Buffer.freed_bytes(self) -> Int {
+  @completed.sum(segment => segment.size) - @segments.sum(segment => segment.size)
+}
+
+spec fn bytes_begun(segments: [Segment], origin: Int, playhead: Int) -> Int {
+  segments.sum(segment => if playhead > max(segment.start, origin) { segment.size } else { 0 })
+}
+
 // The size of the segment that's been played in part, or 0 if there's none.
 pub fn Buffer.playing_bytes(self) -> Int {
+  claim result == @played_bytes() - @freed_bytes()
+
+  proof only_the_first_held_is_begun(@completed, @origin, @playhead)
   if @segments.first() is some(first) and @playhead > max(first.start, @origin) {
     first.size
   } else {
@@ -99,7 +114,8 @@ pub fn Buffer.report(edit self, left_ms: Size, lag_ms: Size) -> Bool {
     identical(self, old self)
   }
 
-  claim @held_bytes() <= (old self).held_bytes() and @segments.size <= old @segments.size
+  claim @segments.sum(segment => segment.size) <= (old @segments).sum(segment => segment.size)
+  claim @segments.size <= old @segments.size
 
   if left_ms > @end - @playhead { return false }
   playhead = @end - left_ms
@@ -125,5 +141,23 @@ proof fn played_stays_played(segments: [Segment], earlier: Int, later: Int) {
 
   if segments.size > 0 {
     played_stays_played(segments[..segments.size - 1], earlier, later)
+  }
+}
+
+proof fn only_the_first_held_is_begun(segments: [Segment], origin: Int, playhead: Int) {
+  require every i in 1..segments.size { segments[i].start == segments[i - 1].end }
+  require if segments.size > 0 { origin < segments[0].end }
+
+  spec held = segments.filter(each => each.end > playhead)
+  claim bytes_begun(segments, origin, playhead)
+    == segments.sum(each => each.size)
+      - held.sum(each => each.size)
+      + if held.size > 0 and playhead > max(held[0].start, origin) { held[0].size } else { 0 }
+  claim if segments.last() is some(last) {
+    origin < last.end and (held.size > 0) == (last.end > playhead)
+  }
+
+  if segments.size > 0 {
+    only_the_first_held_is_begun(segments[..segments.size - 1], origin, playhead)
   }
 }

@@ -28,6 +28,7 @@ data Transfer { segment: Segment, sent: Size = 0 } where sent <= segment.size
 pub type Session {
   pub readonly lesson: Lesson,
   buffer: Buffer,
+  past: ProofOnly<List<Buffer>> = proof_only([]),  // the buffer as each seek found it
   pub readonly link: Link,
   transfer: Transfer? = none,
   last_piece: ProofOnly<Piece?> = proof_only(none),  // the latest that `next` has returned
@@ -79,15 +80,64 @@ pub type Session {
       + @buffer.segments.sum(segment => segment.size)
       + (@transfer?.sent else 0)
 
+  // The tally agrees with what has happened.
+  claim @tally.sent_bytes == @link.history.sum(flight => flight.size)
+  claim @tally.played_bytes == @past.sum(buffer => buffer.played_bytes()) + @buffer.freed_bytes()
+  claim @tally.seeks == @past.size
+  claim @tally.segments == @all_completed().size
+  claim @tally.switches == switches_in(@all_completed())
+  claim @completed_quality == (@all_completed().last()?.quality else 0)
+  claim @is_stalled == @is_dry()
+
+  // A stall is counted each time that the player runs dry, and lasts for as long as it's dry.
+  claim every method {
+    has_run_dry = @is_dry() and not (old self).is_dry()
+    dry_ms = if (old self).is_dry() { @link.now_ms - old @link.now_ms } else { 0 }
+    @tally.stalls == old @tally.stalls + (if has_run_dry { 1 } else { 0 })
+      and @tally.stalled_ms == old @tally.stalled_ms + dry_ms
+  }
+
+  // There are never more stalls than segments, and they never last longer than the session.
+  claim @tally.stalls
+    <= @tally.segments - if @buffer.has_begun() and not @is_stalled { 1 } else { 0 }
+  claim @tally.stalled_ms <= @link.now_ms
+
+  // A retreat is counted each time that the segment on its way is replaced by another.
+  claim every method {
+    is_replaced =
+      old @transfer is some(was) and @transfer is some(now) and now.segment != was.segment
+    @tally.retreats == old @tally.retreats + if is_replaced { 1 } else { 0 }
+  }
+
   claim every method {
     @buffer.capacity == old @buffer.capacity and @lesson == old @lesson
   }
+
+// Every segment that has been completed, in order, across seeks.
+spec fn Session.all_completed(self) -> [Segment] {
+  @past.flat_map(buffer => buffer.completed) + @buffer.completed
+}
+
+// How many of these segments differ in quality from the one before.
+spec fn switches_in(segments: [Segment]) -> Int {
+  if segments.size < 2 { return 0 }
+  last = segments.size - 1
+  switches_in(segments[..last])
+    + if segments[last].quality != segments[last - 1].quality { 1 } else { 0 }
+}
+
+// Whether the player has said that it has played all that it got since its last seek, and the
+// lesson isn't over.
+spec fn Session.is_dry(self) -> Bool {
+  @buffer.completed.size > 0 and @buffer.playhead == @buffer.end < @lesson.duration_ms
+}
 
 // No segment has been started, completed or forgotten since `before`.
 spec fn Session.carries_on_from(self, before: Session) -> Bool {
   @buffer.origin == before.buffer.origin
     and @buffer.completed == before.buffer.completed
     and @transfer == before.transfer
+    and @past == before.past
     and @seeked_ms == before.seeked_ms
     and @last_piece == before.last_piece
     and @link.history == before.link.history
@@ -150,6 +200,7 @@ pub fn Session.new(lesson: Lesson, capacity: Capacity, position: Size) -> Sessio
       and result.buffer.origin == position
       and result.buffer.completed.size == 0
       and result.seeked_ms is none
+      and result.tally == Account {}
   }
 
   if position >= lesson.duration_ms { fail Mistake.bad_position }
@@ -165,8 +216,16 @@ pub fn Session.is_finished(self) -> Bool { @buffer.playhead == @lesson.duration_
 
 // Returns the account as it stands if the player now drops all that it holds.
 pub fn Session.account(self) -> Account {
-  claim result.sent_bytes == @tally.sent_bytes
+  // Of all the pieces' bytes, those of segments that were played at all are played, and the rest
+  // are wasted.
+  claim result.sent_bytes == @tally.sent_bytes == @link.history.sum(flight => flight.size)
+  claim result.played_bytes == (@past + [@buffer]).sum(buffer => buffer.played_bytes())
   claim result.sent_bytes == result.played_bytes + result.wasted_bytes
+
+  claim result.segments == @all_completed().size
+    and result.switches == switches_in(@all_completed())
+  claim result.seeks == @past.size and result.retreats == @tally.retreats
+  claim result.stalls == @tally.stalls and result.stalled_ms == @tally.stalled_ms
 
   playing = @buffer.playing_bytes()
   unplayed = @buffer.held_bytes() - playing + (@transfer?.sent else 0)
@@ -256,7 +315,7 @@ pub fn Session.next(edit self) -> Delivery? {
   }
 
   claim if result is none { identical(self, old self) }
-  claim identical(@buffer, old @buffer) and @seeked_ms == old @seeked_ms
+  claim identical(@buffer, old @buffer) and @past == old @past and @seeked_ms == old @seeked_ms
 
   // Quality never rises while the buffer is, or may be, below its safety mark.
   claim if min(@buffer.left_ms, @buffer.end - @buffer.furthest - 1) < @lesson.safety_ms {
@@ -360,6 +419,7 @@ pub fn Session.acknowledge(edit self, number: Size) fails Mistake {
       and @transfer is none
       and @started_quality == old @started_quality
       and @seeked_ms == old @seeked_ms
+      and @past == old @past
       and @buffer.playhead == old @buffer.playhead
       and @buffer.left_ms == old @buffer.left_ms + was.segment.end - old @buffer.end
   } else {
@@ -392,7 +452,10 @@ pub fn Session.report(edit self, left_ms: Size) fails Mistake {
   @tally.played_bytes += held - @buffer.held_bytes()
 
   // Waiting for the first segment after a seek isn't a stall, and nor is reaching the end.
-  if left_ms == 0 and @buffer.has_begun() and not @is_finished() and not @is_stalled {
+  if left_ms == 0
+      and @buffer.has_begun()
+      and @buffer.end < @lesson.duration_ms
+      and not @is_stalled {
     @is_stalled = true
     @tally.stalls += 1
   }
@@ -406,6 +469,7 @@ pub fn Session.seek(edit self, position: Size) fails Mistake {
     identical(@buffer, Buffer(old @buffer.capacity, position))
       and @transfer is none
       and @seeked_ms == @link.now_ms
+      and @past == old @past + [old @buffer]
   }
 
   claim @started_quality == old @started_quality and @completed_quality == old @completed_quality
@@ -415,6 +479,7 @@ pub fn Session.seek(edit self, position: Size) fails Mistake {
   @tally = @account()
   @tally.seeks += 1
   @is_stalled = false
+  @past = proof_only(@past + [@buffer])
   @buffer = Buffer(@buffer.capacity, position)
   @transfer = none
   @grace_ms = seek_grace_ms
