@@ -1,8 +1,10 @@
 // These tests run the real main on a simulated network and clock.
+import net
 import tasks
 import server/scenarios {
-  checkpoint, close, run_command, send_sigterm, wait, write_bytes, write_file,
+  checkpoint, close, run_command, send_sigterm, wait, write_bytes, write_bytes_until, write_file,
 }
+import /test/support/player { Player }
 
 with scenarios
 
@@ -214,5 +216,100 @@ test "the account of a player that hangs up is logged" {
     close("ann")
     wait(1s)
     expect since.was_logged("closed") and since.was_logged(one_wasted_piece)
+  })
+}
+
+test "a stall that lasts until the session's end is counted in full" {
+  with_server(() => {
+    for line in ["play tiny 25", "ack 1", "buffer 0"] { _ = send("ann", "{line}\n") }
+    wait(70s)
+    expect send_last("ann", "").contains(" stalls=1 stalled_ms=60000 ")
+  })
+}
+
+test "half of a line doesn't hold up the next segment" {
+  with_server(() => {
+    _ = send("ann", "play tiny 1000\n")
+    expect send("ann", "ack 1\nbuf").starts_with("segment 200 400 1 25\n")
+  })
+}
+
+test "a window that takes several writes arrives whole and in order" {
+  with_server(() => {
+    var player = Player("intro", 5_000_000), widest = 0
+    while player.history_kbps.count(kbps => kbps == 1600) < 2 {
+      bytes = write_bytes_until("ann", player.take_output(), 1s, _ => true).bytes()
+      expect not bytes.is_empty()
+      widest = max(widest, bytes.size)
+      player.receive(bytes)
+    }
+
+    expect widest > 32 << 10
+    player.stop()
+    player.receive(write_bytes("ann", player.take_output(), 1s).bytes())
+    player.check_account()
+  })
+}
+
+fn read_to_end(socket: net.Conn) -> Text {
+  var bytes = List<u8>()
+  while Net.read(socket, edit bytes, 1 << 16) is :ok(_) {}
+  bytes.utf8_lossy()
+}
+
+test "a player that closes its sending side gets its account, even in the middle of a line" {
+  rest = each("", "ack")
+  with_server(() => {
+    socket = net.connect("127.0.0.1", 8090)
+    socket.add("play tiny 1000\n{rest}")
+    Net.shutdown(socket)
+    expect read_to_end(socket).ends_with("account {one_wasted_piece}\nend closed\n")
+  })
+}
+
+// A write fails once the server has closed its socket, and so a player would lose its account.
+test "after the end, a player may talk for a minute for each piece in flight, and one more" {
+  (opening, minutes) =
+    each(("play tiny 25\nstop\n", 1), ("play tiny 25\n", 2), ("play intro 10000\n", 4))
+
+  last_line = each("stop", "ack 99", "x".repeat(300))
+  with_server(() => {
+    socket = net.connect("127.0.0.1", 8090)
+    socket.add(opening)
+    wait(1s)
+    socket.add("{last_line}\n")
+    for _ in 0..minutes * 3 {
+      wait(19s)
+      expect Net.write(socket, "buffer 0\n") is :sent
+    }
+
+    wait(30s)
+    _ = Net.write(socket, "buffer 0\n")
+    wait(1s)
+    expect Net.write(socket, "buffer 0\n") is :closed
+  })
+}
+
+type Verb = ack | buffer | seek
+type Lines = List<(Verb, Size)> where it.size <= 12
+
+test "whatever numbers a player sends, it gets an account of all that it was sent" (
+  lines: Lines,
+  is_wild: Bool,
+) {
+  with_server(() => {
+    var heard = send("ann", "play intro 1125899906842624\n")
+    for (verb, number) in lines {
+      if heard.contains("\nend ") { break }
+      heard.add(send("ann", "{verb.name} {if is_wild { number } else { number % 4 }}\n"))
+    }
+
+    if not heard.contains("\nend ") { heard.add(send_last("ann", "stop\n")) }
+    [account, end] = heard.lines().last_items(2) else panic("no account")
+    expect account.starts_with("account ") and end.starts_with("end ")
+    sent = heard.lines()
+      .filter(line => line.starts_with("piece "))
+      .sum(line => line.words().list()[2].to_int() else panic("no size"))
+    expect account.contains(" sent={sent} ")
   })
 }
