@@ -235,6 +235,7 @@ test "half of a line doesn't hold up the next segment" {
 }
 
 test "a window that takes several writes arrives whole and in order" {
+  run_as_written()  // The player is meant to panic if the bytes that it gets are damaged.
   with_server(() => {
     var player = Player("intro", 5_000_000), widest = 0
     while player.history_kbps.count(kbps => kbps == 1600) < 2 {
