@@ -121,6 +121,7 @@ pub fn Buffer.report(edit self, left_ms: Size, lag_ms: Size) -> Bool {
   playhead = @end - left_ms
   proof played_stays_played(@completed, @playhead, playhead)
   @segments.retain(segment => segment.end > playhead)
+  prove @segments == @completed.filter(segment => segment.end > playhead)
   @playhead = playhead
   @left_ms = left_ms
 

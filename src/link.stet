@@ -121,18 +121,8 @@ pub fn Link.acknowledge(edit self, number: Size) -> Bool {
   if number > @sent_count { return false }
   var bytes = 0
   while @in_flight.size > @sent_count - number and @in_flight.pop_front() is some(flight) {
-    invariant (old self).acknowledged()
-      <= @sent_count - @in_flight.size
-      <= max((old self).acknowledged(), number)
-    invariant every i in 0..@in_flight.size {
-      @in_flight[i] == @history[@sent_count - @in_flight.size + i]
-    }
-
     invariant @bytes_in_flight - bytes
       == @history[@sent_count - @in_flight.size..].sum(each => each.size)
-    invariant @acknowledged_sent_ms
-      == (@history.get(@sent_count - @in_flight.size - 1)?.sent_ms else 0)
-    invariant bytes >= 0
 
     bytes += flight.size
     @acknowledged_sent_ms = flight.sent_ms

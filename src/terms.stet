@@ -1,0 +1,81 @@
+// The terms that a session's claims are stated in. The code never calls these, and they mustn't
+// share its helpers, or one slip would change both.
+part of session
+
+// Every segment that has been completed, in order, across seeks.
+spec fn Session.all_completed(self) -> [Segment] {
+  @past.flat_map(buffer => buffer.completed) + @buffer.completed
+}
+
+// How many of these segments differ in quality from the one before.
+spec fn switches_in(segments: [Segment]) -> Int {
+  if segments.size < 2 { return 0 }
+  last = segments.size - 1
+  switches_in(segments[..last])
+    + if segments[last].quality != segments[last - 1].quality { 1 } else { 0 }
+}
+
+// Whether the player has said that it has played all that it got since its last seek, and the
+// lesson isn't over.
+spec fn Session.is_dry(self) -> Bool {
+  @buffer.completed.size > 0 and @buffer.playhead == @buffer.end < @lesson.duration_ms
+}
+
+// No segment has been started, completed or forgotten since `before`.
+spec fn Session.carries_on_from(self, before: Session) -> Bool {
+  @buffer.origin == before.buffer.origin
+    and @buffer.completed == before.buffer.completed
+    and @transfer == before.transfer
+    and @past == before.past
+    and @seeked_ms == before.seeked_ms
+    and @last_piece == before.last_piece
+    and @link.history == before.link.history
+    and @link.acknowledged() == before.link.acknowledged()
+    and @started_quality == before.started_quality
+    and @completed_quality == before.completed_quality
+}
+
+// Whether these bytes, sent now at the measured speed behind every piece that hasn't been
+// acknowledged, arrive before the player needs them. It doesn't use `outlook`, so that a slip there
+// breaks a proof.
+spec fn Session.is_in_time(self, bytes: Int) -> Bool {
+  needed_in_ms = if @buffer.completed.size > 0 {
+    @buffer.left_ms
+  } else {
+    @rest_of_second_after_seek()
+  }
+
+  8 * (@link.unacknowledged_bytes() + bytes) <= @link.kbps() * needed_in_ms
+}
+
+spec fn Session.rest_of_second_after_seek(self) -> Int {
+  if @seeked_ms is some(seeked_ms) { max(seeked_ms + 1000 - @link.now_ms, 0) } else { 0 }
+}
+
+// Whether the rest of this segment would be late, though all of it at a lower quality wouldn't.
+spec fn Session.should_retreat(self, transfer: Transfer) -> Bool {
+  not @is_in_time(transfer.segment.size - transfer.sent)
+    and any quality in 0..transfer.segment.quality {
+      @is_in_time(@lesson.size_at(transfer.segment, quality))
+    }
+}
+
+// The size of the segment that comes after the completed ones, at this quality.
+spec fn Session.next_size(self, quality: Int) -> Int {
+  start = @buffer.end - @buffer.end % @lesson.segment_ms
+  ((@lesson.kbps.get(quality) else 0) * min(@lesson.segment_ms, @lesson.duration_ms - start) + 7)
+    / 8
+}
+
+spec fn Session.has_room_at(self, quality: Int) -> Bool {
+  @buffer.segments.size < 1024
+    and @buffer.segments.sum(held => held.size) + @next_size(quality) <= @buffer.capacity
+}
+
+// Whether the next segment has to wait for room. If the lowest quality would fit, it only waits for
+// a better one that would still be in time.
+spec fn Session.is_waiting_for_room(self) -> Bool {
+  @buffer.segments.size > 0 and any quality in 0..@lesson.kbps.size {
+    not @has_room_at(quality) and (quality == 0 or @is_in_time(@next_size(quality)))
+  }
+}
