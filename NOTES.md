@@ -8,8 +8,11 @@
   each lesson, in milliseconds. A player gives its room in bytes.
 - **When does quality "rise"?** When the server starts the better segment. That one may still
   finish after the buffer has fallen below the mark, as long as it isn't expected to be late.
-- **How long may a shutdown wait for an account to arrive?** It takes 4 s at most. A player whose
-  link is too slow to clear its pieces by then isn't told its account, which is still logged.
+- **May a viewer play faster than normal?** The protocol can't say so, and rule 3 assumes not. If a
+  report shows it, the server starts again from that report, but can't foresee the rest.
+- **How long may a shutdown wait for an account to arrive?** It takes 4 s at most, which is an
+  exception to rule 6: a player whose link is too slow to clear its pieces by then isn't told its
+  account. That's still logged.
 
 ## Rules that must always hold
 1. Between seeks, the segments that I complete cover the lesson from the moment that I asked for,
@@ -28,7 +31,8 @@
   before the buffer runs out and whose bitrate is within the speed, or else the lowest.
 - To rise, or while the buffer is below the mark, only three quarters of the speed is counted.
 - A rise goes by the least that the player can have left. A report may be as old as the last piece
-  that was acknowledged before it, so after a pause, a rise can come one segment later.
+  that was acknowledged before it, so after a pause, a rise can come one segment later. A
+  millisecond is taken off for the clock's rounding, so exactly the mark isn't enough.
 - A quality above the lowest is only used if the player can hold the safety mark plus two segments
   of it.
 - Between reports, the buffer is taken to run down at normal speed, but no room is freed.

@@ -70,29 +70,64 @@ end), `bad-ack` (a piece that wasn't sent) or `bad-report` (more left than it ca
 [NOTES.md](NOTES.md) has the rules for choosing a quality and for the account.
 
 ## What's proved
-These are proved of a session (src/session.stet, buffer.stet and policy.stet), for any order of
-acknowledgments, reports, seeks and delays. The buffer is the server's picture of it, which comes
-from the player's reports, the segments completed and the time that has passed.
+These are proved of a session (src/session.stet, with buffer, link and policy), for any order of
+acknowledgments, reports, seeks and delays. The proofs start from the parsed commands and the
+milliseconds between them, and stop at the decision of what to send.
+
+**Segments**
+- A segment is completed just when the player acknowledges the piece that holds its last byte.
 - Between seeks, the completed segments cover the timeline from the position asked for, with no gap
   or overlap.
 - A segment's pieces are in order and of one quality. A retreat starts again from the first byte.
-- Below the safety mark, no segment is started that's better than the last one started or completed.
 - The segments that the player hasn't reported playing to their end, plus the one on its way, fit
-  its capacity.
-- At the measured speed, no more of a late segment is sent if a lower quality would be in time, and
-  the replacement is then in time. It's always smaller than what was still to be sent.
-- The account's `sent` is the total of the pieces, and equals `played` plus `wasted`.
+  its capacity. Pieces from before a seek don't count, since the player drops them.
+
+**The safety mark**
+- While the viewer really has less than the mark left, no segment is started that's better than the
+  last one started or completed. That holds however long lines and pieces take to arrive.
+- It assumes that the viewer never plays faster than normal, only plays whole segments, and doesn't
+  report more than it has (src/viewer.stet). A viewer that has sent a seek is judged by its old
+  buffer until the server hears of it, and drops what's sent meanwhile.
+
+**Retreats**
+- If a segment would be late and a lower quality wouldn't, the next thing sent is a retreat that's
+  in time. A segment that's in time isn't abandoned, and a replacement is always smaller than what
+  was still to be sent.
+- "Late" is a forecast, from the measured speed, the pieces that haven't been acknowledged, and the
+  server's picture of the buffer: the last report, plus the segments completed since, less the time
+  since. That picture is ahead of a distant player by its lag. Measuring the speed is only tested.
+
+**Progress**
+- While less than 16 KiB and 1,024 pieces are unacknowledged, the server only holds back if the
+  segment or the lesson has all been sent, or the next segment has no room. It may wait for room for
+  a better segment when the lowest would fit, but only while the better one would be in time.
+- Before the lesson's end, it never holds back from a player that has acknowledged and played
+  everything.
+- Once the buffer is surely at the mark, each new segment is at least as good as any quality that
+  the player can hold, and that three quarters of the speed would sustain and deliver in time.
+- A session refuses only what's listed above as `too-small`, `bad-position`, `bad-ack` or
+  `bad-report`.
+
+**The account,** going by what the player has reported
+- `sent` is the total of the pieces. `played` is the bytes of the segments that were played at all,
+  and `wasted` is the rest.
+- `segments`, `switches`, `retreats` and `seeks` count just what happened, across seeks too.
+- `stalls` counts the times that the player ran dry before the lesson's end, apart from waiting for
+  a first segment. `stalled_ms` is the time from hearing that until the next segment, seek or end.
 
 ## What's only tested
-- That a lesson gets to its end, and that quality does rise when it can.
-- Measuring speed and time, telling which pieces have been acknowledged, and gathering the numbers
-  by which a segment is judged late.
-- Which bytes count as played and which as wasted, and the account's other numbers.
+- That a whole viewing gets to its end, and rides out a collapse.
+- Measuring speed, and how far the window opens beyond 16 KiB.
+- When quality drops between segments, the retreat when nothing can be in time, and that a rise
+  isn't put off for long by doubt about the buffer.
+- The connection (src/talk.stet): keeping the session's clock, sending what it decides, and getting
+  the account to the player however the session ends, even over a link that has collapsed.
 - The lines and bytes on the wire, the catalog, timeouts and shutdown.
 
 An independent player (test/support/player.stet) checks what it's sent and keeps its own account. It
-runs on simulated links with random speeds, lags, pauses and seeks (src/wire.tests), and 300 at once
-against the built server (test/run.stet).
+runs on simulated links with random speeds, pauses, seeks and lags each way (src/wire.tests), where
+each rise is checked against its real buffer. It also runs 300 at once against the built server
+(test/run.stet).
 
-Overflow and indexes are checked at run time. A failed check would end just that session, with no
-account.
+## What's checked at run time
+Overflow and indexes. A failed check would end just that session, with no account.
