@@ -85,9 +85,9 @@ milliseconds between them, and stop at the decision of what to send.
 **The safety mark**
 - While the viewer really has less than the mark left, no segment is started that's better than the
   last one started or completed. That holds however long lines and pieces take to arrive.
-- It assumes that the viewer never plays faster than normal, only plays whole segments, and doesn't
-  report more than it has (src/viewer.stet). A viewer that has sent a seek is judged by its old
-  buffer until the server hears of it, and drops what's sent meanwhile.
+- It assumes that the viewer never plays faster than normal, starts a segment only once it has all
+  of it, and never acknowledges or reports more than it has (src/viewer.stet). A viewer that has sent
+  a seek is judged by its old buffer until the server hears of it, and drops what's sent meanwhile.
 
 **Retreats**
 - If a segment would be late and a lower quality wouldn't, the next thing sent is a retreat that's
