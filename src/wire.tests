@@ -149,6 +149,21 @@ test "an outage is one stall, and the account has its length" {
   viewing.settle()
 }
 
+test "after an outage, a fast link soon gets its quality back" {
+  var viewing = Viewing(knots, 1_000_000, 0)
+  viewing.kbps = 1_000_000
+  viewing.run(10_000)
+  viewing.kbps = 0
+  viewing.run(30_000)
+  before = viewing.player.history_kbps.size
+  viewing.kbps = 1_000_000
+  viewing.run(90_000)
+
+  // Rising to 800 takes a second's worth of 1,067, which is four segments at 40 and two at 200.
+  expect viewing.player.history_kbps[before..].count(kbps => kbps < 800) <= 6
+  viewing.settle()
+}
+
 fn close_rungs(safety_ms: lesson.SafetyMs) -> Lesson {
   Lesson { name: "close", duration_ms: 60_000, segment_ms: 1000, safety_ms, kbps: [50, 100] }
 }
