@@ -128,3 +128,25 @@ test "the speed agrees with a plain list of what was acknowledged" (steps: List<
     expect is_recent_speed(link.kbps(), arrivals)
   }
 }
+
+type Outage = Int where 0 <= it <= 600_000
+type Trip = Int where 0 <= it <= 100
+type Trips = List<Trip> where 1 <= it.size <= 10
+
+test "whatever came before, the latest bytes are never spread over much more than two seconds" (
+  past: List<(PieceSize, Outage)>,
+  trips: Trips,
+) {
+  var link = Link(any_speed)
+  for (size, ms) in past {
+    _ = link.send(size)
+    link.elapse(ms)
+    expect link.acknowledge(link.sent_count)
+  }
+
+  first = link.sent_count
+  for trip_ms in trips {
+    link.round(trip_ms)
+    expect link.kbps() >= 8 * (link.sent_count - first) * max_piece_size / 2100
+  }
+}
