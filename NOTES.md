@@ -27,6 +27,8 @@
 ## Other rules
 - Speed is what was acknowledged in about the last second that had pieces in flight. Segments go one
   at a time, so it includes a round trip for each, and a distant player needs a faster link to rise.
+- Once everything has been acknowledged, a wait of over a second counts as one second at the same
+  speed. So an outage's length doesn't affect how soon quality comes back.
 - A session starts at the lowest quality. After that, each segment is the best that would arrive
   before the buffer runs out and whose bitrate is within the speed, or else the lowest.
 - To rise, or while the buffer is below the mark, only three quarters of the speed is counted.

@@ -132,6 +132,7 @@ pub fn Link.acknowledge(edit self, number: Size) -> Bool {
   if @is_timing_trip { @trips_ms = (@trips_ms.1, @waited_ms) }
   @is_timing_trip = false
   @meter.record(bytes, @waited_ms)
+  if @in_flight.is_empty() { @meter.shorten_long_wait() }
   @waited_ms = 0
   @bytes_in_flight -= bytes
   true

@@ -50,6 +50,15 @@ test "time with nothing in flight doesn't lower the speed" {
   expect link.acknowledge(1) and link.kbps() == 800
 }
 
+test "a long wait keeps its speed, even if its pieces are acknowledged one by one" {
+  var link = Link(any_speed)
+  expect link.fill() == 4
+  link.elapse(8192)
+  for number in 1..=4 {
+    expect link.acknowledge(number) and link.kbps() == 4 * number
+  }
+}
+
 test "the window opens to its limit on a fast link, however far away" {
   var link = Link(any_speed)
   trip_ms = each(0, 1, 40, 600)
@@ -84,8 +93,9 @@ test "tiny pieces are limited by their count" {
 type Wait = Int where 0 <= it <= 400
 type Step = send(PieceSize) | wait(Wait) | acknowledge(u8)
 
-// One acknowledgment: the bytes that it added, and how long pieces had been in flight before it.
-data Arrival { bytes: Int, ms: Int }
+// One acknowledgment: the bytes that it added, how long pieces had been in flight before it, and
+// whether it left none.
+data Arrival { bytes: Int, ms: Int, was_last: Bool }
 
 // Whether this is the speed of the latest arrivals, going back a second and not much further.
 fn is_recent_speed(kbps: Int, arrivals: [Arrival]) -> Bool {
@@ -93,12 +103,31 @@ fn is_recent_speed(kbps: Int, arrivals: [Arrival]) -> Bool {
     ms = arrivals[first..].sum(each => each.ms)
     if (first == 0 or ms >= 1000)
         and ms - arrivals[first].ms < 1050
-        and kbps == 8 * arrivals[first..].sum(each => each.bytes) / max(ms, 1) {
+        and is_speed_of(kbps, arrivals[first..]) {
       return true
     }
   }
 
   arrivals.is_empty() and kbps == 0
+}
+
+// Once nothing has been in flight, a long first wait counts as a second. Arrivals in the next 50 ms
+// may share that wait.
+fn is_speed_of(kbps: Int, arrivals: [Arrival]) -> Bool {
+  bytes = arrivals.sum(each => each.bytes)
+  ms = arrivals.sum(each => each.ms)
+  for count in 1..=arrivals.size {
+    wait_ms = arrivals[..count].sum(each => each.ms)
+    wait_bytes = arrivals[..count].sum(each => each.bytes)
+    if 1050 < wait_ms < arrivals[0].ms + 50
+        and arrivals[count - 1..].any(each => each.was_last)
+        and kbps == 8 * (bytes - wait_bytes + wait_bytes * 1000 / wait_ms) / (ms - wait_ms + 1000) {
+      return true
+    }
+  }
+
+  (arrivals[0].ms <= 1050 or not arrivals.any(each => each.was_last))
+    and kbps == 8 * bytes / max(ms, 1)
 }
 
 test "the speed agrees with a plain list of what was acknowledged" (steps: List<Step>) {
@@ -118,7 +147,8 @@ test "the speed agrees with a plain list of what was acknowledged" (steps: List<
         number = min(acknowledged + count, sizes.size)
         expect link.acknowledge(number)
         if number > acknowledged {
-          arrivals.push(Arrival { bytes: sizes[acknowledged..number].sum(), ms: busy_ms })
+          bytes = sizes[acknowledged..number].sum()
+          arrivals.push(Arrival { bytes, ms: busy_ms, was_last: number == sizes.size })
           acknowledged = number
           busy_ms = 0
         }

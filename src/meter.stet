@@ -24,6 +24,18 @@ pub fn Meter.record(edit self, bytes: Size, ms: Size) {
   }
 }
 
+// Makes a wait of over a second count as one second, at the same speed. A fast link is seldom busy,
+// so it could take many minutes to push an outage out of the window.
+//
+// Call it when nothing is in flight. Until then, more of what was waited for may be acknowledged.
+pub fn Meter.shorten_long_wait(edit self) {
+  end = @marks.first() else @now
+  ms = end.ms - @since.ms
+  if ms <= window_ms + slot_ms { return }
+  bytes = (end.bytes - @since.bytes) * window_ms / ms
+  @since = Totals { ms: end.ms - window_ms, bytes: end.bytes - bytes }
+}
+
 // This is 0 until something has been delivered. The clock can't time less than a millisecond.
 pub fn Meter.kbps(self) -> Size {
   (@now.bytes - @since.bytes) * 8 / max(@now.ms - @since.ms, 1)

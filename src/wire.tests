@@ -159,8 +159,8 @@ test "after an outage, a fast link soon gets its quality back" {
   viewing.kbps = 1_000_000
   viewing.run(90_000)
 
-  // Rising to 800 takes a second's worth of 1,067, which is four segments at 40 and two at 200.
-  expect viewing.player.history_kbps[before..].count(kbps => kbps < 800) <= 6
+  // Rising to 800 takes about 1.2 s worth of 1,067: four segments at 40, and three at 200.
+  expect viewing.player.history_kbps[before..].count(kbps => kbps < 800) == 7
   viewing.settle()
 }
 
