@@ -12,7 +12,8 @@ with scenarios
 const lessons = """
   [
     \{"name": "tiny", "duration_ms": 500, "segment_ms": 200, "safety_ms": 300, "kbps": [1, 2]},
-    \{"name": "intro", "duration_ms": 60000, "segment_ms": 2000, "kbps": [40, 400, 1600]}
+    \{"name": "intro", "duration_ms": 60000, "segment_ms": 2000, "kbps": [40, 400, 1600]},
+    \{"name": "wide", "duration_ms": 600000, "segment_ms": 60000, "kbps": [100000]}
   ]
   """
 
@@ -39,8 +40,12 @@ fn send_last(connection: Str, text: Str) -> Text {
 
 test "the lessons are listed" {
   with_server(() => {
-    expect send("ann", "list\n").lines()
-      == ["lesson tiny 500 200 300 1,2", "lesson intro 60000 2000 4000 40,400,1600", "listed"]
+    expect send("ann", "list\n").lines() == [
+      "lesson tiny 500 200 300 1,2",
+      "lesson intro 60000 2000 4000 40,400,1600",
+      "lesson wide 600000 60000 4000 100000",
+      "listed",
+    ]
   })
 }
 
@@ -265,6 +270,42 @@ test "a player that closes its sending side gets its account, even in the middle
     socket.add("play tiny 1000\n{rest}")
     Net.shutdown(socket)
     expect read_to_end(socket).ends_with("account {one_wasted_piece}\nend closed\n")
+  })
+}
+
+// Reads what has arrived, and answers it. Returns false if the connection has ended.
+fn exchange(socket: net.Conn, edit player: Player) -> Bool {
+  var bytes = List<u8>()
+  outcome = Net.read(socket, edit bytes, 1 << 16)
+  player.receive(bytes)
+  _ = Net.write(socket, player.take_output())
+  outcome is :ok(_)
+}
+
+// Plays "wide" until the window is far larger than the socket's buffers.
+fn start_fast_stream(socket: net.Conn) -> Player {
+  var player = Player("wide", 1 << 40)
+  socket.add(player.take_output())
+  while player.received_bytes < 2_000_000 { expect exchange(socket, edit player) }
+  player
+}
+
+test "a shutdown gives its account to a player that's in the middle of a fast stream" {
+  run_as_written()
+  with_server(() => {
+    socket = net.connect("127.0.0.1", 8090)
+    var player = start_fast_stream(socket)
+
+    // A whole window of pieces would take it a third of a second.
+    tasks.all(
+      () => {
+        while exchange(socket, edit player) { _ = tasks.sleep(20ms) }
+      },
+      () => send_sigterm(),
+    )
+
+    expect player.ending == "shutdown"
+    player.check_account()
   })
 }
 
