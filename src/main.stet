@@ -7,7 +7,13 @@ import net
 import tasks
 import server/listener
 import ./catalog
+import ./session { Session }
 import ./talk
+
+// Once a shutdown has begun, no more of a lesson is queued ahead of a player's account.
+claim before Session.next(_) inside talk.send_deliveries {
+  last listener.is_draining() returned false
+}
 
 data Options is cli.Cli {
   listen: net.Address,  // where players connect
