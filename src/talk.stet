@@ -113,6 +113,9 @@ fn stream(
 }
 
 fn send_deliveries(edit connection: listener.Connection, edit session: Session) {
+  // A read only notices a shutdown if it has to wait, which it may never do for a busy player.
+  if listener.is_draining() { return }
+
   // A send may wait, so everything is decided first, while the session's clock is right.
   var deliveries = List<Delivery>()
   while session.next() is some(delivery) { deliveries.push(delivery) }
