@@ -13,7 +13,8 @@ const lessons = """
   [
     \{"name": "tiny", "duration_ms": 500, "segment_ms": 200, "safety_ms": 300, "kbps": [1, 2]},
     \{"name": "intro", "duration_ms": 60000, "segment_ms": 2000, "kbps": [40, 400, 1600]},
-    \{"name": "wide", "duration_ms": 600000, "segment_ms": 60000, "kbps": [100000]}
+    \{"name": "wide", "duration_ms": 600000, "segment_ms": 60000, "kbps": [100000]},
+    \{"name": "heavy", "duration_ms": 60000, "segment_ms": 1000, "safety_ms": 2000, "kbps": [80, 16000]}
   ]
   """
 
@@ -44,6 +45,7 @@ test "the lessons are listed" {
       "lesson tiny 500 200 300 1,2",
       "lesson intro 60000 2000 4000 40,400,1600",
       "lesson wide 600000 60000 4000 100000",
+      "lesson heavy 60000 1000 2000 80,16000",
       "listed",
     ]
   })
@@ -274,9 +276,9 @@ test "a player that closes its sending side gets its account, even in the middle
 }
 
 // Reads what has arrived, and answers it. Returns false if the connection has ended.
-fn exchange(socket: net.Conn, edit player: Player) -> Bool {
+fn exchange(socket: net.Conn, edit player: Player, max_bytes: Int = 1 << 16) -> Bool {
   var bytes = List<u8>()
-  outcome = Net.read(socket, edit bytes, 1 << 16)
+  outcome = Net.read(socket, edit bytes, max_bytes)
   player.receive(bytes)
   _ = Net.write(socket, player.take_output())
   outcome is :ok(_)
@@ -306,6 +308,61 @@ test "a shutdown gives its account to a player that's in the middle of a fast st
 
     expect player.ending == "shutdown"
     player.check_account()
+  })
+}
+
+// Returns as the server starts a segment of 2 MB, with a window that its socket can't take at once.
+// The player has 4 s to play.
+fn start_heavy_segment(socket: net.Conn) -> Player {
+  var player = Player("heavy", 1 << 40)
+  socket.add(player.take_output())
+  while player.history_kbps.last() != 16_000 { expect exchange(socket, edit player) }
+  expect player.left_ms() == 4000
+  player
+}
+
+fn play_for_a_moment(socket: net.Conn, edit player: Player) {
+  _ = tasks.sleep(100ms)
+  player.elapse(100)
+  player.report()
+  socket.add(player.take_output())
+}
+
+fn stop_and_check_account(socket: net.Conn, edit player: Player) {
+  player.stop()
+  socket.add(player.take_output())
+  while exchange(socket, edit player) {}
+  expect player.ending == "stopped"
+  player.check_account()
+}
+
+test "a stall is timed in full while the server's socket is full" {
+  run_as_written()
+  with_server(() => {
+    socket = net.connect("127.0.0.1", 8090)
+    var player = start_heavy_segment(socket)
+    for _ in 0..240 { play_for_a_moment(socket, edit player) }
+    while player.left_ms() == 0 { expect exchange(socket, edit player) }
+    stop_and_check_account(socket, edit player)
+    expect player.stalled_ms == 20_000
+    expect 20_000 <= player.server_account["stalled_ms"] < 20_100
+  })
+}
+
+test "a retreat doesn't queue behind pieces that the socket had no room for" {
+  run_as_written()
+  with_server(() => {
+    socket = net.connect("127.0.0.1", 8090)
+    var player = start_heavy_segment(socket)
+
+    // At 480 kbps, the whole window would take over 6 s.
+    while player.history_kbps.last() == 16_000 {
+      play_for_a_moment(socket, edit player)
+      expect exchange(socket, edit player, 6000)
+    }
+
+    expect player.retreats == 1 and player.stalls == 0
+    stop_and_check_account(socket, edit player)
   })
 }
 
