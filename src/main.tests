@@ -318,6 +318,7 @@ fn start_heavy_segment(socket: net.Conn) -> Player {
   socket.add(player.take_output())
   while player.history_kbps.last() != 16_000 { expect exchange(socket, edit player) }
   expect player.left_ms() == 4000
+  wait(1ms)
   player
 }
 
@@ -328,8 +329,8 @@ fn play_for_a_moment(socket: net.Conn, edit player: Player) {
   socket.add(player.take_output())
 }
 
-fn stop_and_check_account(socket: net.Conn, edit player: Player) {
-  player.stop()
+// Reads to the end of a session that the player has stopped, and checks the account.
+fn finish(socket: net.Conn, edit player: Player) {
   socket.add(player.take_output())
   while exchange(socket, edit player) {}
   expect player.ending == "stopped"
@@ -343,7 +344,8 @@ test "a stall is timed in full while the server's socket is full" {
     var player = start_heavy_segment(socket)
     for _ in 0..240 { play_for_a_moment(socket, edit player) }
     while player.left_ms() == 0 { expect exchange(socket, edit player) }
-    stop_and_check_account(socket, edit player)
+    player.stop()
+    finish(socket, edit player)
     expect player.stalled_ms == 20_000
     expect 20_000 <= player.server_account["stalled_ms"] < 20_100
   })
@@ -362,7 +364,43 @@ test "a retreat doesn't queue behind pieces that the socket had no room for" {
     }
 
     expect player.retreats == 1 and player.stalls == 0
-    stop_and_check_account(socket, edit player)
+    player.stop()
+    finish(socket, edit player)
+  })
+}
+
+type ReadSize = Int where 1 <= it <= 1 << 16
+type Early = Int where 0 <= it < 30_000
+type Move = read(ReadSize) | play | seek(Early)
+type Moves = List<Move> where it.size <= 12
+
+test "however little a player reads, it's heard at once, and all that it's sent stays in order" (
+  moves: Moves,
+) {
+  run_as_written()
+  with_server(() => {
+    socket = net.connect("127.0.0.1", 8090)
+    var player = start_heavy_segment(socket)
+    for move in moves {
+      match move {
+        :read(max_bytes) => expect exchange(socket, edit player, max_bytes)
+        :play => play_for_a_moment(socket, edit player)
+        :seek(position) => {
+          player.seek(position)
+          socket.add(player.take_output())
+        }
+      }
+
+      _ = tasks.sleep(10ms)
+    }
+
+    since = checkpoint()
+    player.stop()
+    socket.add(player.take_output())
+    wait(10ms)
+    expect since.was_logged("stopped")
+    finish(socket, edit player)
+    expect player.pending_seeks == 0
   })
 }
 
