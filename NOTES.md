@@ -40,6 +40,7 @@
 - Between reports, the buffer is taken to run down at normal speed, but no room is freed.
 - The server sends as far ahead as the player has room for, up to 1,024 segments.
 - A segment whose last piece has been sent is never abandoned.
+- While a player's socket is full, it's still heard, and only about 32 KiB more is queued for it.
 - A seek empties the buffer, even if its position was in there. The whole segment that holds the
   position is sent, and has a second to arrive before it counts as late.
 - A stall lasts from a report of 0 until the next completed segment, seek or the session's end.

@@ -404,6 +404,34 @@ test "however little a player reads, it's heard at once, and all that it's sent 
   })
 }
 
+test "replies to requests that were sent together come ahead of the lesson" {
+  with_server(() => {
+    lines = send("ann", "list\nplay tiny 25\nbuf").lines()
+    expect lines[4..7] == ["listed", "playing tiny 500 200 300 1,2", "segment 0 200 1 25"]
+  })
+}
+
+test "each of a flood of seeks is confirmed, even if the player is slow to read" {
+  run_as_written()
+  with_server(() => {
+    socket = net.connect("127.0.0.1", 8090)
+    var player = start_heavy_segment(socket)
+    for position in 0..10_000 { player.seek(position) }
+    player.stop()
+    lines = player.take_output()
+    tasks.all(
+      () => {
+        _ = tasks.sleep(1s)
+        player.receive(read_to_end(socket))
+      },
+      () => socket.add(lines),
+    )
+
+    expect player.pending_seeks == 0 and player.ending == "stopped"
+    player.check_account()
+  })
+}
+
 // A write fails once the server has closed its socket, and so a player would lose its account.
 test "after the end, a player may talk for a minute for each piece in flight, and one more" {
   (opening, minutes) =

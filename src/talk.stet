@@ -3,10 +3,11 @@ import net
 import tasks
 import server/listener
 import ./catalog { Catalog }
-import ./session { Delivery, Mistake, Session }
+import ./session { Mistake, Session }
 import ./wire { Ending }
 
 const batch_size = 32 << 10  // Pieces are joined into writes of about this size.
+const max_outbox_size = 2 * batch_size
 const idle_timeout = 60s
 
 pub const options: listener.Options = listener.Options {
@@ -41,7 +42,8 @@ pub fn handle_connection(edit connection: listener.Connection, catalog: Catalog)
 
 fn run_session(edit connection: listener.Connection, take session: Session) {
   var stopwatch = Stopwatch { started: Clock.monotonic() }
-  ending: Ending = stream(edit connection, edit session, edit stopwatch) catch e {
+  var outbox = List<u8>()  // what's been decided on, and the socket hasn't taken yet
+  ending: Ending = stream(edit connection, edit session, edit stopwatch, edit outbox) catch e {
     match e {
       Mistake(mistake) => :mistake(mistake)
       listener.EndReason(reason) => ending_for(reason)
@@ -55,7 +57,7 @@ fn run_session(edit connection: listener.Connection, take session: Session) {
     "session of {session.lesson.name} ended, {wire.ending_word(ending)}: {account.summary()}"
   )
   if ending is :lost { fail listener.EndReason.aborted }
-  connection.send(wire.account_line(account) + wire.end_line(ending))
+  connection.send(concat([outbox, wire.account_line(account), wire.end_line(ending)]))
   connection.mark_idle()  // Otherwise a shutdown resets the connection, and the account is lost.
   wait_for_hang_up(edit connection, session.link.pieces_in_flight())
 }
@@ -82,17 +84,21 @@ fn Stopwatch.lap_ms(edit self) -> Size {
   total_ms - replace(edit @counted_ms, total_ms)
 }
 
-// There's no timer. While the window is open the server has sent all that it can, and a retreat
-// would gain nothing while it's shut, so only a line from the player changes what to do.
+// There's no timer. The server has sent all that it can unless the window or the socket is full.
+// Then a retreat would gain nothing, and an acknowledgment is due. So only a line from the player
+// changes what to do.
 fn stream(
   edit connection: listener.Connection,
   edit session: Session,
   edit stopwatch: Stopwatch,
+  edit outbox: List<u8>,
 ) -> Ending {
-  connection.send(wire.playing_line(session.lesson))
+  send_and_wait(edit connection, wire.playing_line(session.lesson))
   while not session.is_finished() {
     // Hear all that the player has said before deciding anything.
-    if not connection.buffered().has('\n') { send_deliveries(edit connection, edit session) }
+    if not connection.buffered().has('\n') {
+      send_deliveries(connection.socket, edit session, edit outbox)
+    }
 
     connection.mark_idle()
     line = connection.read_line(wire.max_line_size)
@@ -102,7 +108,12 @@ fn stream(
       :buffer(left_ms) => session.report(left_ms)
       :seek(position) => {
         session.seek(position)
-        connection.send(wire.seeked_line(position))
+        outbox.extend(wire.seeked_line(position))
+
+        // It takes thousands of seeks, with no reply read, to be kept waiting here.
+        if outbox.size > max_outbox_size {
+          send_and_wait(edit connection, replace(edit outbox, []))
+        }
       }
       :stop => return :stopped
       none => return :bad_command
@@ -112,22 +123,30 @@ fn stream(
   :finished
 }
 
-fn send_deliveries(edit connection: listener.Connection, edit session: Session) {
-  // A read only notices a shutdown if it has to wait, which it may never do for a busy player.
-  if listener.is_draining() { return }
-
-  // A send may wait, so everything is decided first, while the session's clock is right.
-  var deliveries = List<Delivery>()
-  while session.next() is some(delivery) { deliveries.push(delivery) }
-
-  var batch = List<u8>()
-  for index, delivery in deliveries {
-    wire.put_delivery(edit batch, session.lesson, delivery)
-    if batch.size >= batch_size or index == deliveries.size - 1 {
-      connection.send(batch)
-      batch.clear()
+// Sends what the socket has room for, and never waits, so the player is heard however slow its link
+// is. It decides on one batch at a time, so the rest of the window can still be abandoned.
+fn send_deliveries(socket: net.ConnId, edit session: Session, edit outbox: List<u8>) {
+  loop {
+    if not outbox.is_empty() {
+      :sent(size) = Net.write_some(socket, outbox) else fail listener.EndReason.aborted
+      outbox.remove_range(0, size)
+      if not outbox.is_empty() { return }
     }
+
+    // A read only notices a shutdown if it has to wait, which it may never do for a busy player.
+    if listener.is_draining() { return }
+    while outbox.size < batch_size and session.next() is some(delivery) {
+      wire.put_delivery(edit outbox, session.lesson, delivery)
+    }
+
+    if outbox.is_empty() { return }
   }
+}
+
+// Leaves nothing held back in the connection, which `send_deliveries` would overtake.
+fn send_and_wait(edit connection: listener.Connection, bytes: [u8]) {
+  connection.send(bytes)
+  connection.flush()
 }
 
 table ending_for(reason: listener.EndReason) -> Ending {
