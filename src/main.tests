@@ -216,6 +216,14 @@ test "a paused player stays for as long as it reports, and a silent one gets its
   })
 }
 
+test "a paused player stays if it reports once a minute, though a report is slow to arrive" {
+  with_server(() => {
+    for line in ["play tiny 25", "ack 1"] { _ = send("ann", "{line}\n") }
+    wait(60s + 200ms)
+    expect send_last("ann", "buffer 200\nstop\n").ends_with("end stopped\n")
+  })
+}
+
 test "the account of a player that hangs up is logged" {
   with_server(() => {
     _ = send("ann", "play tiny 1000\n")
