@@ -224,6 +224,26 @@ test "a paused player stays if it reports once a minute, though a report is slow
   })
 }
 
+type Delay = Int where 0 <= it <= 14_000
+type Delays = List<Delay> where it.size <= 4
+
+test "a paused player that reports on the minute stays, however its reports' delays vary" (
+  delays_ms: Delays,
+) {
+  with_server(() => {
+    socket = net.connect("127.0.0.1", 8090)
+    socket.add("play tiny 25\nbuffer 0\n")
+    var previous_ms = 0
+    for delay_ms in delays_ms {
+      wait(60s + Duration.from_ms(delay_ms - replace(edit previous_ms, delay_ms)))
+      socket.add("buffer 0\n")
+    }
+
+    socket.add("stop\n")
+    expect read_to_end(socket).ends_with("end stopped\n")
+  })
+}
+
 test "the account of a player that hangs up is logged" {
   with_server(() => {
     _ = send("ann", "play tiny 1000\n")
