@@ -51,5 +51,6 @@
   sent is wasted, whether by a retreat, a seek or the session's end.
 - Any mistake by the player ends its session, with an account. If its connection is broken, the
   account is only logged, with the reason `lost`.
-- After `end`, the server goes on reading until the player hangs up or is silent for a minute. It
-  waits at most a minute for each piece that was in flight, and one more.
+- A player is idle after 75 s of silence, which leaves 15 s for a report to be delayed.
+- After `end`, the server goes on reading until the player hangs up or is idle. It waits at most a
+  minute for each piece that was in flight, and one more.

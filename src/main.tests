@@ -257,8 +257,8 @@ test "the account of a player that hangs up is logged" {
 test "a stall that lasts until the session's end is counted in full" {
   with_server(() => {
     for line in ["play tiny 25", "ack 1", "buffer 0"] { _ = send("ann", "{line}\n") }
-    wait(70s)
-    expect send_last("ann", "").contains(" stalls=1 stalled_ms=60000 ")
+    wait(80s)
+    expect send_last("ann", "").contains(" stalls=1 stalled_ms=75000 ")
   })
 }
 

@@ -8,7 +8,8 @@ import ./wire { Ending }
 
 const batch_size = 32 << 10  // Pieces are joined into writes of about this size.
 const max_outbox_size = 2 * batch_size
-const idle_timeout = 60s
+const report_interval = 60s                 // A player has to speak at least this often.
+const idle_timeout = report_interval + 15s  // One line may take longer to arrive than the last did.
 
 pub const options: listener.Options = listener.Options {
   idle_timeout,
@@ -68,7 +69,7 @@ fn run_session(edit connection: listener.Connection, take session: Session) {
 fn wait_for_hang_up(edit connection: listener.Connection, pieces_in_flight: Size) {
   connection.flush()
   Net.shutdown(connection.socket)
-  tasks.limit_waits(idle_timeout * (pieces_in_flight + 1), () => {
+  tasks.limit_waits(report_interval * (pieces_in_flight + 1), () => {
     loop {
       _ = connection.read_some(4096) catch _ { return }  // There's nothing more to tell the player.
       connection.mark_idle()
