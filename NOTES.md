@@ -1,6 +1,15 @@
 # Notes
 
 ## Open questions
+- **Should the next segment be sent before the last is acknowledged?** They go one at a time, so
+  each takes a round trip, however fast the link. At 600 ms, `intro` never rises from its lowest
+  quality, and a lesson whose segments are shorter than the round trip stalls after each one.
+  Overlapping them would cure both, but a seek or a collapse would waste more.
+- **Should a player say how long it stalled?** The server times a stall from when it hears of it. If
+  an outage holds up the player's lines too, a stall of 20 s is counted, but as almost no time. The
+  server can't tell that from a pause, so the cure is a change to the protocol.
+- **Should anything limit how long a caller keeps its place?** There's no sign-in, and a line a
+  minute is enough, so callers who never watch can fill the server.
 - **What if no smaller segment could arrive in time either?** The spec only says to abandon a large
   one when a smaller one could. Here the server also retreats, to the lowest quality, if that would
   end the stall sooner. Otherwise it carries on.
@@ -26,7 +35,7 @@
 
 ## Other rules
 - Speed is what was acknowledged in about the last second that had pieces in flight. Segments go one
-  at a time, so it includes a round trip for each, and a distant player needs a faster link to rise.
+  at a time, so it includes a round trip for each, and is never more than a segment per round trip.
 - Once everything has been acknowledged, a wait of over a second counts as one second at the same
   speed. So an outage's length doesn't affect how soon quality comes back.
 - A session starts at the lowest quality. After that, each segment is the best that would arrive
@@ -39,7 +48,8 @@
   of it.
 - Between reports, the buffer is taken to run down at normal speed, but no room is freed.
 - The server sends as far ahead as the player has room for, up to 1,024 segments.
-- A segment whose last piece has been sent is never abandoned.
+- A segment whose last piece has been sent is never abandoned. A retreat queues behind the pieces in
+  flight, which can be 1 MiB, so a sudden collapse can still cause a stall.
 - While a player's socket is full, it's still heard, and only about 32 KiB more is queued for it.
 - A seek empties the buffer, even if its position was in there. The whole segment that holds the
   position is sent, and has a second to arrive before it counts as late.

@@ -36,7 +36,7 @@ Each message is a line. Times are in milliseconds and sizes in bytes. A connecti
 | The player sends | Meaning |
 |-|-|
 | `list` | Before a session, asks for a `lesson` line for each lesson, and then `listed` |
-| `play NAME CAPACITY [POSITION]` | Starts the session. The player can hold CAPACITY bytes |
+| `play NAME CAPACITY [POSITION]` | Starts the session. The player can hold CAPACITY bytes, from 1 to 2^50 |
 | `ack N` | It has every piece up to N. Send it at once, since it's how speed is measured |
 | `buffer MS` | It has this much left to play, in the segments that it has acknowledged in full |
 | `seek POSITION` | It has emptied its buffer, and wants to play from here |
@@ -72,7 +72,8 @@ end), `bad-ack` (a piece that wasn't sent) or `bad-report` (more left than it ca
 ## What's proved
 These are proved of a session (src/session.stet, with buffer, link and policy), for any order of
 acknowledgments, reports, seeks and delays. The proofs start from the parsed commands and the
-milliseconds between them, and stop at the decision of what to send.
+milliseconds between them, and stop at the decision of what to send. A session isn't asked for one
+while its socket is full, or during a shutdown.
 
 **Segments**
 - A segment is completed just when the player acknowledges the piece that holds its last byte.
@@ -98,7 +99,7 @@ milliseconds between them, and stop at the decision of what to send.
   since. That picture is ahead of a distant player by its lag. Measuring the speed is only tested.
 
 **Progress**
-- While less than 16 KiB and 1,024 pieces are unacknowledged, the server only holds back if the
+- While less than 16 KiB and 1,024 pieces are unacknowledged, a session only holds back if the
   segment or the lesson has all been sent, or the next segment has no room. It may wait for room for
   a better segment when the lowest would fit, but only while the better one would be in time.
 - Before the lesson's end, it never holds back from a player that has acknowledged and played
@@ -113,15 +114,21 @@ milliseconds between them, and stop at the decision of what to send.
   and `wasted` is the rest.
 - `segments`, `switches`, `retreats` and `seeks` count just what happened, across seeks too.
 - `stalls` counts the times that the player ran dry before the lesson's end, apart from waiting for
-  a first segment. `stalled_ms` is the time from hearing that until the next segment, seek or end.
+  a first segment. `stalled_ms` is the time from hearing that until the next segment, seek or end. An
+  outage that holds up the player's lines too makes that too short.
+
+One thing is proved of the connection: it checks for a shutdown before each burst of pieces, and
+starts no burst once one has begun.
 
 ## What's only tested
-- That a whole viewing gets to its end, and rides out a collapse.
+- That a whole viewing gets to its end, rides out a collapse, and gets its quality back after an
+  outage.
 - Measuring speed, and how far the window opens beyond 16 KiB.
 - When quality drops between segments, the retreat when nothing can be in time, and that a rise
   isn't put off for long by doubt about the buffer.
-- The connection (src/talk.stet): keeping the session's clock, sending what it decides, and getting
-  the account to the player however the session ends, even over a link that has collapsed.
+- The connection (src/talk.stet): keeping the session's clock, sending what it decides, hearing the
+  player while the socket is full, and getting the account to the player however the session ends.
+  That includes a link that has collapsed, except in a shutdown.
 - The lines and bytes on the wire, the catalog, timeouts and shutdown.
 
 An independent player (test/support/player.stet) checks what it's sent and keeps its own account. It

@@ -321,7 +321,7 @@ fn start_fast_stream(socket: net.Conn) -> Player {
 }
 
 test "a shutdown gives its account to a player that's in the middle of a fast stream" {
-  run_as_written()
+  run_as_written()  // The player panics on damaged bytes.
   with_server(() => {
     socket = net.connect("127.0.0.1", 8090)
     var player = start_fast_stream(socket)
@@ -366,7 +366,7 @@ fn finish(socket: net.Conn, edit player: Player) {
 }
 
 test "a stall is timed in full while the server's socket is full" {
-  run_as_written()
+  run_as_written()  // The player panics on damaged bytes.
   with_server(() => {
     socket = net.connect("127.0.0.1", 8090)
     var player = start_heavy_segment(socket)
@@ -380,7 +380,7 @@ test "a stall is timed in full while the server's socket is full" {
 }
 
 test "a retreat doesn't queue behind pieces that the socket had no room for" {
-  run_as_written()
+  run_as_written()  // The player panics on damaged bytes.
   with_server(() => {
     socket = net.connect("127.0.0.1", 8090)
     var player = start_heavy_segment(socket)
@@ -405,7 +405,7 @@ type Moves = List<Move> where it.size <= 12
 test "however little a player reads, it's heard at once, and all that it's sent stays in order" (
   moves: Moves,
 ) {
-  run_as_written()
+  run_as_written()  // The player panics on damaged bytes.
   with_server(() => {
     socket = net.connect("127.0.0.1", 8090)
     var player = start_heavy_segment(socket)
@@ -440,7 +440,7 @@ test "replies to requests that were sent together come ahead of the lesson" {
 }
 
 test "each of a flood of seeks is confirmed, even if the player is slow to read" {
-  run_as_written()
+  run_as_written()  // The player panics on damaged bytes.
   with_server(() => {
     socket = net.connect("127.0.0.1", 8090)
     var player = start_heavy_segment(socket)

@@ -65,7 +65,7 @@ fn run_session(edit connection: listener.Connection, take session: Session) {
 
 // The account is queued behind the pieces in flight, and the player acknowledges those as they
 // arrive. If the socket were closed by then, that would reset the connection and lose the account.
-// So the player gets as long for each piece, and for the account, as it may be silent in a session.
+// So the player gets as long for each piece, and for the account, as it has between reports.
 fn wait_for_hang_up(edit connection: listener.Connection, pieces_in_flight: Size) {
   connection.flush()
   Net.shutdown(connection.socket)
