@@ -8,20 +8,6 @@
 - **Should a player say how long it stalled?** The server times a stall from when it hears of it. If
   an outage holds up the player's lines too, a stall of 20 s is counted, but as almost no time. The
   server can't tell that from a pause, so the cure is a change to the protocol.
-- **Should anything limit how long a caller keeps its place?** There's no sign-in, and a line a
-  minute is enough, so callers who never watch can fill the server.
-- **What if no smaller segment could arrive in time either?** The spec only says to abandon a large
-  one when a smaller one could. Here the server also retreats, to the lowest quality, if that would
-  end the stall sooner. Otherwise it carries on.
-- **Who sets the safety mark, and how is a player's room measured?** The catalog sets the mark for
-  each lesson, in milliseconds. A player gives its room in bytes.
-- **When does quality "rise"?** When the server starts the better segment. That one may still
-  finish after the buffer has fallen below the mark, as long as it isn't expected to be late.
-- **May a viewer play faster than normal?** The protocol can't say so, and rule 3 assumes not. If a
-  report shows it, the server starts again from that report, but can't foresee the rest.
-- **How long may a shutdown wait for an account to arrive?** It takes 4 s at most, which is an
-  exception to rule 6: a player whose link is too slow to clear its pieces by then isn't told its
-  account. That's still logged.
 
 ## Rules that must always hold
 1. Between seeks, the segments that I complete cover the lesson from the moment that I asked for,
@@ -34,6 +20,14 @@
 6. My session ends with an account, in which every byte that I was sent was either played or wasted.
 
 ## Other rules
+- Nothing limits how long a caller that keeps talking keeps its place.
+- The catalog sets the safety mark for each lesson, in milliseconds. A player gives its room in bytes.
+- A rise is judged when the server starts the better segment. That one may still finish after the
+  buffer has fallen below the mark, as long as it isn't expected to be late.
+- A viewer plays at normal speed, which rule 3 assumes. If a report shows that it's faster, the
+  server starts again from that report, but can't foresee the rest.
+- If no smaller segment could arrive in time either, the server retreats to the lowest quality if
+  that would end the stall sooner. Otherwise it carries on.
 - Speed is what was acknowledged in about the last second that had pieces in flight. Segments go one
   at a time, so it includes a round trip for each, and is never more than a segment per round trip.
 - Once everything has been acknowledged, a wait of over a second counts as one second at the same
@@ -64,3 +58,5 @@
 - A player is idle after 75 s of silence, which leaves 15 s for a report to be delayed.
 - After `end`, the server goes on reading until the player hangs up or is idle. It waits at most a
   minute for each piece that was in flight, and one more.
+- A shutdown takes 4 s at most, which is an exception to rule 6: a player whose link is too slow to
+  clear its pieces by then isn't told its account. That's still logged.

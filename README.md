@@ -15,7 +15,8 @@ To try it, run this in bash. It plays, seeks and stops, and cuts the long lines 
     done
     cut -c1-110 <&3
 
-There's no sign-in, so anyone who can reach the address can watch.
+The site has to control who can reach the server. There's no sign-in, so anyone who can reach the
+address can watch, and callers that keep talking can hold every place for as long as they like.
 
 ## The catalog
 It's a JSON list like [lessons.json](lessons.json), and is read at the start.
