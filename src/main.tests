@@ -14,7 +14,8 @@ const lessons = """
     \{"name": "tiny", "duration_ms": 500, "segment_ms": 200, "safety_ms": 300, "kbps": [1, 2]},
     \{"name": "intro", "duration_ms": 60000, "segment_ms": 2000, "kbps": [40, 400, 1600]},
     \{"name": "wide", "duration_ms": 600000, "segment_ms": 60000, "kbps": [100000]},
-    \{"name": "heavy", "duration_ms": 60000, "segment_ms": 1000, "safety_ms": 2000, "kbps": [80, 16000]}
+    \{"name": "heavy", "duration_ms": 60000, "segment_ms": 1000, "safety_ms": 2000, "kbps": [80, 16000]},
+    \{"name": "short", "duration_ms": 600000, "segment_ms": 200, "kbps": [250, 800, 2400]}
   ]
   """
 
@@ -46,6 +47,7 @@ test "the lessons are listed" {
       "lesson intro 60000 2000 4000 40,400,1600",
       "lesson wide 600000 60000 4000 100000",
       "lesson heavy 60000 1000 2000 80,16000",
+      "lesson short 600000 200 4000 250,800,2400",
       "listed",
     ]
   })
@@ -118,6 +120,45 @@ test "each seek is confirmed, and only the last of a burst is served" {
 
     expect send("ann", "ack 2\nbuffer 1\n") == ""
     expect send("ann", "seek 0\n").starts_with("seeked 0\nsegment 0 200 1 25\n")
+  })
+}
+
+// The server's own lines, without the bytes of the pieces.
+fn headers(reply: Str) -> List<Text> {
+  reply.lines().filter(line => line.contains(" ")).map(line => "{line}")
+}
+
+test "a segment is sent before the last is acknowledged, and takes up room on its way" {
+  with_server(() => {
+    expect headers(send("ann", "play short 12500\n"))[1..] == [
+      "segment 0 200 250 6250",
+      "piece 1 4096",
+      "piece 2 2154",
+      "segment 200 400 250 6250",
+      "piece 3 4096",
+      "piece 4 2154",
+    ]
+
+    expect send("ann", "ack 4\n") == ""
+    expect headers(send("ann", "buffer 200\n"))
+      == ["segment 400 600 250 6250", "piece 5 4096", "piece 6 2154"]
+    expect send_last("ann", "stop\n").lines() == [
+      "account segments=2 switches=0 retreats=0 seeks=0 stalls=0 stalled_ms=0 sent=18750 played=6250 wasted=12500",
+      "end stopped",
+    ]
+  })
+}
+
+test "a seek wastes every segment on its way" {
+  with_server(() => {
+    _ = send("ann", "play short 12500\n")
+    reply = send("ann", "seek 1000\n") + send("ann", "ack 4\n")
+    expect headers(reply).filter(line => not line.starts_with("piece "))
+      == ["seeked 1000", "segment 1000 1200 250 6250", "segment 1200 1400 250 6250"]
+    expect send_last("ann", "ack 8\nstop\n").lines() == [
+      "account segments=2 switches=0 retreats=0 seeks=1 stalls=0 stalled_ms=0 sent=25000 played=0 wasted=25000",
+      "end stopped",
+    ]
   })
 }
 
@@ -435,7 +476,7 @@ test "however little a player reads, it's heard at once, and all that it's sent 
 test "replies to requests that were sent together come ahead of the lesson" {
   with_server(() => {
     lines = send("ann", "list\nplay tiny 25\nbuf").lines()
-    expect lines[4..7] == ["listed", "playing tiny 500 200 300 1,2", "segment 0 200 1 25"]
+    expect lines[5..8] == ["listed", "playing tiny 500 200 300 1,2", "segment 0 200 1 25"]
   })
 }
 

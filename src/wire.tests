@@ -12,6 +12,7 @@ type Viewing {
   down_lag_ms: Int = 0,  // how long the server's bytes take, once the link has carried them
   kbps: Int = 10_000,
   report_every_ms: Int = 500,
+  step_ms: Int = tick_ms,
   now_ms: Int = 0,
   downlink: List<u8>,
   carried: Deque<(Int, List<u8>)> = Deque(),
@@ -26,13 +27,13 @@ fn Viewing.new(lesson: Lesson, capacity: Capacity, lag_ms: Int) -> Viewing {
 }
 
 fn Viewing.run(edit self, ms: Int) {
-  for _ in 0..ms / tick_ms {
+  for _ in 0..ms / @step_ms {
     if @session.is_finished() { return }
-    @now_ms += tick_ms
-    @session.elapse(tick_ms)
-    @player.elapse(tick_ms)
+    @now_ms += @step_ms
+    @session.elapse(@step_ms)
+    @player.elapse(@step_ms)
 
-    size = min(@kbps * tick_ms / 8, @downlink.size)
+    size = min(@kbps * @step_ms / 8, @downlink.size)
     @carried.push_back((@now_ms + @down_lag_ms, copy @downlink[..size]))
     @downlink.remove_range(0, size)
     while @carried.first() is some((due_ms, _)) and due_ms <= @now_ms { @arrive() }
@@ -195,6 +196,62 @@ test "reports that are held up for longer than any round trip so far don't cause
   viewing.lag_ms = 0
   viewing.run(20_000)
   expect viewing.player.history_kbps.last() == 100
+  viewing.settle()
+}
+
+const ladder: lesson.Ladder = [250, 800, 2400]
+const intro = Lesson { name: "intro", duration_ms: 45_000, segment_ms: 2000, kbps: ladder }
+const second = Lesson { name: "second", duration_ms: 600_000, segment_ms: 1000, kbps: ladder }
+const short = Lesson { name: "short", duration_ms: 600_000, segment_ms: 200, kbps: ladder }
+
+const forklift = Lesson {
+  name: "forklift-safety",
+  duration_ms: 1_800_000,
+  segment_ms: 4000,
+  safety_ms: 8000,
+  kbps: [300, 750, 1500, 3000, 6000],
+}
+
+// The clock starts when the server hears `play`, which is `lag_ms` after the player sent it. Its
+// steps are short, so that pieces arrive one by one as they would on a real link.
+fn at_a_distance(lesson: Lesson, capacity: Capacity, trip_ms: Int) -> Viewing {
+  var viewing = Viewing(lesson, capacity, trip_ms / 2)
+  viewing.down_lag_ms = trip_ms / 2
+  viewing.report_every_ms = 200
+  viewing.step_ms = 1
+  viewing
+}
+
+// Expects no stall after the first 5 s, and the best quality from 20 s on.
+fn Viewing.expect_the_best(edit self, until_ms: Int) {
+  @run(5000 - @lag_ms)
+  stalls = @player.stalls
+  @run(15_000)
+  expect @player.history_kbps.last() == @session.lesson.kbps.last()
+  @run(until_ms - 20_000)
+  expect @player.history_kbps.is_sorted() and @player.stalls == stalls
+  @settle()
+}
+
+test "a distant viewer soon gets the best quality, and keeps it once its room is full" {
+  set_time_limit(120s)
+  var viewing = at_a_distance(each(intro, second, short), 30_000_000, each(250, 600))
+  viewing.expect_the_best(60_000)
+}
+
+test "a distant viewer's first picture is prompt" {
+  var viewing = at_a_distance(forklift, 30_000_000, 600)
+  viewing.run(3500 - viewing.lag_ms)
+  expect not viewing.player.history_kbps.is_empty()
+}
+
+test "a nearby viewer with plenty of room rides out a fall from 9,000 to 500 kbps" {
+  var viewing = at_a_distance(forklift, 30_000_000, 20)
+  viewing.kbps = 9000
+  viewing.run(20_000)
+  viewing.kbps = 500
+  viewing.run(70_000)
+  expect viewing.player.stalls == 0
   viewing.settle()
 }
 
