@@ -245,6 +245,34 @@ test "a distant viewer's first picture is prompt" {
   expect not viewing.player.history_kbps.is_empty()
 }
 
+type Trip = Int where 0 <= it <= 600
+type Times = Int where 2 <= it <= 20
+
+test "on a steady link with speed to spare, no distance or segment length spoils a viewing" (
+  trip_ms: Trip,
+  segment_ms: lesson.SegmentMs,
+  speedup: Times,
+  room: Times,
+) {
+  set_time_limit(120s)
+  lesson = Lesson { name: "any", duration_ms: 3_600_000, segment_ms, kbps: [40, 200, 800] }
+
+  // The least room is just what the best quality needs: the safety mark and two segments.
+  var viewing = at_a_distance(lesson, 50 * (4000 + 2 * segment_ms) * room, trip_ms)
+  viewing.kbps = 800 * speedup
+  viewing.step_ms = 5
+
+  // The first segment takes a few round trips, and as long as the slowest of these links needs.
+  viewing.run(40 * segment_ms / 1600 + 4 * trip_ms + 100)
+  expect not viewing.player.history_kbps.is_empty()
+  viewing.run(5000)
+  stalls = viewing.player.stalls
+  viewing.run(40_000 + 2 * segment_ms)
+  expect viewing.player.stalls == stalls
+  expect viewing.player.history_kbps[30_000 / segment_ms + 2..].all(kbps => kbps == 800)
+  viewing.settle()
+}
+
 test "a nearby viewer with plenty of room rides out a fall from 9,000 to 500 kbps" {
   var viewing = at_a_distance(forklift, 30_000_000, 20)
   viewing.kbps = 9000
