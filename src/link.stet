@@ -26,8 +26,9 @@ pub type Link {
   waited_ms: Size = 0,  // how long pieces have been in flight since the last acknowledgment
   meter: Meter = Meter(),
 
-  // A round trip is timed on a piece that has no others ahead of it. The shorter of the last two is
-  // used, so that one hiccup doesn't throw the window open.
+  // A round trip is timed on a piece that has no others ahead of it, and any piece that's quicker
+  // shortens it. The shorter of the last two is used, so that one hiccup doesn't throw the window
+  // open.
   is_timing_trip: Bool = false,
   trips_ms: (Size, Size) = (0, 0),
 }
@@ -57,7 +58,17 @@ pub fn Link.new(useful_kbps: Size) -> Link {
   Link { useful_kbps }
 }
 
-pub fn Link.kbps(self) -> Size { @meter.kbps() }
+// How long a piece takes to be acknowledged if it doesn't have to queue. It's 0 until one has been.
+pub fn Link.trip_ms(self) -> Size { min(@trips_ms.0, @trips_ms.1) }
+
+// The speed that pieces can be delivered at. However fast the link is, only a window's worth goes
+// in each round trip.
+pub fn Link.kbps(self) -> Size { min(@meter.kbps(), @window() * 8 / max(@trip_ms(), 1)) }
+
+fn Link.window(self) -> Size {
+  window_ms = 2 * @trip_ms() + window_slack_ms
+  (min(@meter.kbps(), @useful_kbps) * window_ms / 8).clamp(min_window, max_window)
+}
 
 pub fn Link.is_idle(self) -> Bool {
   claim result == (@acknowledged() == @sent_count)
@@ -79,9 +90,7 @@ pub fn Link.can_send(self) -> Bool {
   // The window always has room for 16 KiB, or 1,024 pieces if that's less.
   claim if @unacknowledged_bytes() < 16 << 10 and @sent_count - @acknowledged() < 1024 { result }
 
-  window_ms = 2 * min(@trips_ms.0, @trips_ms.1) + window_slack_ms
-  window = (min(@kbps(), @useful_kbps) * window_ms / 8).clamp(min_window, max_window)
-  @bytes_in_flight < window and @in_flight.size < max_pieces
+  @bytes_in_flight < @window() and @in_flight.size < max_pieces
 }
 
 // Returns the piece's number. They count from 1.
@@ -119,21 +128,44 @@ pub fn Link.acknowledge(edit self, number: Size) -> Bool {
   claim @history == old @history and @now_ms == old @now_ms
 
   if number > @sent_count { return false }
-  var bytes = 0
+  is_first = @in_flight.size == @sent_count
+  var bytes = 0, last_size = 0
   while @in_flight.size > @sent_count - number and @in_flight.pop_front() is some(flight) {
     invariant @bytes_in_flight - bytes
       == @history[@sent_count - @in_flight.size..].sum(each => each.size)
 
     bytes += flight.size
+    last_size = flight.size
     @acknowledged_sent_ms = flight.sent_ms
   }
 
   if bytes == 0 { return true }  // They'd all been acknowledged already.
-  if @is_timing_trip { @trips_ms = (@trips_ms.1, @waited_ms) }
-  @is_timing_trip = false
-  @meter.record(bytes, @waited_ms)
-  if @in_flight.is_empty() { @meter.shorten_long_wait() }
-  @waited_ms = 0
   @bytes_in_flight -= bytes
+  if is_first {
+    // One piece can't tell a long link from a slow one, so it only times the round trip.
+    @trips_ms = (@max_lag_ms(), @max_lag_ms())
+  } else {
+    @measure(bytes, last_size)
+  }
+
+  @is_timing_trip = false
+  @waited_ms = 0
   true
+}
+
+// Learns from an acknowledgment of these bytes, whose last piece had `last_size` of them.
+fn Link.measure(edit self, bytes: Size, last_size: Size) {
+  took_ms = @max_lag_ms()
+  @trips_ms = if @is_timing_trip {
+    (@trips_ms.1, took_ms)
+  } else {
+    (@trips_ms.0, min(@trips_ms.1, took_ms))
+  }
+
+  // Distance isn't slowness, so the wait only counts as far as it made the piece late. A round trip
+  // includes the time to carry one piece, and that much always counts.
+  late_ms = took_ms - @trip_ms()
+  piece_ms = last_size * 8 / max(@meter.kbps(), 1)
+  @meter.record(bytes, min(@waited_ms, max(late_ms, piece_ms)))
+  if @is_idle() { @meter.shorten_long_wait() }
 }

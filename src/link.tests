@@ -42,20 +42,50 @@ test "the player's lines are no older than the last piece that it has acknowledg
   expect link.max_lag_ms() == 1050
 }
 
-test "time with nothing in flight doesn't lower the speed" {
+// A link whose first piece, of one byte, took this long.
+fn timed(trip_ms: Size) -> Link {
   var link = Link(any_speed)
+  _ = link.send(1)
+  link.elapse(trip_ms)
+  expect link.acknowledge(1) and link.trip_ms() == trip_ms and link.kbps() == 0
+  link
+}
+
+test "time with nothing in flight doesn't lower the speed" {
+  var link = timed(10)
   link.elapse(60_000)
-  expect link.send(1000) == 1
+  expect link.send(1000) == 2
   link.elapse(10)
-  expect link.acknowledge(1) and link.kbps() == 800
+  expect link.acknowledge(2) and link.kbps() == 800
+}
+
+test "distance doesn't lower the speed" {
+  var link = Link(any_speed)
+  trip_ms = each(0, 40, 600)
+  for _ in 0..50 {
+    for _ in 0..2 { _ = link.send(4000) }
+    link.elapse(trip_ms)
+    for number in link.sent_count - 1..=link.sent_count {
+      link.elapse(10)
+      expect link.acknowledge(number)
+    }
+
+    expect link.kbps() == 3200
+  }
+}
+
+test "the speed is never more than a window in each round trip" {
+  var link = Link(any_speed)
+  for _ in 0..200 { link.round(600) }
+  expect link.kbps() == 8 * (1 << 20) / 600
 }
 
 test "a long wait keeps its speed, even if its pieces are acknowledged one by one" {
-  var link = Link(any_speed)
+  var link = timed(10)
   expect link.fill() == 4
   link.elapse(8192)
-  for number in 1..=4 {
-    expect link.acknowledge(number) and link.kbps() == 4 * number
+  for count in 1..=4 {
+    expect link.acknowledge(1 + count) and link.kbps() == 4 * count
   }
 }
 
@@ -93,8 +123,8 @@ test "tiny pieces are limited by their count" {
 type Wait = Int where 0 <= it <= 400
 type Step = send(PieceSize) | wait(Wait) | acknowledge(u8)
 
-// One acknowledgment: the bytes that it added, how long pieces had been in flight before it, and
-// whether it left none.
+// One acknowledgment: the bytes that it added, how much of the wait before it counts, and whether
+// it left nothing in flight.
 data Arrival { bytes: Int, ms: Int, was_last: Bool }
 
 // Whether this is the speed of the latest arrivals, going back a second and not much further.
@@ -131,31 +161,46 @@ fn is_speed_of(kbps: Int, arrivals: [Arrival]) -> Bool {
 }
 
 test "the speed agrees with a plain list of what was acknowledged" (steps: List<Step>) {
-  var link = Link(any_speed), sizes = List<Int>(), arrivals = List<Arrival>()
-  var acknowledged = 0, busy_ms = 0
+  var link = Link(any_speed), sent = List<Flight>(), arrivals = List<Arrival>()
+  var acknowledged = 0, now_ms = 0, busy_ms = 0
+
+  // How long each acknowledged piece took, in a new list each time that the link has been clear.
+  var runs_ms = List<List<Int>>()
   for step in steps + steps + steps + steps {  // Repeated, so that the window has to move.
     match step {
       :send(size) => {
-        sizes.push(size)
-        expect link.send(size) == sizes.size
+        if acknowledged == sent.size { runs_ms.push([]) }
+        sent.push(Flight { size, sent_ms: now_ms })
+        expect link.send(size) == sent.size
       }
       :wait(ms) => {
         link.elapse(ms)
-        if acknowledged < sizes.size { busy_ms += ms }
+        now_ms += ms
+        if acknowledged < sent.size { busy_ms += ms }
       }
       :acknowledge(count) => {
-        number = min(acknowledged + count, sizes.size)
+        number = min(acknowledged + count, sent.size)
+        kbps = link.meter.kbps()
         expect link.acknowledge(number)
         if number > acknowledged {
-          bytes = sizes[acknowledged..number].sum()
-          arrivals.push(Arrival { bytes, ms: busy_ms, was_last: number == sizes.size })
+          last = sent[number - 1]
+          runs_ms[runs_ms.size - 1].push(now_ms - last.sent_ms)
+          expect link.trip_ms() == runs_ms.last_items(2).flat_map(run => run).min()
+
+          late_ms = now_ms - last.sent_ms - link.trip_ms()
+          ms = min(busy_ms, max(late_ms, 8 * last.size / max(kbps, 1)))
+          bytes = sent[acknowledged..number].sum(each => each.size)
+          if acknowledged > 0 {
+            arrivals.push(Arrival { bytes, ms, was_last: number == sent.size })
+          }
+
           acknowledged = number
           busy_ms = 0
         }
       }
     }
 
-    expect is_recent_speed(link.kbps(), arrivals)
+    expect is_recent_speed(link.meter.kbps(), arrivals)
   }
 }
 
@@ -167,7 +212,7 @@ test "whatever came before, the latest bytes are never spread over much more tha
   past: List<(PieceSize, Outage)>,
   trips: Trips,
 ) {
-  var link = Link(any_speed)
+  var link = timed(0)
   for (size, ms) in past {
     _ = link.send(size)
     link.elapse(ms)

@@ -106,7 +106,7 @@ test "a player that slows down is told of a retreat" {
   with_server(() => {
     for line in ["play intro 5000000", "ack 3", "ack 6", "ack 9"] { _ = send("ann", "{line}\n") }
     wait(4s)
-    reply = send("ann", "ack 13\n")
+    reply = send("ann", "ack 20\n")
     expect reply.starts_with("retreat 6000 8000 40 10000\npiece ")
     expect reply.contains(" 4096\nintro/40/6000;")
   })

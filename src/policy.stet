@@ -4,6 +4,7 @@ import ./lesson { Lesson, Position, Quality, Segment }
 // The facts that a choice depends on.
 pub data Outlook {
   kbps: Size,             // the measured speed, or 0 before there is one
+  trip_ms: Size = 0,      // how long a round trip takes, which the speed leaves out
   bytes_in_flight: Size,  // whatever is sent next has to wait for these
   left_ms: Size,          // what the player has left to play
   sure_ms: Size,          // the least that it can have left, however old its reports are
@@ -65,7 +66,11 @@ spec fn is_below_mark(lesson: Lesson, outlook: Outlook) -> Bool {
 
 // Whether these bytes, sent now at the measured speed, arrive before the player needs them.
 pub spec fn is_in_time(bytes: Int, outlook: Outlook) -> Bool {
-  8 * (outlook.bytes_in_flight + bytes) <= outlook.kbps * (outlook.left_ms + outlook.grace_ms)
+  arrives_within(outlook.left_ms + outlook.grace_ms, bytes, outlook.kbps, outlook)
+}
+
+spec fn arrives_within(ms: Int, bytes: Int, kbps: Int, outlook: Outlook) -> Bool {
+  8 * (outlook.bytes_in_flight + bytes) <= kbps * ms and 8 * bytes <= kbps * (ms - outlook.trip_ms)
 }
 
 // Whether the buffer is safe, and the link and the player could take this part of the lesson at
@@ -75,8 +80,7 @@ spec fn is_within_reach(lesson: Lesson, segment: Segment, quality: Int, outlook:
   spare_kbps = outlook.kbps * 3 / 4
   not is_below_mark(lesson, outlook)
     and bitrate <= spare_kbps
-    and 8 * (outlook.bytes_in_flight + lesson.size_at(segment, quality))
-      <= spare_kbps * outlook.left_ms
+    and arrives_within(outlook.left_ms, lesson.size_at(segment, quality), spare_kbps, outlook)
     and bitrate * (lesson.safety_ms + 2 * lesson.segment_ms) <= 8 * outlook.capacity
 }
 
@@ -117,8 +121,11 @@ fn is_suitable(lesson: Lesson, segment: Segment, outlook: Outlook) -> Bool {
     and room_to_stay_safe(lesson, bitrate) <= outlook.capacity
 }
 
+// The bytes wait for those in flight, and take a round trip even if there are none.
 fn Outlook.can_deliver(self, bytes: Size, kbps: Size) -> Bool {
-  i128(@bytes_in_flight + bytes) * 8 <= i128(kbps) * (@left_ms + @grace_ms)
+  due_ms = @left_ms + @grace_ms
+  i128(@bytes_in_flight + bytes) * 8 <= i128(kbps) * due_ms
+    and i128(bytes) * 8 <= i128(kbps) * (due_ms - @trip_ms)
 }
 
 // The bytes of the safety mark, the segment that's playing and the one that's arriving.

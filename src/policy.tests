@@ -46,6 +46,15 @@ test "a segment has to arrive, behind what's in flight, before the buffer runs o
   expect chosen(Outlook { ..tight, left_ms: 0 }) == 0
 }
 
+test "a segment takes a round trip, even with nothing in flight" {
+  far = Outlook { ..easy, kbps: 3200, left_ms: 4000, steady: 2 }
+  expect chosen(Outlook { ..far, trip_ms: 3000 }) == 2
+  expect chosen(Outlook { ..far, trip_ms: 3001 }) == 1
+
+  // What's in flight is carried during that round trip.
+  expect chosen(Outlook { ..far, trip_ms: 3000, bytes_in_flight: 1_200_000 }) == 2
+}
+
 test "a small player gets a quality at which it can stay above the mark" {
   expect chosen(Outlook { ..easy, capacity: 1_600_000 }) == 2
   expect chosen(Outlook { ..easy, capacity: 1_599_999 }) == 1

@@ -255,8 +255,7 @@ pub fn Session.next(edit self) -> Delivery? {
     every quality, bitrate in @lesson.kbps {
       spare_kbps = @link.kbps() * 3 / 4
       if bitrate <= spare_kbps
-          and 8 * (@link.unacknowledged_bytes() + @lesson.size_at(segment, quality))
-            <= spare_kbps * @buffer.left_ms
+          and @arrives_within(@buffer.left_ms, @lesson.size_at(segment, quality), spare_kbps)
           and bitrate * (@lesson.safety_ms + 2 * @lesson.segment_ms) <= 8 * @buffer.capacity {
         segment.quality >= quality
       }
@@ -316,6 +315,7 @@ fn Session.start_segment(edit self) -> Delivery? {
 fn Session.outlook(self) -> Outlook {
   Outlook {
     kbps: @link.kbps(),
+    trip_ms: @link.trip_ms(),
     bytes_in_flight: @link.bytes_in_flight,
     left_ms: @buffer.left_ms,
     sure_ms: @buffer.sure_ms(),

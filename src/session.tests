@@ -88,7 +88,7 @@ fn cruising() -> Session {
 test "when the link collapses, a retreat saves the player from a stall" {
   var session = cruising()
   expect session.next() is some(:start(Segment { start: 8000, quality: 2, .. }))
-  expect session.deliver(200) == knots.segment_at(8000, 0)
+  expect session.deliver(200) == knots.segment_at(8000, 1)
   expect session.buffer.left_ms > 2000
 }
 
@@ -206,6 +206,6 @@ test "a retreat wastes what was sent, and only completed segments count as switc
   _ = session.deliver(200)
   session.report(0)
   account = session.account()
-  expect account is Account { segments: 5, switches: 2, retreats: 1, played_bytes: 440_000, .. }
-  expect account.wasted_bytes == account.sent_bytes - 440_000 and account.wasted_bytes > 0
+  expect account is Account { segments: 5, switches: 2, retreats: 1, played_bytes: 530_000, .. }
+  expect account.wasted_bytes == account.sent_bytes - 530_000 and account.wasted_bytes > 0
 }

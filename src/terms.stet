@@ -35,9 +35,8 @@ spec fn Session.carries_on_from(self, before: Session) -> Bool {
     and @completed_quality == before.completed_quality
 }
 
-// Whether these bytes, sent now at the measured speed behind every piece that hasn't been
-// acknowledged, arrive before the player needs them. It doesn't use `outlook`, so that a slip there
-// breaks a proof.
+// Whether these bytes, sent now at the measured speed, arrive before the player needs them. It
+// doesn't use `outlook`, so that a slip there breaks a proof.
 spec fn Session.is_in_time(self, bytes: Int) -> Bool {
   needed_in_ms = if @buffer.completed.size > 0 {
     @buffer.left_ms
@@ -45,7 +44,13 @@ spec fn Session.is_in_time(self, bytes: Int) -> Bool {
     @rest_of_second_after_seek()
   }
 
-  8 * (@link.unacknowledged_bytes() + bytes) <= @link.kbps() * needed_in_ms
+  @arrives_within(needed_in_ms, bytes, @link.kbps())
+}
+
+// Bytes go behind every piece that hasn't been acknowledged, and take a round trip in any case.
+spec fn Session.arrives_within(self, ms: Int, bytes: Int, kbps: Int) -> Bool {
+  8 * (@link.unacknowledged_bytes() + bytes) <= kbps * ms
+    and 8 * bytes <= kbps * (ms - @link.trip_ms())
 }
 
 spec fn Session.rest_of_second_after_seek(self) -> Int {

@@ -90,13 +90,14 @@ fn Viewing.settle(edit self) {
 const knots = Lesson { name: "knots", duration_ms: 120_500, segment_ms: 2000, kbps: [40, 200, 800] }
 
 test "on a steady link, a viewing settles at the best quality that fits, and never stalls" {
-  // The measured speed includes a round trip for each segment, so lag can cost a borderline rise.
+  // Rising to 200 takes 267, however far away the player is.
   (kbps, lag_ms, best) = each(
     (60, 0, 40),
     (60, 100, 40),
+    (240, 100, 40),
     (300, 0, 200),
-    (300, 100, 40),
-    (400, 100, 40),  // 10,000 bytes in 300 ms measure 266, and rising to 200 takes 267.
+    (300, 100, 200),
+    (400, 100, 200),
     (450, 100, 200),
     (1500, 0, 800),
     (1500, 100, 800),
