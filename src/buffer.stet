@@ -74,8 +74,9 @@ pub fn Buffer.playing_bytes(self) -> Int {
   }
 }
 
-pub fn Buffer.has_room_for(self, segment: Segment) -> Bool {
-  @segments.size < max_segments and @held_bytes() + segment.size <= @capacity
+// Whether there's room for this many more segments, with this many bytes among them.
+pub fn Buffer.has_room_for(self, count: Size, bytes: Int) -> Bool {
+  @segments.size + count <= max_segments and @held_bytes() + bytes <= @capacity
 }
 
 // Whether the player has had anything to play since `origin`.
@@ -89,7 +90,7 @@ pub spec fn Buffer.is_continued_by(self, segment: Segment) -> Bool {
 // Records that the player has acknowledged the whole of this segment, which it has had for at most
 // `lag_ms`.
 pub fn Buffer.add(edit self, segment: Segment, lag_ms: Size) {
-  proved require @is_continued_by(segment) and @has_room_for(segment)
+  proved require @is_continued_by(segment) and @has_room_for(1, segment.size)
   claim @completed == old @completed + [segment] and @segments == old @segments + [segment]
 
   @furthest = min(@furthest, @end + lag_ms)

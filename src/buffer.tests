@@ -20,14 +20,14 @@ test "time runs the buffer down, but frees no room" {
   expect buffer.left_ms == 600
   buffer.elapse(1000)
   expect buffer.left_ms == 0
-  expect not buffer.has_room_for(second(3000))
+  expect not buffer.has_room_for(1, 100)
 }
 
 test "a segment's room is freed once it's been played to its end" {
   var buffer = sample()
   expect buffer.report(1001, 0) and buffer.held_bytes() == 200
   expect buffer.report(1000, 0) and buffer.held_bytes() == 100
-  expect buffer.has_room_for(second(3000))
+  expect buffer.has_room_for(1, 100)
 }
 
 test "a paused player's report puts the time back" {
@@ -68,6 +68,6 @@ test "a player that plays faster than normal is judged by its latest report" {
 
 test "the quota on segments holds however much room there is" {
   var buffer = Buffer(1 << 50, 0)
-  while buffer.has_room_for(second(buffer.end)) { buffer.add(second(buffer.end), 0) }
+  while buffer.has_room_for(1, 100) { buffer.add(second(buffer.end), 0) }
   expect buffer.segments.size == 1024
 }

@@ -70,7 +70,7 @@ fn Link.window(self) -> Size {
   (min(@meter.kbps(), @useful_kbps) * window_ms / 8).clamp(min_window, max_window)
 }
 
-pub fn Link.is_idle(self) -> Bool {
+fn Link.is_idle(self) -> Bool {
   claim result == (@acknowledged() == @sent_count)
 
   @in_flight.is_empty()
@@ -84,6 +84,14 @@ pub fn Link.max_lag_ms(self) -> Size {
   claim result == @now_ms - @sent_ms_of(@acknowledged())
 
   @now_ms - @acknowledged_sent_ms
+}
+
+// How long ago this piece, which is in flight, was sent.
+pub fn Link.age_ms(self, number: Size) -> Size {
+  proved require @acknowledged() < number <= @sent_count
+  claim result == @now_ms - @sent_ms_of(number)
+
+  @now_ms - @in_flight[@in_flight.size - 1 - (@sent_count - number)].sent_ms
 }
 
 pub fn Link.can_send(self) -> Bool {

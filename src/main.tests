@@ -114,7 +114,7 @@ test "a player that slows down is told of a retreat" {
 
 test "each seek is confirmed, and only the last of a burst is served" {
   with_server(() => {
-    _ = send("ann", "play tiny 1000\n")
+    _ = send("ann", "play tiny 25\n")
     expect send("ann", "seek 250\nseek 499\n").lines()
       == ["seeked 250", "seeked 499", "segment 400 500 1 13", "piece 2 13", "tiny/1/400;ti"]
 
@@ -186,7 +186,7 @@ test "a session ends with an account when the player stops or makes a mistake" {
   )
 
   with_server(() => {
-    _ = send("ann", "play tiny 1000\n")
+    _ = send("ann", "play tiny 25\n")
     expect send_last("ann", "{line}\n") == "account {one_wasted_piece}\nend {reason}\n"
   })
 }
@@ -222,7 +222,7 @@ test "the server doesn't start with a bad catalog" {
 test "a shutdown doesn't wait for players, and gives each its account" {
   with_server(() => {
     _ = send("ann", "list\n")
-    _ = send("bob", "play tiny 1000\n")
+    _ = send("bob", "play tiny 25\n")
     since = checkpoint()
     send_sigterm()
     expect since.exit_codes() == [0]
@@ -287,7 +287,7 @@ test "a paused player that reports on the minute stays, however its reports' del
 
 test "the account of a player that hangs up is logged" {
   with_server(() => {
-    _ = send("ann", "play tiny 1000\n")
+    _ = send("ann", "play tiny 25\n")
     since = checkpoint()
     close("ann")
     wait(1s)
@@ -305,8 +305,8 @@ test "a stall that lasts until the session's end is counted in full" {
 
 test "half of a line doesn't hold up the next segment" {
   with_server(() => {
-    _ = send("ann", "play tiny 1000\n")
-    expect send("ann", "ack 1\nbuf").starts_with("segment 200 400 1 25\n")
+    _ = send("ann", "play tiny 25\n")
+    expect send("ann", "ack 1\nbuffer 0\nbuf").starts_with("segment 200 400 1 25\n")
   })
 }
 
@@ -338,7 +338,7 @@ test "a player that closes its sending side gets its account, even in the middle
   rest = each("", "ack")
   with_server(() => {
     socket = net.connect("127.0.0.1", 8090)
-    socket.add("play tiny 1000\n{rest}")
+    socket.add("play tiny 25\n{rest}")
     Net.shutdown(socket)
     expect read_to_end(socket).ends_with("account {one_wasted_piece}\nend closed\n")
   })

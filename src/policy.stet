@@ -8,6 +8,7 @@ pub data Outlook {
   bytes_in_flight: Size,  // whatever is sent next has to wait for these
   left_ms: Size,          // what the player has left to play
   sure_ms: Size,          // the least that it can have left, however old its reports are
+  awaited_ms: Size = 0,   // what's on its way and plays first, which the safety mark leaves out
   grace_ms: Size = 0,     // how much longer it can fairly be kept waiting, after a seek
   capacity: Size,
   steady: Quality,  // anything above this would be a rise
@@ -66,7 +67,8 @@ spec fn is_below_mark(lesson: Lesson, outlook: Outlook) -> Bool {
 
 // Whether these bytes, sent now at the measured speed, arrive before the player needs them.
 pub spec fn is_in_time(bytes: Int, outlook: Outlook) -> Bool {
-  arrives_within(outlook.left_ms + outlook.grace_ms, bytes, outlook.kbps, outlook)
+  needed_in_ms = outlook.left_ms + outlook.awaited_ms + outlook.grace_ms
+  arrives_within(needed_in_ms, bytes, outlook.kbps, outlook)
 }
 
 spec fn arrives_within(ms: Int, bytes: Int, kbps: Int, outlook: Outlook) -> Bool {
@@ -78,9 +80,10 @@ spec fn arrives_within(ms: Int, bytes: Int, kbps: Int, outlook: Outlook) -> Bool
 spec fn is_within_reach(lesson: Lesson, segment: Segment, quality: Int, outlook: Outlook) -> Bool {
   bitrate = lesson.kbps.get(quality) else 0
   spare_kbps = outlook.kbps * 3 / 4
+  needed_in_ms = outlook.left_ms + outlook.awaited_ms
   not is_below_mark(lesson, outlook)
     and bitrate <= spare_kbps
-    and arrives_within(outlook.left_ms, lesson.size_at(segment, quality), spare_kbps, outlook)
+    and arrives_within(needed_in_ms, lesson.size_at(segment, quality), spare_kbps, outlook)
     and bitrate * (lesson.safety_ms + 2 * lesson.segment_ms) <= 8 * outlook.capacity
 }
 
@@ -123,7 +126,7 @@ fn is_suitable(lesson: Lesson, segment: Segment, outlook: Outlook) -> Bool {
 
 // The bytes wait for those in flight, and take a round trip even if there are none.
 fn Outlook.can_deliver(self, bytes: Size, kbps: Size) -> Bool {
-  due_ms = @left_ms + @grace_ms
+  due_ms = @left_ms + @awaited_ms + @grace_ms
   i128(@bytes_in_flight + bytes) * 8 <= i128(kbps) * due_ms
     and i128(bytes) * 8 <= i128(kbps) * (due_ms - @trip_ms)
 }

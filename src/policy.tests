@@ -55,6 +55,12 @@ test "a segment takes a round trip, even with nothing in flight" {
   expect chosen(Outlook { ..far, trip_ms: 3000, bytes_in_flight: 1_200_000 }) == 2
 }
 
+test "what's on its way puts off a segment's deadline, but doesn't allow a rise" {
+  expect chosen(Outlook { ..easy, kbps: 3200, left_ms: 0, steady: 2 }) == 0
+  expect chosen(Outlook { ..easy, kbps: 3200, left_ms: 0, awaited_ms: 2000, steady: 2 }) == 2
+  expect chosen(Outlook { ..easy, left_ms: 3999, awaited_ms: 60_000 }) == 0
+}
+
 test "a small player gets a quality at which it can stay above the mark" {
   expect chosen(Outlook { ..easy, capacity: 1_600_000 }) == 2
   expect chosen(Outlook { ..easy, capacity: 1_599_999 }) == 1

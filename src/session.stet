@@ -1,9 +1,10 @@
 // One player's viewing of one lesson: what it has, and what to send it next.
 //
-// Segments go one at a time, in pieces. Nothing here waits or reads a clock.
+// Segments go in pieces, one after another, and several may be on their way. Nothing here waits or
+// reads a clock.
 import ./account { Account }
 import ./buffer { Buffer, Capacity }
-import ./lesson { Lesson, Quality, Segment }
+import ./lesson { Lesson, Position, Quality, Segment }
 import ./link { Flight, Link, PieceSize, max_piece_size }
 import ./policy { Outlook }
 
@@ -15,30 +16,35 @@ const seek_grace_ms = 1000
 // Sending more than this many times faster than the best quality plays gains a viewer very little.
 const useful_speedup = 4
 
-// What the server sends next. A retreat starts a segment in place of the one that's on its way.
+// The next segment waits while this much playing time is on its way. That fills a buffer quickly at
+// any distance, without sending much of the lesson at a quality that's about to change.
+const overlap_trips = 8
+const min_overlap_ms = 1000
+
+// What the server sends next. A retreat starts a segment in place of the unfinished one.
 pub type Delivery = start(Segment) | retreat(Segment) | piece(Piece)
 pub data Piece { number: Size, segment: Segment, offset: Size, size: PieceSize }
 
 // Why a player's command can't be obeyed.
 pub type Mistake = too_small | bad_position | bad_ack | bad_report
 
-// The segment that's on its way, and how many of its bytes have been sent.
-data Transfer { segment: Segment, sent: Size = 0 } where sent <= segment.size
+// The unfinished segment, and how many of its bytes have been sent.
+data Transfer { segment: Segment, sent: Size = 0 } where sent < segment.size
 
 pub type Session {
   pub readonly lesson: Lesson,
   buffer: Buffer,
   past: ProofOnly<List<Buffer>> = proof_only([]),  // the buffer as each seek found it
   pub readonly link: Link,
+  awaited: List<Piece> = [],  // the last piece of each segment that's all sent, and not completed
   transfer: Transfer? = none,
-  last_piece: ProofOnly<Piece?> = proof_only(none),  // the latest that `next` has returned
   grace_ms: Size = 0,
   seeked_ms: ProofOnly<Size?> = proof_only(none),  // when the latest seek was heard
   is_stalled: Bool = false,
   tally: Account = Account {},  // leaves out the fate of what's in the buffer or on its way
 
   // The quality of the last segment that was started, and of the last that was completed. A segment
-  // that's better than either is a rise.
+  // that's better than either, or than one that's awaited, is a rise.
   started_quality: Quality = 0,
   completed_quality: Quality = 0,
 }
@@ -50,35 +56,39 @@ pub type Session {
   // An empty buffer has room for any segment at the lowest quality.
   claim (@lesson.kbps[0] * min(@lesson.segment_ms, @lesson.duration_ms) + 7) / 8 <= @buffer.capacity
 
-  // The segment on its way is the lesson's next one, and the player has room for all of it.
+  // The awaited segments follow the completed ones, with no gap or overlap.
+  claim if @awaited.first() is some(first) { @buffer.is_continued_by(first.segment) }
+  claim every i in 1..@awaited.size { @awaited[i].segment.start == @awaited[i - 1].segment.end }
+  claim every later in 0..@awaited.size {
+    every earlier in 0..later {
+      @awaited[earlier].number < @awaited[later].number
+        and @awaited[earlier].segment.end <= @awaited[later].segment.start
+    }
+  }
+
+  // Each waits for the piece that holds its last byte, and only until that's acknowledged.
+  claim every piece in @awaited {
+    @lesson.has_segment(piece.segment)
+      and piece.offset + piece.size == piece.segment.size
+      and @link.acknowledged() < piece.number <= @link.sent_count
+  }
+
+  // The unfinished segment is the lesson's next one.
   claim if @transfer is some(transfer) {
     @lesson.has_segment(transfer.segment)
-      and @buffer.is_continued_by(transfer.segment)
-      and @buffer.has_room_for(transfer.segment)
+      and @is_continued_by(transfer.segment)
       and @started_quality == transfer.segment.quality
   }
 
-  // Once some of it has been sent, the link's latest piece is the latest of this segment.
-  claim if @transfer is some(transfer) and transfer.sent > 0 {
-    @last_piece is some(piece)
-      and piece.number == @link.sent_count
-      and piece.segment == transfer.segment
-      and piece.offset + piece.size == transfer.sent
-  }
-
-  // A segment isn't left on its way once its last piece has been acknowledged.
-  claim if @transfer is some(transfer) and transfer.sent == transfer.segment.size {
-    @link.acknowledged() < @link.sent_count
-  }
+  // The player has room for the whole of every segment on its way.
+  claim @room_taken() + (@transfer?.segment.size else 0) <= @buffer.capacity
+  claim @buffer.segments.size + @awaited.size + (if @transfer is none { 0 } else { 1 }) <= 1024
 
   claim @grace_ms == @rest_of_second_after_seek()
 
   // No byte is lost from the account, or counted twice.
   claim @tally.sent_bytes
-    == @tally.played_bytes
-      + @tally.wasted_bytes
-      + @buffer.segments.sum(segment => segment.size)
-      + (@transfer?.sent else 0)
+    == @tally.played_bytes + @tally.wasted_bytes + @room_taken() + (@transfer?.sent else 0)
 
   // The tally agrees with what has happened.
   claim @tally.sent_bytes == @link.history.sum(flight => flight.size)
@@ -102,7 +112,7 @@ pub type Session {
     <= @tally.segments - if @buffer.has_begun() and not @is_stalled { 1 } else { 0 }
   claim @tally.stalled_ms <= @link.now_ms
 
-  // A retreat is counted each time that the segment on its way is replaced by another.
+  // A retreat is counted each time that the unfinished segment is replaced by another.
   claim every method {
     is_replaced =
       old @transfer is some(was) and @transfer is some(now) and now.segment != was.segment
@@ -121,6 +131,7 @@ pub fn Session.new(lesson: Lesson, capacity: Capacity, position: Size) -> Sessio
     result.buffer.capacity == capacity
       and result.buffer.origin == position
       and result.buffer.completed.size == 0
+      and result.awaited.size == 0
       and result.seeked_ms is none
       and result.tally == Account {}
   }
@@ -150,7 +161,7 @@ pub fn Session.account(self) -> Account {
   claim result.stalls == @tally.stalls and result.stalled_ms == @tally.stalled_ms
 
   playing = @buffer.playing_bytes()
-  unplayed = @buffer.held_bytes() - playing + (@transfer?.sent else 0)
+  unplayed = @buffer.held_bytes() - playing + @awaited_bytes() + (@transfer?.sent else 0)
   Account {
     ..@tally,
     played_bytes: @tally.played_bytes + playing,
@@ -173,9 +184,9 @@ pub fn Session.elapse(edit self, ms: Size) {
 // Returns what to send now, and counts it as sent. After none, there's nothing more to send until
 // the player has spoken.
 pub fn Session.next(edit self) -> Delivery? {
-  // A segment starts where the completed ones end, and only when no other is on its way.
+  // A segment starts where the one before it ends, and only once all of that has been sent.
   claim if result is some(:start(segment)) {
-    old @transfer is none and @buffer.is_continued_by(segment) and @transfer == Transfer { segment }
+    old @transfer is none and @is_continued_by(segment) and @transfer == Transfer { segment }
   }
 
   // A retreat starts the same part of the lesson again, from its first byte.
@@ -206,28 +217,34 @@ pub fn Session.next(edit self) -> Delivery? {
   // A piece carries on from the one before, in the same segment and at the same quality.
   claim if result is some(:piece(piece)) {
     old @transfer == Transfer { segment: piece.segment, sent: piece.offset }
-      and @transfer is some(now)
-      and now.segment == piece.segment
-      and now.sent == piece.offset + piece.size
+      and if @transfer is some(now) {
+        now.segment == piece.segment and now.sent == piece.offset + piece.size
+      } else {
+        piece.offset + piece.size == piece.segment.size
+      }
+  }
+
+  // A segment is awaited from when its last piece is sent.
+  claim if result is some(:piece(piece)) and piece.offset + piece.size == piece.segment.size {
+    @awaited == old @awaited + [piece]
+  } else {
+    @awaited == old @awaited
   }
 
   // Pieces are numbered in turn, and nothing else goes on the link.
   claim if result is some(:piece(piece)) {
     piece.number == old @link.sent_count + 1
-      and @last_piece == piece
       and @link.history == old @link.history + [Flight { size: piece.size, sent_ms: @link.now_ms }]
   } else {
-    identical(@link, old @link) and @last_piece == old @last_piece
+    identical(@link, old @link)
   }
 
   claim @link.acknowledged() == (old @link).acknowledged() and @link.now_ms == old @link.now_ms
 
-  // While the window is open, it only holds back if all has been sent or there's no room.
+  // While the window is open, it only holds back between segments, and for one of these reasons.
   claim if result is none and @link.can_send() {
-    match @transfer {
-      some(transfer) => transfer.sent == transfer.segment.size
-      none => @buffer.end == @lesson.duration_ms or @is_waiting_for_room()
-    }
+    @transfer is none
+      and (@reach() == @lesson.duration_ms or @is_waiting_for_room() or @is_waiting_for_acks())
   }
 
   // A player is never left with nothing to acknowledge and nothing to play, before the lesson's
@@ -246,6 +263,7 @@ pub fn Session.next(edit self) -> Delivery? {
     @started_quality <= old @started_quality
       and if result is some(:start(segment) | :retreat(segment)) {
         segment.quality <= @completed_quality
+          and every piece in @awaited { segment.quality <= piece.segment.quality }
       }
   }
 
@@ -254,8 +272,9 @@ pub fn Session.next(edit self) -> Delivery? {
       and @buffer.end - @buffer.furthest - 1 >= @lesson.safety_ms {
     every quality, bitrate in @lesson.kbps {
       spare_kbps = @link.kbps() * 3 / 4
+      needed_in_ms = @buffer.left_ms + @reach() - @buffer.end
       if bitrate <= spare_kbps
-          and @arrives_within(@buffer.left_ms, @lesson.size_at(segment, quality), spare_kbps)
+          and @arrives_within(needed_in_ms, @lesson.size_at(segment, quality), spare_kbps)
           and bitrate * (@lesson.safety_ms + 2 * @lesson.segment_ms) <= 8 * @buffer.capacity {
         segment.quality >= quality
       }
@@ -269,12 +288,11 @@ pub fn Session.next(edit self) -> Delivery? {
 
   // The player can hold it, even if it has played nothing since its last report.
   claim if result is some(:piece(piece)) {
-    @buffer.segments.sum(held => held.size) + piece.offset + piece.size <= @buffer.capacity
+    (old self).room_taken() + piece.offset + piece.size <= @buffer.capacity
   }
 
   if not @link.can_send() { return none }
   Transfer { segment, sent } = @transfer else return @start_segment()
-  if sent == segment.size { return none }
   if policy.retreat(@lesson, segment, segment.size - sent, @outlook()) is some(smaller) {
     @transfer = Transfer { segment: smaller }
     @started_quality = smaller.quality
@@ -284,32 +302,59 @@ pub fn Session.next(edit self) -> Delivery? {
   }
 
   size = min(segment.size - sent, max_piece_size)
-  @transfer = Transfer { segment, sent: sent + size }
   @tally.sent_bytes += size
   piece = Piece { number: @link.send(size), segment, offset: sent, size }
-  @last_piece = proof_only(piece)
+  if sent + size < segment.size {
+    @transfer = Transfer { segment, sent: sent + size }
+  } else {
+    @transfer = none
+    @awaited.push(piece)
+  }
+
   :piece(piece)
 }
 
 fn Session.start_segment(edit self) -> Delivery? {
   proved require @transfer is none
 
-  if @buffer.end == @lesson.duration_ms { return none }
-  segment = policy.choose(@lesson, @buffer.end, @outlook())
+  position = @awaited_end()
+  if position == @lesson.duration_ms { return none }
+  if not @awaited.is_empty() and not @may_overlap() { return none }
+  segment = policy.choose(@lesson, position, @outlook())
 
   // Whatever is chosen fits in an empty buffer, so the wait for room ends once the player has
   // played.
-  prove segment.start == @buffer.end - @buffer.end % @lesson.segment_ms
+  prove segment.start == position - position % @lesson.segment_ms
   prove segment.size == @next_size(segment.quality)
   prove @lesson.kbps[0] * (segment.end - segment.start)
     <= @lesson.kbps[0] * min(@lesson.segment_ms, @lesson.duration_ms)
   prove segment.size <= @buffer.capacity
   prove if @buffer.playhead == @buffer.end { @buffer.segments.size == 0 }
-  if not @buffer.has_room_for(segment) { return none }
+  if not @buffer.has_room_for(@awaited.size + 1, @awaited_bytes() + segment.size) { return none }
 
   @transfer = Transfer { segment }
   @started_quality = segment.quality
   :start(segment)
+}
+
+// Whether the next segment may start before the awaited ones are completed.
+fn Session.may_overlap(self) -> Bool {
+  // Until a rise is completed, keeping its quality would be a rise too. If that weren't allowed,
+  // quality would fall straight back.
+  is_rising = @started_quality > @steady_quality()
+  not is_rising
+    and @awaited_end() - @buffer.end < max(overlap_trips * @link.trip_ms(), min_overlap_ms)
+}
+
+fn Session.awaited_end(self) -> Position { @awaited.last()?.segment.end else @buffer.end }
+
+fn Session.awaited_bytes(self) -> Int { @awaited.sum(piece => piece.segment.size) }
+
+// Anything better than this is a rise.
+fn Session.steady_quality(self) -> Quality {
+  var steady = min(@started_quality, @completed_quality)
+  for piece in @awaited { steady = min(steady, piece.segment.quality) }
+  steady
 }
 
 fn Session.outlook(self) -> Outlook {
@@ -319,9 +364,10 @@ fn Session.outlook(self) -> Outlook {
     bytes_in_flight: @link.bytes_in_flight,
     left_ms: @buffer.left_ms,
     sure_ms: @buffer.sure_ms(),
+    awaited_ms: @awaited_end() - @buffer.end,
     grace_ms: if @buffer.has_begun() { 0 } else { @grace_ms },
     capacity: @buffer.capacity,
-    steady: min(@started_quality, @completed_quality),
+    steady: @steady_quality(),
   }
 }
 
@@ -334,35 +380,29 @@ pub fn Session.acknowledge(edit self, number: Size) fails Mistake {
 
   claim @link.history == old @link.history and @link.now_ms == old @link.now_ms
 
-  // A segment is completed just when the player names the piece that holds its last byte.
-  claim if old @transfer is some(was)
-      and was.sent == was.segment.size
-      and @last_piece is some(piece)
-      and number == piece.number {
-    @buffer.completed == old @buffer.completed + [was.segment]
-      and piece.segment == was.segment
-      and piece.offset + piece.size == was.segment.size
-      and @completed_quality == was.segment.quality
-      and @transfer is none
-      and @started_quality == old @started_quality
-      and @seeked_ms == old @seeked_ms
-      and @past == old @past
-      and @buffer.playhead == old @buffer.playhead
-      and @buffer.left_ms == old @buffer.left_ms + was.segment.end - old @buffer.end
-  } else {
-    identical(self, Session { ..old self, link: @link })
+  // A segment is completed just when the player acknowledges the piece that holds its last byte.
+  claim if succeeds { @has_completed_up_to(number, old self) } else { identical(self, old self) }
+  claim every piece in @awaited { fails or piece.number > number }
+
+  if number > @link.sent_count { fail Mistake.bad_ack }
+  while @awaited.first() is some(piece) and piece.number <= number {
+    invariant @has_completed_up_to(number, old self) and identical(@link, old @link)
+
+    @complete_first()
   }
 
-  if not @link.acknowledge(number) { fail Mistake.bad_ack }
-  Transfer { segment, sent } = @transfer else return
-  if sent < segment.size or not @link.is_idle() { return }
+  _ = @link.acknowledge(number)
+}
 
+fn Session.complete_first(edit self) {
+  proved require @awaited.size > 0
+
+  Piece { number, segment, .. } = @awaited.remove(0)
   if @tally.segments > 0 and segment.quality != @completed_quality { @tally.switches += 1 }
   @tally.segments += 1
   @is_stalled = false
-  @buffer.add(segment, @link.max_lag_ms())
+  @buffer.add(segment, @link.age_ms(number))
   @completed_quality = segment.quality
-  @transfer = none
 }
 
 // The player has this much left to play, in the segments that it has acknowledged.
@@ -395,6 +435,7 @@ pub fn Session.seek(edit self, position: Size) fails Mistake {
   claim if fails { identical(self, old self) }
   claim if succeeds {
     identical(@buffer, Buffer(old @buffer.capacity, position))
+      and @awaited.size == 0
       and @transfer is none
       and @seeked_ms == @link.now_ms
       and @past == old @past + [old @buffer]
@@ -409,6 +450,7 @@ pub fn Session.seek(edit self, position: Size) fails Mistake {
   @is_stalled = false
   @past = proof_only(@past + [@buffer])
   @buffer = Buffer(@buffer.capacity, position)
+  @awaited.clear()
   @transfer = none
   @grace_ms = seek_grace_ms
   @seeked_ms = proof_only(@link.now_ms)

@@ -26,7 +26,7 @@ fn Session.deliver(edit self, kbps: Int) -> Segment {
   @buffer.segments.last() else panic("nothing was completed")
 }
 
-test "a segment goes in pieces, and the next waits until they're all acknowledged" {
+test "a segment goes in pieces, and a nearby player gets long ones one at a time" {
   var session = Session(knots, roomy, 0)
   expect session.send_all().map(piece => (piece.number, piece.offset, piece.size))
     == [(1, 0, 4096), (2, 4096, 4096), (3, 8192, 1808)]
@@ -35,6 +35,67 @@ test "a segment goes in pieces, and the next waits until they're all acknowledge
   expect session.next() is none
   session.acknowledge(3)
   expect session.next() is some(:start(Segment { start: 2000, end: 4000, .. }))
+}
+
+// Its segments are 1,000 or 2,000 bytes, so each is one piece.
+const hitches = Lesson {
+  name: "hitches",
+  duration_ms: 60_000,
+  segment_ms: 200,
+  safety_ms: 1000,
+  kbps: [40, 80],
+}
+
+// Lets this much time pass, and then acknowledges each piece up to this one.
+fn Session.arrive(edit self, ms: Size, last: Size) {
+  @elapse(ms)
+  for number in 1..=last { @acknowledge(number) }
+}
+
+test "a second of the lesson may be on its way, or eight round trips if that's more" {
+  var session = Session(hitches, roomy, 0)
+  expect session.send_all().size == 5
+  (trip_ms, count) = each((20, 5), (250, 10), (600, 24))
+  session.arrive(trip_ms, 5)
+  expect session.send_all().size == count
+}
+
+test "one acknowledgment completes every segment that it covers, and no other" {
+  var session = Session(hitches, roomy, 100)
+  _ = session.send_all()
+  session.acknowledge(3)
+  expect session.buffer.end == 600 and session.account().segments == 3
+  expect session.report(501) fails :bad_report
+}
+
+test "segments on their way don't count toward the safety mark" {
+  var session = Session(hitches, roomy, 0)
+  _ = session.send_all()
+  session.arrive(600, 5)
+  pieces = session.send_all()
+  expect pieces.size > 10 and pieces.all(piece => piece.segment.quality == 0)
+}
+
+test "nothing follows a rise until it's completed, so a dip below the mark doesn't undo it" {
+  var session = Session(hitches, roomy, 0)
+  _ = session.send_all()
+  session.arrive(600, 5)
+  _ = session.send_all()
+  session.arrive(600, 13)
+  [rise] = session.send_all() else panic("more than the rise was sent")
+  expect rise.segment.quality == 1
+
+  session.arrive(600, rise.number - 1)
+  session.report(900)
+  expect session.next() is none
+  session.acknowledge(rise.number)
+  expect session.next() is some(:start(Segment { quality: 1, .. }))
+}
+
+test "the quota on segments counts those on their way" {
+  var session = Session(Lesson { ..hitches, duration_ms: 600_000 }, roomy, 0)
+  while session.send_all().last() is some(piece) { session.arrive(600, piece.number) }
+  expect session.buffer.segments.size == 1024
 }
 
 test "a full player gets nothing more until it reports that it has played a segment" {

@@ -25,26 +25,61 @@ spec fn Session.is_dry(self) -> Bool {
 spec fn Session.carries_on_from(self, before: Session) -> Bool {
   @buffer.origin == before.buffer.origin
     and @buffer.completed == before.buffer.completed
+    and @awaited == before.awaited
     and @transfer == before.transfer
     and @past == before.past
     and @seeked_ms == before.seeked_ms
-    and @last_piece == before.last_piece
     and @link.history == before.link.history
     and @link.acknowledged() == before.link.acknowledged()
     and @started_quality == before.started_quality
     and @completed_quality == before.completed_quality
 }
 
+// Since `before`, the first of the awaited segments have been completed, in order, and none of
+// their last pieces came after this one. Nothing else about the viewing has changed.
+spec fn Session.has_completed_up_to(self, number: Int, before: Session) -> Bool {
+  count = before.awaited.size - @awaited.size
+  count >= 0
+    and @awaited == before.awaited[count..]
+    and @buffer.completed
+      == before.buffer.completed + before.awaited[..count].map(piece => piece.segment)
+    and (every piece in before.awaited[..count] { piece.number <= number })
+    and @buffer.left_ms == before.buffer.left_ms + @buffer.end - before.buffer.end
+    and @buffer.playhead == before.buffer.playhead
+    and @buffer.origin == before.buffer.origin
+    and @transfer == before.transfer
+    and @past == before.past
+    and @seeked_ms == before.seeked_ms
+    and @started_quality == before.started_quality
+    and if count == 0 { identical(self, Session { ..before, link: @link }) }
+}
+
+// How far the segments that have been sent in full reach.
+spec fn Session.reach(self) -> Int {
+  if @awaited.size > 0 { @awaited[@awaited.size - 1].segment.end } else { @buffer.end }
+}
+
+// Whether this segment comes straight after those that have been sent in full.
+spec fn Session.is_continued_by(self, segment: Segment) -> Bool {
+  if @awaited.size > 0 { segment.start == @reach() } else { @buffer.is_continued_by(segment) }
+}
+
+// The bytes of the segments that have been sent in full, and not played to their end.
+spec fn Session.room_taken(self) -> Int {
+  @buffer.segments.sum(held => held.size) + @awaited.sum(piece => piece.segment.size)
+}
+
 // Whether these bytes, sent now at the measured speed, arrive before the player needs them. It
 // doesn't use `outlook`, so that a slip there breaks a proof.
 spec fn Session.is_in_time(self, bytes: Int) -> Bool {
-  needed_in_ms = if @buffer.completed.size > 0 {
+  dry_in_ms = if @buffer.completed.size > 0 {
     @buffer.left_ms
   } else {
     @rest_of_second_after_seek()
   }
 
-  @arrives_within(needed_in_ms, bytes, @link.kbps())
+  // The awaited segments play first.
+  @arrives_within(dry_in_ms + @reach() - @buffer.end, bytes, @link.kbps())
 }
 
 // Bytes go behind every piece that hasn't been acknowledged, and take a round trip in any case.
@@ -65,22 +100,30 @@ spec fn Session.should_retreat(self, transfer: Transfer) -> Bool {
     }
 }
 
-// The size of the segment that comes after the completed ones, at this quality.
+// The size of the segment that comes after those sent in full, at this quality.
 spec fn Session.next_size(self, quality: Int) -> Int {
-  start = @buffer.end - @buffer.end % @lesson.segment_ms
+  start = @reach() - @reach() % @lesson.segment_ms
   ((@lesson.kbps.get(quality) else 0) * min(@lesson.segment_ms, @lesson.duration_ms - start) + 7)
     / 8
 }
 
 spec fn Session.has_room_at(self, quality: Int) -> Bool {
-  @buffer.segments.size < 1024
-    and @buffer.segments.sum(held => held.size) + @next_size(quality) <= @buffer.capacity
+  @buffer.segments.size + @awaited.size < 1024
+    and @room_taken() + @next_size(quality) <= @buffer.capacity
 }
 
 // Whether the next segment has to wait for room. If the lowest quality would fit, it only waits for
 // a better one that would still be in time.
 spec fn Session.is_waiting_for_room(self) -> Bool {
-  @buffer.segments.size > 0 and any quality in 0..@lesson.kbps.size {
+  @buffer.segments.size + @awaited.size > 0 and any quality in 0..@lesson.kbps.size {
     not @has_room_at(quality) and (quality == 0 or @is_in_time(@next_size(quality)))
   }
+}
+
+// Whether the next segment may wait for earlier ones to be completed. It may if a second and eight
+// round trips of playing time are on their way, or if a rise is.
+spec fn Session.is_waiting_for_acks(self) -> Bool {
+  is_rising = @started_quality > @completed_quality
+    or any piece in @awaited { @started_quality > piece.segment.quality }
+  @awaited.size > 0 and (is_rising or @reach() - @buffer.end >= max(1000, 8 * @link.trip_ms()))
 }

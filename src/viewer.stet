@@ -40,9 +40,10 @@ pub fn Viewing.elapse(edit self, ms: Size) {
 }
 
 pub fn Viewing.acknowledge(edit self, number: Size) {
-  // The viewer hadn't begun the segment on its way when the latest piece of it was sent.
-  proved require if @session.transfer is some(transfer) and transfer.sent > 0 {
-    @playheads[@session.link.sent_ms_of(@session.link.sent_count)] <= @session.buffer.end
+  // The viewer hadn't begun an awaited segment when the last piece of it was sent.
+  proved require every piece in @session.awaited {
+    @playheads[@session.link.sent_ms_of(piece.number)]
+      <= max(piece.segment.start, @session.buffer.origin)
   }
 
   @session.acknowledge(number)
@@ -70,10 +71,11 @@ pub fn Viewing.seek(edit self, position: Size, take playheads: Playheads) {
 
 pub fn Viewing.next(edit self) -> Delivery? {
   // If the viewer is below the mark at any point in this millisecond, what's started is no better
-  // than the last segment that was started, or the last that was completed.
+  // than the last segment that was started, the last that was completed, or any that's awaited.
   claim if result is some(:start(segment) | :retreat(segment))
       and @session.buffer.end - @playheads[@session.link.now_ms + 1] < @session.lesson.safety_ms {
     segment.quality <= min(old @session.started_quality, old @session.completed_quality)
+      and every piece in @session.awaited { segment.quality <= piece.segment.quality }
   }
 
   @session.next()

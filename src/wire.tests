@@ -14,6 +14,7 @@ type Viewing {
   report_every_ms: Int = 500,
   step_ms: Int = tick_ms,
   now_ms: Int = 0,
+  started_kbps: Int? = none,  // of the last segment that the server started
   downlink: List<u8>,
   carried: Deque<(Int, List<u8>)> = Deque(),
   uplink: Deque<(Int, Text)> = Deque(),
@@ -70,11 +71,11 @@ fn Viewing.hear(edit self) {
 }
 
 // Judges a rise by what the player really has left, at the moment that the server starts it.
-fn Viewing.check_rise(self, segment: Segment) {
-  before = @player.history_kbps.last() else return
-  if @player.pending_seeks == 0 and @session.lesson.kbps[segment.quality] > before {
-    expect @player.left_ms() >= @player.safety_ms
-  }
+fn Viewing.check_rise(edit self, segment: Segment) {
+  kbps = @session.lesson.kbps[segment.quality]
+  started = replace(edit @started_kbps, kbps) else return
+  before = min(started, @player.history_kbps.last() else started)
+  if @player.pending_seeks == 0 and kbps > before { expect @player.left_ms() >= @player.safety_ms }
 }
 
 // Stops the session, and compares the two accounts.
@@ -294,11 +295,12 @@ test "whatever the link and the viewer do, the rules hold and the lesson can be 
   events: List<(Event, Ticks)>,
   lag: Lag,
   spare: Spare,
+  has_short_segments: Bool,
 ) {
   lesson = Lesson {
     name: "short",
     duration_ms: 15_300,
-    segment_ms: 1000,
+    segment_ms: if has_short_segments { 200 } else { 1000 },
     safety_ms: 1500,
     kbps: [16, 100, 400],
   }

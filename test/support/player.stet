@@ -21,8 +21,8 @@ pub type Player {
   partial: Segment? = none,
   is_stalled: Bool = false,
 
-  // Whether it had the safety mark when it last completed a segment. The server starts the next one
-  // later than that, and the player can't tell how much later.
+  // Whether it has had the safety mark since its last seek. The server may start a segment before
+  // earlier ones have arrived, and the player can't tell when it did.
   could_be_safe: Bool = false,
 
   pub readonly history_kbps: List<Int> = [],  // of each completed segment
@@ -183,7 +183,7 @@ fn Player.receive_piece(edit self, number: Int, payload: [u8]) {
   @history_kbps.push(segment.kbps)
   @end = segment.end
   @is_stalled = false
-  @could_be_safe = @left_ms() >= @safety_ms
+  if @left_ms() >= @safety_ms { @could_be_safe = true }
 }
 
 // Checks the server's account against its own, apart from the length of the stalls. That depends on
