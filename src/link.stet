@@ -31,6 +31,7 @@ pub type Link {
   // open.
   is_timing_trip: Bool = false,
   trips_ms: (Size, Size) = (0, 0),
+  clear_ms: Size = 0,  // when it was last seen to have no queue
 }
   claim @history.size == @sent_count and @in_flight.size <= @sent_count
   claim every flight in @history { flight.sent_ms <= @now_ms }
@@ -60,6 +61,9 @@ pub fn Link.new(useful_kbps: Size) -> Link {
 
 // How long a piece takes to be acknowledged if it doesn't have to queue. It's 0 until one has been.
 pub fn Link.trip_ms(self) -> Size { min(@trips_ms.0, @trips_ms.1) }
+
+// How long it is since the link was idle, or a piece was on time.
+pub fn Link.late_for_ms(self) -> Int { @now_ms - @clear_ms }
 
 // The speed that pieces can be delivered at. However fast the link is, only a window's worth goes
 // in each round trip.
@@ -107,7 +111,11 @@ pub fn Link.send(edit self, size: PieceSize) -> Size {
   claim @history == old @history + [Flight { size, sent_ms: @now_ms }]
   claim @acknowledged() == (old self).acknowledged() and @now_ms == old @now_ms
 
-  if @is_idle() { @is_timing_trip = true }
+  if @is_idle() {
+    @is_timing_trip = true
+    @clear_ms = @now_ms
+  }
+
   flight = Flight { size, sent_ms: @now_ms }
   @in_flight.push_back(flight)
   @history = proof_only(@history + [flight])
@@ -149,31 +157,35 @@ pub fn Link.acknowledge(edit self, number: Size) -> Bool {
 
   if bytes == 0 { return true }  // They'd all been acknowledged already.
   @bytes_in_flight -= bytes
-  if is_first {
-    // One piece can't tell a long link from a slow one, so it only times the round trip.
-    @trips_ms = (@max_lag_ms(), @max_lag_ms())
-  } else {
-    @measure(bytes, last_size)
-  }
-
+  @measure(bytes, last_size, is_first)
   @is_timing_trip = false
   @waited_ms = 0
   true
 }
 
 // Learns from an acknowledgment of these bytes, whose last piece had `last_size` of them.
-fn Link.measure(edit self, bytes: Size, last_size: Size) {
+fn Link.measure(edit self, bytes: Size, last_size: Size, is_first: Bool) {
   took_ms = @max_lag_ms()
-  @trips_ms = if @is_timing_trip {
+  @trips_ms = if is_first {
+    (took_ms, took_ms)
+  } else if @is_timing_trip {
     (@trips_ms.1, took_ms)
   } else {
     (@trips_ms.0, min(@trips_ms.1, took_ms))
   }
 
   // Distance isn't slowness, so the wait only counts as far as it made the piece late. A round trip
-  // includes the time to carry one piece, and that much always counts.
+  // includes the time to carry one piece, and that much always counts. The first acknowledgment
+  // can't tell the two apart.
   late_ms = took_ms - @trip_ms()
   piece_ms = last_size * 8 / max(@meter.kbps(), 1)
-  @meter.record(bytes, min(@waited_ms, max(late_ms, piece_ms)))
-  if @is_idle() { @meter.shorten_long_wait() }
+  if not is_first {
+    @meter.record(bytes, min(@waited_ms, max(late_ms, piece_ms)))
+  }
+
+  // A piece that's about on time had no queue ahead of it.
+  if @is_idle() or late_ms <= @trip_ms() / 16 {
+    @meter.shorten_long_wait()
+    @clear_ms = @now_ms
+  }
 }

@@ -124,8 +124,8 @@ type Wait = Int where 0 <= it <= 400
 type Step = send(PieceSize) | wait(Wait) | acknowledge(u8)
 
 // One acknowledgment: the bytes that it added, how much of the wait before it counts, and whether
-// it left nothing in flight.
-data Arrival { bytes: Int, ms: Int, was_last: Bool }
+// it was on time or left nothing in flight.
+data Arrival { bytes: Int, ms: Int, was_clear: Bool }
 
 // Whether this is the speed of the latest arrivals, going back a second and not much further.
 fn is_recent_speed(kbps: Int, arrivals: [Arrival]) -> Bool {
@@ -141,7 +141,7 @@ fn is_recent_speed(kbps: Int, arrivals: [Arrival]) -> Bool {
   arrivals.is_empty() and kbps == 0
 }
 
-// Once nothing has been in flight, a long first wait counts as a second. Arrivals in the next 50 ms
+// Once the link has been clear, a long first wait counts as a second. Arrivals in the next 50 ms
 // may share that wait.
 fn is_speed_of(kbps: Int, arrivals: [Arrival]) -> Bool {
   bytes = arrivals.sum(each => each.bytes)
@@ -150,26 +150,30 @@ fn is_speed_of(kbps: Int, arrivals: [Arrival]) -> Bool {
     wait_ms = arrivals[..count].sum(each => each.ms)
     wait_bytes = arrivals[..count].sum(each => each.bytes)
     if 1050 < wait_ms < arrivals[0].ms + 50
-        and arrivals[count - 1..].any(each => each.was_last)
+        and arrivals[count - 1..].any(each => each.was_clear)
         and kbps == 8 * (bytes - wait_bytes + wait_bytes * 1000 / wait_ms) / (ms - wait_ms + 1000) {
       return true
     }
   }
 
-  (arrivals[0].ms <= 1050 or not arrivals.any(each => each.was_last))
+  (arrivals[0].ms <= 1050 or not arrivals.any(each => each.was_clear))
     and kbps == 8 * bytes / max(ms, 1)
 }
 
 test "the speed agrees with a plain list of what was acknowledged" (steps: List<Step>) {
   var link = Link(any_speed), sent = List<Flight>(), arrivals = List<Arrival>()
-  var acknowledged = 0, now_ms = 0, busy_ms = 0
+  var acknowledged = 0, now_ms = 0, busy_ms = 0, clear_ms = 0
 
-  // How long each acknowledged piece took, in a new list each time that the link has been clear.
+  // How long each acknowledged piece took, in a new list each time that the link has been idle.
   var runs_ms = List<List<Int>>()
   for step in steps + steps + steps + steps {  // Repeated, so that the window has to move.
     match step {
       :send(size) => {
-        if acknowledged == sent.size { runs_ms.push([]) }
+        if acknowledged == sent.size {
+          runs_ms.push([])
+          clear_ms = now_ms
+        }
+
         sent.push(Flight { size, sent_ms: now_ms })
         expect link.send(size) == sent.size
       }
@@ -190,10 +194,9 @@ test "the speed agrees with a plain list of what was acknowledged" (steps: List<
           late_ms = now_ms - last.sent_ms - link.trip_ms()
           ms = min(busy_ms, max(late_ms, 8 * last.size / max(kbps, 1)))
           bytes = sent[acknowledged..number].sum(each => each.size)
-          if acknowledged > 0 {
-            arrivals.push(Arrival { bytes, ms, was_last: number == sent.size })
-          }
-
+          was_clear = number == sent.size or 16 * late_ms <= link.trip_ms()
+          if was_clear { clear_ms = now_ms }
+          if acknowledged > 0 { arrivals.push(Arrival { bytes, ms, was_clear }) }
           acknowledged = number
           busy_ms = 0
         }
@@ -201,6 +204,7 @@ test "the speed agrees with a plain list of what was acknowledged" (steps: List<
     }
 
     expect is_recent_speed(link.meter.kbps(), arrivals)
+    expect link.late_for_ms() == now_ms - clear_ms
   }
 }
 

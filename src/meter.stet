@@ -27,7 +27,7 @@ pub fn Meter.record(edit self, bytes: Size, ms: Size) {
 // Makes a wait of over a second count as one second, at the same speed. A fast link is seldom busy,
 // so it could take many minutes to push an outage out of the window.
 //
-// Call it when nothing is in flight. Until then, more of what was waited for may be acknowledged.
+// Call it once the link is clear. Until then, more of what was waited for may be acknowledged.
 pub fn Meter.shorten_long_wait(edit self) {
   end = @marks.first() else @now
   ms = end.ms - @since.ms

@@ -342,8 +342,11 @@ fn Session.may_overlap(self) -> Bool {
   // Until a rise is completed, keeping its quality would be a rise too. If that weren't allowed,
   // quality would fall straight back.
   is_rising = @started_quality > @steady_quality()
-  not is_rising
-    and @awaited_end() - @buffer.end < max(overlap_trips * @link.trip_ms(), min_overlap_ms)
+  overlap_ms = max(overlap_trips * @link.trip_ms(), min_overlap_ms)
+
+  // A path that has got longer looks like a queue, until the link is left to clear and timed again.
+  needs_timing = @link.late_for_ms() > 2 * overlap_ms
+  @awaited_end() - @buffer.end < overlap_ms and not is_rising and not needs_timing
 }
 
 fn Session.awaited_end(self) -> Position { @awaited.last()?.segment.end else @buffer.end }

@@ -121,9 +121,12 @@ spec fn Session.is_waiting_for_room(self) -> Bool {
 }
 
 // Whether the next segment may wait for earlier ones to be completed. It may if a second and eight
-// round trips of playing time are on their way, or if a rise is.
+// round trips of playing time are on their way, if a rise is, or if pieces have been late for twice
+// that long.
 spec fn Session.is_waiting_for_acks(self) -> Bool {
   is_rising = @started_quality > @completed_quality
     or any piece in @awaited { @started_quality > piece.segment.quality }
-  @awaited.size > 0 and (is_rising or @reach() - @buffer.end >= max(1000, 8 * @link.trip_ms()))
+  enough_ms = max(1000, 8 * @link.trip_ms())
+  @awaited.size > 0
+    and (@reach() - @buffer.end >= enough_ms or is_rising or @link.late_for_ms() > 2 * enough_ms)
 }

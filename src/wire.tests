@@ -247,6 +247,30 @@ test "a distant viewer's first picture is prompt" {
   expect not viewing.player.history_kbps.is_empty()
 }
 
+test "a viewer that moves further away gets its quality back, though its link is never idle" {
+  var viewing = at_a_distance(short, each(3_000_000, 30_000_000), each(20, 250))
+  viewing.run(20_000)
+  viewing.lag_ms = 300
+  viewing.down_lag_ms = 300
+  viewing.run(30_000)
+  expect viewing.player.history_kbps.last_items(50).all(kbps => kbps == 2400)
+  expect viewing.player.stalls <= 1  // The first few segments are shorter than a round trip.
+  viewing.settle()
+}
+
+test "a distant viewer with no room left gets its quality back after a slow spell or an outage" {
+  var viewing = at_a_distance(short, 1_400_000, 600)
+  viewing.kbps = 1_000_000
+  viewing.run(10_000)
+  (slow_kbps, spell_ms) = each((600, 70_000), (0, 6000), (0, 30_000))
+  viewing.kbps = slow_kbps
+  viewing.run(spell_ms)
+  viewing.kbps = 1_000_000
+  viewing.run(60_000)
+  expect viewing.player.history_kbps.last_items(50).all(kbps => kbps == 2400)
+  viewing.settle()
+}
+
 type Trip = Int where 0 <= it <= 600
 type Times = Int where 2 <= it <= 20
 
