@@ -84,7 +84,8 @@ spec fn is_within_reach(lesson: Lesson, segment: Segment, quality: Int, outlook:
   not is_below_mark(lesson, outlook)
     and bitrate <= spare_kbps
     and arrives_within(needed_in_ms, lesson.size_at(segment, quality), spare_kbps, outlook)
-    and bitrate * (lesson.safety_ms + 2 * lesson.segment_ms) <= 8 * outlook.capacity
+    and bitrate * (max(lesson.safety_ms, 2 * outlook.trip_ms) + 2 * lesson.segment_ms)
+      <= 8 * outlook.capacity
 }
 
 fn best_below(limit: Int, lesson: Lesson, position: Position, outlook: Outlook) -> Segment {
@@ -121,7 +122,7 @@ fn is_suitable(lesson: Lesson, segment: Segment, outlook: Outlook) -> Bool {
   bitrate = lesson.kbps[segment.quality]
   bitrate <= budget
     and outlook.can_deliver(segment.size, budget)
-    and room_to_stay_safe(lesson, bitrate) <= outlook.capacity
+    and room_to_stay_safe(lesson, bitrate, outlook.trip_ms) <= outlook.capacity
 }
 
 // The bytes wait for those in flight, and take a round trip even if there are none.
@@ -131,7 +132,8 @@ fn Outlook.can_deliver(self, bytes: Size, kbps: Size) -> Bool {
     and i128(bytes) * 8 <= i128(kbps) * (due_ms - @trip_ms)
 }
 
-// The bytes of the safety mark, the segment that's playing and the one that's arriving.
-fn room_to_stay_safe(lesson: Lesson, bitrate: Int) -> Int {
-  (bitrate * (lesson.safety_ms + 2 * lesson.segment_ms)).ceil_div(8)
+// The bytes of the safety mark, the segment that's playing and the one that's arriving. Room that's
+// freed takes a report and a round trip to fill, which a small mark wouldn't outlast.
+fn room_to_stay_safe(lesson: Lesson, bitrate: Int, trip_ms: Size) -> Int {
+  (bitrate * (max(lesson.safety_ms, 2 * trip_ms) + 2 * lesson.segment_ms)).ceil_div(8)
 }

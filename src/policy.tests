@@ -65,6 +65,8 @@ test "a small player gets a quality at which it can stay above the mark" {
   expect chosen(Outlook { ..easy, capacity: 1_600_000 }) == 2
   expect chosen(Outlook { ..easy, capacity: 1_599_999 }) == 1
   expect chosen(Outlook { ..easy, capacity: 399_999 }) == 0
+  expect chosen(Outlook { ..easy, capacity: 1_600_000, trip_ms: 2000 }) == 2
+  expect chosen(Outlook { ..easy, capacity: 1_600_000, trip_ms: 2001 }) == 1
 }
 
 // The quality that replaces a segment of 400,000 bytes.

@@ -272,10 +272,11 @@ pub fn Session.next(edit self) -> Delivery? {
       and @buffer.end - @buffer.furthest - 1 >= @lesson.safety_ms {
     every quality, bitrate in @lesson.kbps {
       spare_kbps = @link.kbps() * 3 / 4
+      reserve_ms = max(@lesson.safety_ms, 2 * @link.trip_ms())
       needed_in_ms = @buffer.left_ms + @reach() - @buffer.end
       if bitrate <= spare_kbps
           and @arrives_within(needed_in_ms, @lesson.size_at(segment, quality), spare_kbps)
-          and bitrate * (@lesson.safety_ms + 2 * @lesson.segment_ms) <= 8 * @buffer.capacity {
+          and bitrate * (reserve_ms + 2 * @lesson.segment_ms) <= 8 * @buffer.capacity {
         segment.quality >= quality
       }
     }

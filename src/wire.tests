@@ -299,6 +299,24 @@ test "on a steady link with speed to spare, no distance or segment length spoils
   viewing.settle()
 }
 
+type SmallMark = Int where 400 <= it <= 2000
+type BriefSegment = Int where 100 <= it <= 1000
+
+test "a small safety mark and little room don't keep a distant viewer stalling" (
+  trip_ms: Trip,
+  safety_ms: SmallMark,
+  segment_ms: BriefSegment,
+) {
+  lesson = Lesson { name: "any", duration_ms: 600_000, segment_ms, safety_ms, kbps: [40, 200, 800] }
+  var viewing = at_a_distance(lesson, 100 * (safety_ms + 2 * segment_ms), trip_ms)
+  viewing.step_ms = 5
+  viewing.run(5000)
+  stalls = viewing.player.stalls
+  viewing.run(30_000)
+  expect viewing.player.stalls == stalls
+  viewing.settle()
+}
+
 test "a nearby viewer with plenty of room rides out a fall from 9,000 to 500 kbps" {
   var viewing = at_a_distance(forklift, 30_000_000, 20)
   viewing.kbps = 9000
