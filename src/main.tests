@@ -15,7 +15,8 @@ const lessons = """
     \{"name": "intro", "duration_ms": 60000, "segment_ms": 2000, "kbps": [40, 400, 1600]},
     \{"name": "wide", "duration_ms": 600000, "segment_ms": 60000, "kbps": [100000]},
     \{"name": "heavy", "duration_ms": 60000, "segment_ms": 1000, "safety_ms": 2000, "kbps": [80, 16000]},
-    \{"name": "short", "duration_ms": 600000, "segment_ms": 200, "kbps": [250, 800, 2400]}
+    \{"name": "short", "duration_ms": 600000, "segment_ms": 200, "kbps": [250, 800, 2400]},
+    \{"name": "welcome", "duration_ms": 45000, "segment_ms": 2000, "kbps": [250, 800, 2400]}
   ]
   """
 
@@ -48,6 +49,7 @@ test "the lessons are listed" {
       "lesson wide 600000 60000 4000 100000",
       "lesson heavy 60000 1000 2000 80,16000",
       "lesson short 600000 200 4000 250,800,2400",
+      "lesson welcome 45000 2000 4000 250,800,2400",
       "listed",
     ]
   })
@@ -59,6 +61,7 @@ test "a bad line closes the connection" {
     "",
     "list all",
     "ack 1",
+    "stalled 0",
     "play tiny",
     "play tiny 0",
     "play tiny -5",
@@ -303,6 +306,47 @@ test "a stall that lasts until the session's end is counted in full" {
   })
 }
 
+// Acknowledges the 16 pieces of a segment of "welcome", a window at a time.
+fn acknowledge_segment(first: Int) {
+  for number in first + 3..first + 16 by 4 { _ = send("ann", "ack {number}\n") }
+}
+
+test "a player's stalled time replaces the server's, unless it's refused" {
+  (line, reason) =
+    each(("stop", "stopped"), ("stalled 1400", "bad-report"), ("stalled 60000", "bad-report"))
+
+  with_server(() => {
+    _ = send("ann", "play welcome 62500\n")
+    acknowledge_segment(1)
+    wait(4s)
+    _ = send("ann", "buffer 0\n")
+    acknowledge_segment(17)
+    expect send("ann", "stalled 1500\n") == ""
+    expect send_last("ann", "{line}\n").lines() == [
+      "account segments=2 switches=0 retreats=0 seeks=0 stalls=1 stalled_ms=1500 sent=125000 played=62500 wasted=62500",
+      "end {reason}",
+    ]
+  })
+}
+
+test "before any stall, a player's stalled time can only be 0" {
+  (line, reason) = each(
+    ("stalled 1", "bad-report"),
+    ("stalled", "bad-command"),
+    ("stalled -1", "bad-command"),
+    ("stalled 0 0", "bad-command"),
+  )
+
+  with_server(() => {
+    expect not send("ann", "play welcome 62500\nstalled 0\n").contains("\nend ")
+    wait(1s)
+    expect send_last("ann", "{line}\n").lines() == [
+      "account segments=0 switches=0 retreats=0 seeks=0 stalls=0 stalled_ms=0 sent=16384 played=0 wasted=16384",
+      "end {reason}",
+    ]
+  })
+}
+
 test "half of a line doesn't hold up the next segment" {
   with_server(() => {
     _ = send("ann", "play tiny 25\n")
@@ -476,7 +520,7 @@ test "however little a player reads, it's heard at once, and all that it's sent 
 test "replies to requests that were sent together come ahead of the lesson" {
   with_server(() => {
     lines = send("ann", "list\nplay tiny 25\nbuf").lines()
-    expect lines[5..8] == ["listed", "playing tiny 500 200 300 1,2", "segment 0 200 1 25"]
+    expect lines[6..9] == ["listed", "playing tiny 500 200 300 1,2", "segment 0 200 1 25"]
   })
 }
 

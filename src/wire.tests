@@ -11,6 +11,7 @@ type Viewing {
   lag_ms: Int,           // how long the player's lines take to arrive
   down_lag_ms: Int = 0,  // how long the server's bytes take, once the link has carried them
   kbps: Int = 10_000,
+  is_cut: Bool = false,  // Nothing gets through in either direction.
   report_every_ms: Int = 500,
   step_ms: Int = tick_ms,
   now_ms: Int = 0,
@@ -34,14 +35,14 @@ fn Viewing.run(edit self, ms: Int) {
     @session.elapse(@step_ms)
     @player.elapse(@step_ms)
 
-    size = min(@kbps * @step_ms / 8, @downlink.size)
+    size = if @is_cut { 0 } else { min(@kbps * @step_ms / 8, @downlink.size) }
     @carried.push_back((@now_ms + @down_lag_ms, copy @downlink[..size]))
     @downlink.remove_range(0, size)
-    while @carried.first() is some((due_ms, _)) and due_ms <= @now_ms { @arrive() }
+    while not @is_cut and @carried.first() is some((due_ms, _)) and due_ms <= @now_ms { @arrive() }
     if @now_ms % @report_every_ms == 0 { @player.report() }
     @uplink.push_back((@now_ms + @lag_ms, @player.take_output()))
 
-    while @uplink.first() is some((due_ms, _)) and due_ms <= @now_ms { @hear() }
+    while not @is_cut and @uplink.first() is some((due_ms, _)) and due_ms <= @now_ms { @hear() }
     while @session.next() is some(delivery) {
       if delivery is :start(segment) | :retreat(segment) { @check_rise(segment) }
       put_delivery(edit @downlink, @session.lesson, delivery)
@@ -325,6 +326,21 @@ test "a nearby viewer with plenty of room rides out a fall from 9,000 to 500 kbp
   viewing.run(70_000)
   expect viewing.player.stalls == 0
   viewing.settle()
+}
+
+test "an outage in both directions is timed truly if the player gives its stalled time" {
+  var viewing = at_a_distance(forklift, 600_000, 20)
+  viewing.kbps = 5000
+  viewing.player.gives_stalled_time = true
+  viewing.run(10_000)
+  viewing.is_cut = true
+  viewing.run(30_000)
+  viewing.is_cut = false
+  viewing.run(20_000)
+  viewing.settle()
+  expect viewing.player.stalled_ms > 15_000
+  expect viewing.player.server_account["stalls"] == 1
+  expect viewing.player.server_account["stalled_ms"] == viewing.player.stalled_ms
 }
 
 type Speed = Int where 0 <= it <= 8

@@ -9,6 +9,7 @@ pub type Player {
   inbox: List<u8> = [],
   outbox: Text,
   pub is_paused: Bool = false,
+  pub gives_stalled_time: Bool = false,
   pub readonly duration_ms: Int = 0,
   pub readonly safety_ms: Int = 0,
 
@@ -50,6 +51,15 @@ pub fn Player.has_everything(self) -> Bool { @duration_ms > 0 and @end == @durat
 
 pub fn Player.report(edit self) { @outbox.add("buffer {@left_ms()}\n") }
 
+fn Player.give_stalled_time(edit self) {
+  if @gives_stalled_time { @outbox.add("stalled {@stalled_ms}\n") }
+}
+
+// Call it just after the `ack` or `seek` that would end a stall.
+fn Player.end_stall(edit self) {
+  if replace(edit @is_stalled, false) { @give_stalled_time() }
+}
+
 pub fn Player.elapse(edit self, ms: Int) {
   if @is_stalled { @stalled_ms += ms }
   if @is_paused or @left_ms() == 0 { return }
@@ -78,12 +88,13 @@ pub fn Player.seek(edit self, position: Int) {
   @end = position
   @held.clear()
   @partial = none
-  @is_stalled = false
+  @end_stall()
   @could_be_safe = false
 }
 
 pub fn Player.stop(edit self) {
   @report()
+  @give_stalled_time()
   @outbox.add("stop\n")
   @has_stopped = true
 }
@@ -182,12 +193,12 @@ fn Player.receive_piece(edit self, number: Int, payload: [u8]) {
   @held.push(segment)
   @history_kbps.push(segment.kbps)
   @end = segment.end
-  @is_stalled = false
+  @end_stall()
   if @left_ms() >= @safety_ms { @could_be_safe = true }
 }
 
-// Checks the server's account against its own, apart from the length of the stalls. That depends on
-// how long its lines took to arrive.
+// Checks the server's account against its own. Unless it gave the length of the stalls, that
+// depends on how long its lines took to arrive.
 pub fn Player.check_account(self) {
   switches = max(@history_kbps.chunks_by(kbps => kbps).size - 1, 0)
   for (key, expected) in [
@@ -200,9 +211,15 @@ pub fn Player.check_account(self) {
     ("played", @played_bytes),
     ("wasted", @received_bytes - @played_bytes),
   ] {
-    given = @server_account.get(key) else panic("the account has no {key}")
-    if given != expected { panic("the account has {key}={given}, and not {expected}") }
+    @check_field(key, expected)
   }
+
+  if @gives_stalled_time { @check_field("stalled_ms", @stalled_ms) }
+}
+
+fn Player.check_field(self, key: Str, expected: Int) {
+  given = @server_account.get(key) else panic("the account has no {key}")
+  if given != expected { panic("the account has {key}={given}, and not {expected}") }
 }
 
 fn insist(rule: Bool, complaint: Literal) {
