@@ -347,13 +347,14 @@ type Speed = Int where 0 <= it <= 8
 type Ticks = Int where 1 <= it <= 150
 type Lag = Int where 0 <= it <= 20
 type Spare = Int where 0 <= it <= 40
-type Event = speed(Speed) | lags(up: Lag, down: Lag) | seek(u16) | pause | resume
+type Event = speed(Speed) | lags(up: Lag, down: Lag) | seek(u16) | pause | resume | cut | restore
 
 test "whatever the link and the viewer do, the rules hold and the lesson can be finished" (
   events: List<(Event, Ticks)>,
   lag: Lag,
   spare: Spare,
   has_short_segments: Bool,
+  gives_stalled_time: Bool,
 ) {
   lesson = Lesson {
     name: "short",
@@ -364,6 +365,7 @@ test "whatever the link and the viewer do, the rules hold and the lesson can be 
   }
 
   var viewing = Viewing(lesson, 2000 + spare * 10_000, lag * tick_ms)
+  viewing.player.gives_stalled_time = gives_stalled_time
   viewing.run(2000)
   for (event, ticks) in events {
     if viewing.player.has_everything() and viewing.player.left_ms() == 0 { break }
@@ -376,6 +378,8 @@ test "whatever the link and the viewer do, the rules hold and the lesson can be 
       :seek(position) => viewing.player.seek(position % lesson.duration_ms)
       :pause => viewing.player.is_paused = true
       :resume => viewing.player.is_paused = false
+      :cut => viewing.is_cut = true
+      :restore => viewing.is_cut = false
     }
 
     viewing.run(ticks * tick_ms)
@@ -385,6 +389,7 @@ test "whatever the link and the viewer do, the rules hold and the lesson can be 
   stopped_here.settle()
 
   viewing.kbps = 2000
+  viewing.is_cut = false
   viewing.player.is_paused = false
   viewing.run(60_000)
   expect viewing.session.is_finished()
