@@ -5,9 +5,6 @@
   each takes a round trip, however fast the link. At 600 ms, `intro` never rises from its lowest
   quality, and a lesson whose segments are shorter than the round trip stalls after each one.
   Overlapping them would cure both, but a seek or a collapse would waste more.
-- **Should a player say how long it stalled?** The server times a stall from when it hears of it. If
-  an outage holds up the player's lines too, a stall of 20 s is counted, but as almost no time. The
-  server can't tell that from a pause, so the cure is a change to the protocol.
 
 ## Rules that must always hold
 1. Between seeks, the segments that I complete cover the lesson from the moment that I asked for,
@@ -18,6 +15,7 @@
 5. If my segment would be late and a smaller one could still arrive in time, I get a smaller one.
    A retreat never makes me wait longer.
 6. My session ends with an account, in which every byte that I was sent was either played or wasted.
+7. If my player gives its stalled time, that's what my account says.
 
 ## Other rules
 - Nothing limits how long a caller that keeps talking keeps its place.
@@ -49,6 +47,7 @@
   position is sent, and has a second to arrive before it counts as late.
 - A stall lasts from a report of 0 until the next completed segment, seek or the session's end.
   Waiting for the first segment, at the start or after a seek, isn't one.
+- `stalled` changes only `stalled_ms`, whether up or down. A total that's refused changes nothing.
 - A switch is a completed segment whose quality differs from the completed one before it, even
   across a seek.
 - A segment that was played at all counts as played in full. Every other byte of a segment that was

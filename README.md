@@ -40,6 +40,7 @@ Each message is a line. Times are in milliseconds and sizes in bytes. A connecti
 | `play NAME CAPACITY [POSITION]` | Starts the session. The player can hold CAPACITY bytes, from 1 to 2^50 |
 | `ack N` | It has every piece up to N. Send it at once, since it's how speed is measured |
 | `buffer MS` | It has this much left to play, in the segments that it has acknowledged in full |
+| `stalled MS` | It has been stalled for this long in all, across seeks too. There's no reply |
 | `seek POSITION` | It has emptied its buffer, and wants to play from here |
 | `stop` | Ends the session |
 
@@ -63,10 +64,17 @@ A player has to:
 - Read on until `end`, even if a write fails, and then hang up. The account comes after the pieces
   that were already on their way.
 
+A player should also send `stalled` just after the `ack` or `seek` that ends a stall, and just before
+`stop`. Waiting for a first segment, at the start or after a seek, isn't a stall. MS replaces the
+server's total so far, and the server counts on from there. If a player never sends it, a stall is
+timed from when the server hears of it, so an outage in both directions shows as almost no time.
+
 REASON is `finished` (it played to the end), `stopped`, `closed` (it closed its sending side),
 `idle`, `shutdown` or `full` (the server is). Or it's a mistake: `bad-command`, `unknown-lesson`,
 `too-small` (it can't hold a segment at the lowest quality), `bad-position` (not before the lesson's
-end), `bad-ack` (a piece that wasn't sent) or `bad-report` (more left than it can have).
+end), `bad-ack` (a piece that wasn't sent) or `bad-report` (more left than it can have, or a stalled
+time that's more than the session has lasted, less than its own last one, or above 0 before any
+stall).
 
 [NOTES.md](NOTES.md) has the rules for choosing a quality and for the account.
 

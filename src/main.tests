@@ -568,7 +568,7 @@ test "after the end, a player may talk for a minute for each piece in flight, an
   })
 }
 
-type Verb = ack | buffer | seek
+type Verb = ack | buffer | stalled | seek
 type Lines = List<(Verb, Size)> where it.size <= 12
 
 test "whatever numbers a player sends, it gets an account of all that it was sent" (

@@ -41,6 +41,8 @@ pub type Session {
   grace_ms: Size = 0,
   seeked_ms: ProofOnly<Size?> = proof_only(none),  // when the latest seek was heard
   is_stalled: Bool = false,
+  given_stalled_ms: Size = 0,  // the player's own latest total
+  given_totals: ProofOnly<List<Size>> = proof_only([]),  // each one that's been accepted
   tally: Account = Account {},  // leaves out the fate of what's in the buffer or on its way
 
   // The quality of the last segment that was started, and of the last that was completed. A segment
@@ -98,13 +100,19 @@ pub type Session {
   claim @tally.switches == switches_in(@all_completed())
   claim @completed_quality == (@all_completed().last()?.quality else 0)
   claim @is_stalled == @is_dry()
+  claim @given_stalled_ms == (@given_totals.last() else 0) <= @tally.stalled_ms
 
-  // A stall is counted each time that the player runs dry, and lasts for as long as it's dry.
+  // A stall is counted each time that the player runs dry, and lasts for as long as it's dry. Only
+  // a total from the player replaces the time so far.
   claim every method {
     has_run_dry = @is_dry() and not (old self).is_dry()
     dry_ms = if (old self).is_dry() { @link.now_ms - old @link.now_ms } else { 0 }
     @tally.stalls == old @tally.stalls + (if has_run_dry { 1 } else { 0 })
-      and @tally.stalled_ms == old @tally.stalled_ms + dry_ms
+      and if @given_totals == old @given_totals {
+        @tally.stalled_ms == old @tally.stalled_ms + dry_ms
+      } else {
+        @tally.stalled_ms == @given_stalled_ms
+      }
   }
 
   // There are never more stalls than segments, and they never last longer than the session.
@@ -430,6 +438,32 @@ pub fn Session.report(edit self, left_ms: Size) fails Mistake {
     @is_stalled = true
     @tally.stalls += 1
   }
+}
+
+// The player has been stalled for this long in all. It knows better than the server, which hears
+// nothing during an outage.
+pub fn Session.report_stalled(edit self, total_ms: Size) fails Mistake {
+  claim fails
+    == (total_ms > @link.now_ms
+      or total_ms < old @given_stalled_ms
+      or (total_ms > 0 and @tally.stalls == 0))
+  claim if fails { identical(self, old self) }
+
+  // It replaces the server's total, and changes nothing else.
+  claim if succeeds {
+    identical(self, Session {
+      ..old self,
+      tally: Account { ..old @tally, stalled_ms: total_ms },
+      given_stalled_ms: total_ms,
+      given_totals: @given_totals,
+    })
+  }
+
+  possible_ms = if @tally.stalls == 0 { 0 } else { @link.now_ms }
+  if not (@given_stalled_ms <= total_ms <= possible_ms) { fail Mistake.bad_report }
+  @tally.stalled_ms = total_ms
+  @given_stalled_ms = total_ms
+  @given_totals = proof_only(@given_totals + [total_ms])
 }
 
 // The player has emptied its buffer, and wants to play from here. The pieces that are in flight

@@ -250,6 +250,28 @@ test "a seek ends a stall" {
   expect session.account() is Account { stalls: 1, stalled_ms: 300, seeks: 1, .. }
 }
 
+test "the player's total replaces the server's, which counts on from there" {
+  var session = cruising()
+  session.report(0)
+  session.elapse(300)
+  total_ms = each(0, 100, session.link.now_ms)
+  session.report_stalled(total_ms)
+  session.elapse(50)
+  expect session.account() is Account { stalls: 1, .. }
+  expect session.account().stalled_ms == total_ms + 50
+
+  // The next total is only held to the player's own last one, even across a seek.
+  session.seek(0)
+  if total_ms > 0 {
+    expect session.report_stalled(total_ms - 1) fails :bad_report
+  }
+
+  expect session.report_stalled(session.link.now_ms + 1) fails :bad_report
+  expect session.account().stalled_ms == total_ms + 50
+  session.report_stalled(total_ms)
+  expect session.account().stalled_ms == total_ms
+}
+
 test "a seek wastes what's unplayed, but not a segment that was begun" {
   var session = Session(knots, roomy, 500)
   for _ in 0..2 { _ = session.deliver(1000) }

@@ -107,6 +107,7 @@ fn stream(
     match wire.parse_command(line) {
       :ack(number) => session.acknowledge(number)
       :buffer(left_ms) => session.report(left_ms)
+      :stalled(total_ms) => session.report_stalled(total_ms)
       :seek(position) => {
         session.seek(position)
         outbox.extend(wire.seeked_line(position))

@@ -60,6 +60,8 @@ pub fn Viewing.report(edit self, left_ms: Size, made_ms: Size) {
   @session.report(left_ms)
 }
 
+pub fn Viewing.report_stalled(edit self, total_ms: Size) { @session.report_stalled(total_ms) }
+
 // The viewer waits at the position until the server has heard of the seek.
 pub fn Viewing.seek(edit self, position: Size, take playheads: Playheads) {
   proved require is_playback(playheads) and @session.link.now_ms + 1 < playheads.size

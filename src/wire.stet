@@ -8,7 +8,13 @@ pub const max_line_size = 256
 
 // What a player sends before its session, and what it sends during it.
 pub type Request = list | play(name: Text, capacity: Capacity, position: Size)
-pub type Command = ack(number: Size) | buffer(left_ms: Size) | seek(position: Size) | stop
+
+pub type Command =
+  | ack(number: Size)
+  | buffer(left_ms: Size)
+  | stalled(total_ms: Size)
+  | seek(position: Size)
+  | stop
 
 pub fn parse_request(line: [u8]) -> Request? {
   match (try line.utf8()).words().list() {
@@ -25,6 +31,7 @@ pub fn parse_command(line: [u8]) -> Command? {
   match (try line.utf8()).words().list() {
     ["ack", number] => :ack(try parse_number(number))
     ["buffer", left_ms] => :buffer(try parse_number(left_ms))
+    ["stalled", total_ms] => :stalled(try parse_number(total_ms))
     ["seek", position] => :seek(try parse_number(position))
     ["stop"] => :stop
     else => none

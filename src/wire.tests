@@ -61,6 +61,7 @@ fn Viewing.hear(edit self) {
     match parse_command(line) {
       :ack(number) => @session.acknowledge(number)
       :buffer(left_ms) => @session.report(left_ms)
+      :stalled(total_ms) => @session.report_stalled(total_ms)
       :seek(position) => {
         @session.seek(position)
         @downlink.extend(seeked_line(position))

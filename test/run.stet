@@ -37,6 +37,7 @@ fn main() {
 fn watch_and_seek(port: net.Port, number: Int) {
   socket = net.connect("127.0.0.1", port)
   var player = Player("brief", 4000 + number * 1000)
+  player.gives_stalled_time = number % 2 == 0
   play_until(socket, edit player, now => now.history_kbps.size >= 4)
   player.seek(number * 9)
   finish(socket, edit player, "finished")
