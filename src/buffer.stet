@@ -76,7 +76,7 @@ pub fn Buffer.playing_bytes(self) -> Int {
 
 // Whether there's room for this many more segments, with this many bytes among them.
 pub fn Buffer.has_room_for(self, count: Size, bytes: Int) -> Bool {
-  @segments.size + count <= max_segments and @held_bytes() + bytes <= @capacity
+  count <= max_segments - @segments.size and bytes <= @capacity - @held_bytes()
 }
 
 // Whether the player has had anything to play since `origin`.

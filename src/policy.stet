@@ -112,6 +112,14 @@ fn best_below(limit: Int, lesson: Lesson, position: Position, outlook: Outlook) 
 }
 
 fn is_suitable(lesson: Lesson, segment: Segment, outlook: Outlook) -> Bool {
+  proved require lesson.has_segment(segment)
+  claim if is_within_reach(lesson, segment, segment.quality, outlook) { result }
+  claim if result {
+    is_in_time(segment.size, outlook)
+      and segment.size <= outlook.capacity
+      and if is_below_mark(lesson, outlook) { segment.quality <= outlook.steady }
+  }
+
   is_safe = outlook.left_ms >= lesson.safety_ms
   is_rise = segment.quality > outlook.steady
   if is_rise and not (is_safe and outlook.sure_ms >= lesson.safety_ms) { return false }
@@ -120,6 +128,12 @@ fn is_suitable(lesson: Lesson, segment: Segment, outlook: Outlook) -> Bool {
   // wavers a little doesn't keep switching.
   budget = if is_safe and not is_rise { outlook.kbps } else { outlook.kbps * 3 / 4 }
   bitrate = lesson.kbps[segment.quality]
+  spec needed_in_ms = outlook.left_ms + outlook.awaited_ms
+  spec due_ms = needed_in_ms + outlook.grace_ms
+  proof more_is_no_worse(segment.size, outlook.kbps * 3 / 4, budget, needed_in_ms, due_ms, outlook)
+  proof more_is_no_worse(segment.size, budget, outlook.kbps, due_ms, due_ms, outlook)
+  prove bitrate * (segment.end - segment.start) <= bitrate * lesson.segment_ms
+  prove segment.size <= room_to_stay_safe(lesson, bitrate, outlook.trip_ms)
   bitrate <= budget
     and outlook.can_deliver(segment.size, budget)
     and room_to_stay_safe(lesson, bitrate, outlook.trip_ms) <= outlook.capacity
@@ -127,6 +141,8 @@ fn is_suitable(lesson: Lesson, segment: Segment, outlook: Outlook) -> Bool {
 
 // The bytes wait for those in flight, and take a round trip even if there are none.
 fn Outlook.can_deliver(self, bytes: Size, kbps: Size) -> Bool {
+  claim result == arrives_within(@left_ms + @awaited_ms + @grace_ms, bytes, kbps, self)
+
   due_ms = @left_ms + @awaited_ms + @grace_ms
   i128(@bytes_in_flight + bytes) * 8 <= i128(kbps) * due_ms
     and i128(bytes) * 8 <= i128(kbps) * (due_ms - @trip_ms)
@@ -136,4 +152,9 @@ fn Outlook.can_deliver(self, bytes: Size, kbps: Size) -> Bool {
 // freed takes a report and a round trip to fill, which a small mark wouldn't outlast.
 fn room_to_stay_safe(lesson: Lesson, bitrate: Int, trip_ms: Size) -> Int {
   (bitrate * (max(lesson.safety_ms, 2 * trip_ms) + 2 * lesson.segment_ms)).ceil_div(8)
+}
+
+proof fn more_is_no_worse(bytes: Int, slow: Int, fast: Int, soon: Int, late: Int, outlook: Outlook) {
+  require bytes > 0 and 0 <= slow <= fast and 0 <= soon <= late
+  claim if arrives_within(soon, bytes, slow, outlook) { arrives_within(late, bytes, fast, outlook) }
 }

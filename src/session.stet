@@ -338,6 +338,8 @@ fn Session.start_segment(edit self) -> Delivery? {
   prove @lesson.kbps[0] * (segment.end - segment.start)
     <= @lesson.kbps[0] * min(@lesson.segment_ms, @lesson.duration_ms)
   prove segment.size <= @buffer.capacity
+  prove segment.quality == 0 or @is_in_time(segment.size)
+  prove if not @has_room_at(segment.quality) { @is_waiting_for_room() }
   prove if @buffer.playhead == @buffer.end { @buffer.segments.size == 0 }
   if not @buffer.has_room_for(@awaited.size + 1, @awaited_bytes() + segment.size) { return none }
 
@@ -348,6 +350,8 @@ fn Session.start_segment(edit self) -> Delivery? {
 
 // Whether the next segment may start before the awaited ones are completed.
 fn Session.may_overlap(self) -> Bool {
+  claim if @awaited.size > 0 { result == not @is_waiting_for_acks() }
+
   // Until a rise is completed, keeping its quality would be a rise too. If that weren't allowed,
   // quality would fall straight back.
   is_rising = @started_quality > @steady_quality()
@@ -364,12 +368,18 @@ fn Session.awaited_bytes(self) -> Int { @awaited.sum(piece => piece.segment.size
 
 // Anything better than this is a rise.
 fn Session.steady_quality(self) -> Quality {
-  var steady = min(@started_quality, @completed_quality)
-  for piece in @awaited { steady = min(steady, piece.segment.quality) }
-  steady
+  claim result <= min(@started_quality, @completed_quality)
+  claim every piece in @awaited { result <= piece.segment.quality }
+  claim result == min(@started_quality, @completed_quality)
+    or any piece in @awaited { result == piece.segment.quality }
+
+  steady = min(@started_quality, @completed_quality)
+  min(steady, @awaited.min_by(piece => piece.segment.quality)?.segment.quality else steady)
 }
 
 fn Session.outlook(self) -> Outlook {
+  claim every bytes: Int { policy.is_in_time(bytes, result) == @is_in_time(bytes) }
+
   Outlook {
     kbps: @link.kbps(),
     trip_ms: @link.trip_ms(),
@@ -395,10 +405,12 @@ pub fn Session.acknowledge(edit self, number: Size) fails Mistake {
   // A segment is completed just when the player acknowledges the piece that holds its last byte.
   claim if succeeds { @has_completed_up_to(number, old self) } else { identical(self, old self) }
   claim every piece in @awaited { fails or piece.number > number }
+  claim @is_as_cautious_as(old self)
 
   if number > @link.sent_count { fail Mistake.bad_ack }
   while @awaited.first() is some(piece) and piece.number <= number {
     invariant @has_completed_up_to(number, old self) and identical(@link, old @link)
+    invariant @is_as_cautious_as(old self)
 
     @complete_first()
   }
