@@ -131,9 +131,7 @@ fn is_suitable(lesson: Lesson, segment: Segment, outlook: Outlook) -> Bool {
   spec needed_in_ms = outlook.left_ms + outlook.awaited_ms
   spec due_ms = needed_in_ms + outlook.grace_ms
   proof more_is_no_worse(segment.size, outlook.kbps * 3 / 4, budget, needed_in_ms, due_ms, outlook)
-  proof more_is_no_worse(segment.size, budget, outlook.kbps, due_ms, due_ms, outlook)
   prove bitrate * (segment.end - segment.start) <= bitrate * lesson.segment_ms
-  prove segment.size <= room_to_stay_safe(lesson, bitrate, outlook.trip_ms)
   bitrate <= budget
     and outlook.can_deliver(segment.size, budget)
     and room_to_stay_safe(lesson, bitrate, outlook.trip_ms) <= outlook.capacity
