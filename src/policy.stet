@@ -152,7 +152,14 @@ fn room_to_stay_safe(lesson: Lesson, bitrate: Int, trip_ms: Size) -> Int {
   (bitrate * (max(lesson.safety_ms, 2 * trip_ms) + 2 * lesson.segment_ms)).ceil_div(8)
 }
 
-proof fn more_is_no_worse(bytes: Int, slow: Int, fast: Int, soon: Int, late: Int, outlook: Outlook) {
+proof fn more_is_no_worse(
+  bytes: Int,
+  slow: Int,
+  fast: Int,
+  soon: Int,
+  late: Int,
+  outlook: Outlook,
+) {
   require bytes > 0 and 0 <= slow <= fast and 0 <= soon <= late
   claim if arrives_within(soon, bytes, slow, outlook) { arrives_within(late, bytes, fast, outlook) }
 }

@@ -310,7 +310,7 @@ pub fn Session.next(edit self) -> Delivery? {
     return :retreat(smaller)
   }
 
-  size = min(segment.size - sent, max_piece_size)
+  size = min(segment.size - sent, @piece_limit(segment))
   @tally.sent_bytes += size
   piece = Piece { number: @link.send(size), segment, offset: sent, size }
   if sent + size < segment.size {
@@ -346,6 +346,17 @@ fn Session.start_segment(edit self) -> Delivery? {
   @transfer = Transfer { segment }
   @started_quality = segment.quality
   :start(segment)
+}
+
+// It takes two pieces in a row to show that a link has got faster. So while only the speed is in
+// the way of a rise, no segment goes in one.
+fn Session.piece_limit(self, segment: Segment) -> PieceSize {
+  could_rise = segment.quality + 1 < @lesson.kbps.size and @buffer.sure_ms() >= @lesson.safety_ms
+  if could_rise and segment.size <= max_piece_size {
+    segment.size.ceil_div(2)
+  } else {
+    max_piece_size
+  }
 }
 
 // Whether the next segment may start before the awaited ones are completed.

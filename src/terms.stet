@@ -57,11 +57,10 @@ spec fn Session.has_completed_up_to(self, number: Int, before: Session) -> Bool 
 // The furthest that the player can have played is what it was `before`, or else where it would be
 // if it had begun an awaited segment as soon as the last piece of that was sent.
 spec fn Session.is_as_cautious_as(self, before: Session) -> Bool {
-  @buffer.furthest == before.buffer.furthest
-    or any piece in before.awaited {
-      age_ms = before.link.now_ms - before.link.sent_ms_of(piece.number)
-      @buffer.furthest == max(piece.segment.start, before.buffer.origin) + age_ms
-    }
+  @buffer.furthest == before.buffer.furthest or any piece in before.awaited {
+    age_ms = before.link.now_ms - before.link.sent_ms_of(piece.number)
+    @buffer.furthest == max(piece.segment.start, before.buffer.origin) + age_ms
+  }
 }
 
 // How far the segments that have been sent in full reach.

@@ -319,6 +319,23 @@ test "a small safety mark and little room don't keep a distant viewer stalling" 
   viewing.settle()
 }
 
+test "a distant viewer gets its quality back, even if each segment is a single piece" (
+  trip_ms: Trip,
+  segment_ms: BriefSegment,
+) {
+  lesson = Lesson { name: "any", duration_ms: 600_000, segment_ms, kbps: [32, 400] }
+  var viewing = at_a_distance(lesson, 50 * (4000 + 2 * segment_ms), trip_ms)
+  viewing.step_ms = 5
+  viewing.report_every_ms = 100
+  viewing.kbps = 200
+  viewing.run(60_000)
+  expect viewing.player.history_kbps.last() == 32
+  viewing.kbps = 10_000
+  viewing.run(90_000)
+  expect viewing.player.history_kbps.last() == 400
+  viewing.settle()
+}
+
 test "a nearby viewer with plenty of room rides out a fall from 9,000 to 500 kbps" {
   var viewing = at_a_distance(forklift, 30_000_000, 20)
   viewing.kbps = 9000
