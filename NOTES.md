@@ -1,50 +1,66 @@
 # Notes
 
 ## Open questions
-- **Should the next segment be sent before the last is acknowledged?** They go one at a time, so
-  each takes a round trip, however fast the link. At 600 ms, `intro` never rises from its lowest
-  quality, and a lesson whose segments are shorter than the round trip stalls after each one.
-  Overlapping them would cure both, but a seek or a collapse would waste more.
+- **Should the limit on pieces in flight grow for a distant viewer?** It stays at 1 MiB, which is
+  14 Mbps at 600 ms. A rise needs speed to spare, so a quality above about 10 Mbps is out of reach at
+  that distance, however fast the link. That's an exception to rule 8.
 
 ## Rules that must always hold
 1. Between seeks, the segments that I complete cover the lesson from the moment that I asked for,
    with no gap and no overlap.
 2. Each segment that I complete is all of one quality, so quality changes only at a boundary.
 3. Quality never rises while my buffer is below the safety mark, even by way of a retreat or a seek.
-4. I'm never sent more than I can hold, even while I'm paused.
+   A segment doesn't count toward the mark until it's completed.
+4. I'm never sent more than I can hold, even while I'm paused. Every segment on its way takes up
+   room.
 5. If my segment would be late and a smaller one could still arrive in time, I get a smaller one.
    A retreat never makes me wait longer.
 6. My session ends with an account, in which every byte that I was sent was either played or wasted.
 7. If my player gives its stalled time, that's what my account says.
+8. On a steady link with speed to spare, distance alone doesn't keep me stalling or hold my quality
+   down. That's for round trips of up to 600 ms, and segments of any length. Rules 3 and 4 come
+   first: my room has to cover what's on its way as well as what I have left to play.
 
 ## Other rules
 - Nothing limits how long a caller that keeps talking keeps its place.
-- The catalog sets the safety mark for each lesson, in milliseconds. A player gives its room in bytes.
+- The catalog sets the safety mark for each lesson, in milliseconds. A player gives its room in
+  bytes.
 - A rise is judged when the server starts the better segment. That one may still finish after the
   buffer has fallen below the mark, as long as it isn't expected to be late.
 - A viewer plays at normal speed, which rule 3 assumes. If a report shows that it's faster, the
   server starts again from that report, but can't foresee the rest.
 - If no smaller segment could arrive in time either, the server retreats to the lowest quality if
   that would end the stall sooner. Otherwise it carries on.
-- Speed is what was acknowledged in about the last second that had pieces in flight. Segments go one
-  at a time, so it includes a round trip for each, and is never more than a segment per round trip.
-- Once everything has been acknowledged, a wait of over a second counts as one second at the same
-  speed. So an outage's length doesn't affect how soon quality comes back.
-- A session starts at the lowest quality. After that, each segment is the best that would arrive
-  before the buffer runs out and whose bitrate is within the speed, or else the lowest.
+- Speed is what was acknowledged in about the last second that the link spent carrying pieces. The
+  round trip is left out, and the first acknowledgment only times that. Speed is never more than a
+  window for each round trip.
+- Once everything has been acknowledged, or a piece is on time again, a wait of over a second counts
+  as one second at the same speed. So an outage's length doesn't affect how soon quality comes back.
+- The next segment starts while less than eight round trips of playing time are on their way, or a
+  second if that's more. So within 125 ms, segments of a second or longer go one at a time.
+- No segment follows a rise until the rise is completed. And once pieces have been late for 16 round
+  trips, or 2 s if that's more, the next waits for the link to clear, so that the trip is timed
+  again.
+- A segment is late if it would arrive after the buffer and the segments ahead of it have run out.
+  It waits for the pieces in flight, and takes a round trip even if there are none.
+- While the buffer is at the mark and there's a better quality, a segment of 4 KiB or less goes in
+  two pieces, since one can't show that the link has got faster.
+- A session starts at the lowest quality. After that, each segment is the best that wouldn't be
+  late and whose bitrate is within the speed, or else the lowest.
 - To rise, or while the buffer is below the mark, only three quarters of the speed is counted.
 - A rise goes by the least that the player can have left. A report may be as old as the last piece
   that was acknowledged before it, so after a pause, a rise can come one segment later. A
   millisecond is taken off for the clock's rounding, so exactly the mark isn't enough.
 - A quality above the lowest is only used if the player can hold the safety mark plus two segments
-  of it.
+  of it. If two round trips are longer than the mark, they take its place in that sum.
 - Between reports, the buffer is taken to run down at normal speed, but no room is freed.
-- The server sends as far ahead as the player has room for, up to 1,024 segments.
+- The server sends as far ahead as the player has room for, up to 1,024 segments with those on
+  their way.
 - A segment whose last piece has been sent is never abandoned. A retreat queues behind the pieces in
   flight, which can be 1 MiB, so a sudden collapse can still cause a stall.
 - While a player's socket is full, it's still heard, and only about 32 KiB more is queued for it.
 - A seek empties the buffer, even if its position was in there. The whole segment that holds the
-  position is sent, and has a second to arrive before it counts as late.
+  position is sent, and has a second, less a round trip, before it counts as late.
 - A stall lasts from a report of 0 until the next completed segment, seek or the session's end.
   Waiting for the first segment, at the start or after a seek, isn't one.
 - `stalled` changes only `stalled_ms`, whether up or down. A total that's refused changes nothing.

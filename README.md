@@ -55,6 +55,9 @@ Each message is a line. Times are in milliseconds and sizes in bytes. A connecti
 | `account segments=… switches=… retreats=… seeks=… stalls=… stalled_ms=… sent=… played=… wasted=…` | The session's account, which is logged too |
 | `end REASON` | The connection is closing |
 
+A segment may be sent before the last is acknowledged, but all of its pieces come before the next
+`segment` line. So a `retreat` only ever replaces the unfinished one.
+
 A player has to:
 - Send `buffer` a few times a second while it plays, since only that frees its room. Send it as soon
   as it runs dry, and just before `seek` or `stop`, for the account to be right. While paused, send
@@ -64,10 +67,10 @@ A player has to:
 - Read on until `end`, even if a write fails, and then hang up. The account comes after the pieces
   that were already on their way.
 
-A player should also send `stalled` just after the `ack` or `seek` that ends a stall, and just before
-`stop`. Waiting for a first segment, at the start or after a seek, isn't a stall. MS replaces the
-server's total so far, and the server counts on from there. If a player never sends it, a stall is
-timed from when the server hears of it, so an outage in both directions shows as almost no time.
+A player should also send `stalled` just after the `ack` or `seek` that ends a stall, and just
+before `stop`. Waiting for a first segment, at the start or after a seek, isn't a stall. MS replaces
+the server's total so far, and the server counts on from there. If a player never sends it, a stall
+is timed from when the server hears of it, so an outage in both directions shows as almost no time.
 
 REASON is `finished` (it played to the end), `stopped`, `closed` (it closed its sending side),
 `idle`, `shutdown` or `full` (the server is). Or it's a mistake: `bad-command`, `unknown-lesson`,
@@ -87,34 +90,44 @@ while its socket is full, or during a shutdown.
 **Segments**
 - A segment is completed just when the player acknowledges the piece that holds its last byte.
 - Between seeks, the completed segments cover the timeline from the position asked for, with no gap
-  or overlap.
+  or overlap. Those on their way follow on in the same way.
 - A segment's pieces are in order and of one quality. A retreat starts again from the first byte.
-- The segments that the player hasn't reported playing to their end, plus the one on its way, fit
-  its capacity. Pieces from before a seek don't count, since the player drops them.
+- The segments that the player hasn't reported playing to their end, plus all those on their way,
+  fit its capacity. Pieces from before a seek don't count, since the player drops them.
 
 **The safety mark**
 - While the viewer really has less than the mark left, no segment is started that's better than the
-  last one started or completed. That holds however long lines and pieces take to arrive.
+  last one started, the last one completed, or any that's on its way. Only completed segments count
+  as left. That holds however long lines and pieces take to arrive.
 - It assumes that the viewer never plays faster than normal, starts a segment only once it has all
-  of it, and never acknowledges or reports more than it has (src/viewer.stet). A viewer that has sent
-  a seek is judged by its old buffer until the server hears of it, and drops what's sent meanwhile.
+  of it, and never acknowledges or reports more than it has (src/viewer.stet). A viewer that has
+  sent a seek is judged by its old buffer until the server hears of it, and drops what's sent
+  meanwhile.
 
 **Retreats**
-- If a segment would be late and a lower quality wouldn't, the next thing sent is a retreat that's
-  in time. A segment that's in time isn't abandoned, and a replacement is always smaller than what
-  was still to be sent.
-- "Late" is a forecast, from the measured speed, the pieces that haven't been acknowledged, and the
-  server's picture of the buffer: the last report, plus the segments completed since, less the time
-  since. That picture is ahead of a distant player by its lag. Measuring the speed is only tested.
+- If the unfinished segment would be late and a lower quality wouldn't, the next thing sent is a
+  retreat that's in time. A segment that's in time isn't abandoned, and a replacement is always
+  smaller than what was still to be sent.
+- "Late" is a forecast, from the measured speed and round trip, the pieces that haven't been
+  acknowledged, the segments on their way that play first, and the server's picture of the buffer:
+  the last report, plus the segments completed since, less the time since. That picture is ahead of
+  a distant player by its lag. Measuring the speed and the round trip is only tested.
 
 **Progress**
-- While less than 16 KiB and 1,024 pieces are unacknowledged, a session only holds back if the
-  segment or the lesson has all been sent, or the next segment has no room. It may wait for room for
-  a better segment when the lowest would fit, but only while the better one would be in time.
+- While less than 16 KiB and 1,024 pieces are unacknowledged, a session only holds back between
+  segments, and only for one of these reasons:
+  - The lesson has all been sent.
+  - The next segment has no room. It may wait for room for a better segment when the lowest would
+    fit, but only while the better one would be in time.
+  - The playing time on its way is at least a second, and at least eight round trips.
+  - A rise is on its way.
+  - Segments are on their way, and pieces have been late for 2 s and 16 round trips. Judging that is
+    only tested.
 - Before the lesson's end, it never holds back from a player that has acknowledged and played
   everything.
 - Once the buffer is surely at the mark, each new segment is at least as good as any quality that
-  the player can hold, and that three quarters of the speed would sustain and deliver in time.
+  three quarters of the speed would sustain and deliver in time, and of which the player can hold
+  two segments plus the mark, or plus two round trips if that's more.
 - A session refuses only what's listed above as `too-small`, `bad-position`, `bad-ack` or
   `bad-report`.
 
@@ -123,8 +136,9 @@ while its socket is full, or during a shutdown.
   and `wasted` is the rest.
 - `segments`, `switches`, `retreats` and `seeks` count just what happened, across seeks too.
 - `stalls` counts the times that the player ran dry before the lesson's end, apart from waiting for
-  a first segment. `stalled_ms` is the time from hearing that until the next segment, seek or end. An
-  outage that holds up the player's lines too makes that too short.
+  a first segment. `stalled_ms` is the time from hearing that until the next segment, seek or end.
+- A `stalled` total that's accepted replaces `stalled_ms` so far, and changes nothing else. One
+  that's refused changes nothing.
 
 One thing is proved of the connection: it checks for a shutdown before each burst of pieces, and
 starts no burst once one has begun.
@@ -132,7 +146,10 @@ starts no burst once one has begun.
 ## What's only tested
 - That a whole viewing gets to its end, rides out a collapse, and gets its quality back after an
   outage.
-- Measuring speed, and how far the window opens beyond 16 KiB.
+- That on a steady link with speed to spare, a viewer up to 600 ms away starts promptly, doesn't
+  keep stalling, and gets the best quality, whatever the segments' length. NOTES.md gives the
+  limits on room and bitrate.
+- Measuring the speed and the round trip, and how far the window opens beyond 16 KiB.
 - When quality drops between segments, the retreat when nothing can be in time, and that a rise
   isn't put off for long by doubt about the buffer.
 - The connection (src/talk.stet): keeping the session's clock, sending what it decides, hearing the
@@ -141,9 +158,9 @@ starts no burst once one has begun.
 - The lines and bytes on the wire, the catalog, timeouts and shutdown.
 
 An independent player (test/support/player.stet) checks what it's sent and keeps its own account. It
-runs on simulated links with random speeds, pauses, seeks and lags each way (src/wire.tests), where
-each rise is checked against its real buffer. It also runs 300 at once against the built server
-(test/run.stet).
+runs on simulated links with random speeds, outages, pauses, seeks and lags each way
+(src/wire.tests), where each rise is checked against its real buffer. It also runs 300 at once
+against the built server (test/run.stet).
 
 ## What's checked at run time
 Overflow and indexes. A failed check would end just that session, with no account.

@@ -348,8 +348,8 @@ fn Session.start_segment(edit self) -> Delivery? {
   :start(segment)
 }
 
-// It takes two pieces in a row to show that a link has got faster. So while only the speed is in
-// the way of a rise, no segment goes in one.
+// It takes two pieces in a row to show that a link has got faster. So while the buffer would allow
+// a rise, no segment goes in just one.
 fn Session.piece_limit(self, segment: Segment) -> PieceSize {
   could_rise = segment.quality + 1 < @lesson.kbps.size and @buffer.sure_ms() >= @lesson.safety_ms
   if could_rise and segment.size <= max_piece_size {
