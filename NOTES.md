@@ -1,30 +1,34 @@
 # Notes
 
 ## Open questions
-- **Should the limit on pieces in flight grow for a distant viewer?** It stays at 1 MiB, which is
-  14 Mbps at 600 ms. A rise needs speed to spare, so a quality above about 10 Mbps is out of reach at
-  that distance, however fast the link. That's an exception to rule 8.
+None.
 
 ## Rules that must always hold
 1. Between seeks, the segments that I complete cover the lesson from the moment that I asked for,
-   with no gap and no overlap.
+   with no gap and no overlap, however I skip.
 2. Each segment that I complete is all of one quality, so quality changes only at a boundary.
-3. Quality never rises while my buffer is below the safety mark, even by way of a retreat or a seek.
-   A segment doesn't count toward the mark until it's completed.
-4. I'm never sent more than I can hold, even while I'm paused. Every segment on its way takes up
-   room.
+3. Quality never rises while my buffer is below the safety mark, even by way of a retreat, a seek or
+   a skip that the server has heard of. A segment doesn't count toward the mark until it's
+   completed.
+4. I'm never sent more than I can hold, even while I'm paused. What I keep, have ahead and am being
+   sent never exceeds my capacity.
 5. If my segment would be late and a smaller one could still arrive in time, I get a smaller one.
    A retreat never makes me wait longer.
-6. My session ends with an account, in which every byte that I was sent was either played or wasted.
+6. My session ends with an account, in which every byte that I was sent was either played or wasted,
+   and counts once.
 7. If my player gives its stalled time, that's what my account says.
 8. On a steady link with speed to spare, distance alone doesn't keep me stalling or hold my quality
    down. That's for round trips of up to 600 ms, and segments of any length. Rules 3 and 4 come
-   first: my room has to cover what's on its way as well as what I have left to play.
+   first: my room has to cover what's on its way as well as what I have left to play. And only
+   1 MiB of pieces is ever in flight, which is 14 Mbps at 600 ms. A rise needs speed to spare, so a
+   quality above about 10 Mbps is out of reach at that distance, however fast the link.
+9. A skip never makes me wait for what I hold, or be sent it again.
 
 ## Other rules
 - Nothing limits how long a caller that keeps talking keeps its place.
-- The catalog sets the safety mark for each lesson, in milliseconds. A player gives its room in
-  bytes.
+- The catalog sets the safety mark for each lesson, in milliseconds. A player's room is in bytes,
+  and is its capacity less what it sets aside for segments that are behind. Neither part borrows
+  from the other for a new segment.
 - A rise is judged when the server starts the better segment. That one may still finish after the
   buffer has fallen below the mark, as long as it isn't expected to be late.
 - A viewer plays at normal speed, which rule 3 assumes. If a report shows that it's faster, the
@@ -48,26 +52,30 @@
 - A session starts at the lowest quality. After that, each segment is the best that wouldn't be
   late and whose bitrate is within the speed, or else the lowest.
 - To rise, or while the buffer is below the mark, only three quarters of the speed is counted.
-- A rise goes by the least that the player can have left. A report may be as old as the last piece
-  that was acknowledged before it, so after a pause, a rise can come one segment later. A
-  millisecond is taken off for the clock's rounding, so exactly the mark isn't enough.
-- A quality above the lowest is only used if the player can hold the safety mark plus two segments
-  of it. If two round trips are longer than the mark, they take its place in that sum.
+- A rise goes by the least that the player can have left. A report or a skip may be as old as the
+  last piece that was acknowledged before it, so after a pause or a skip, a rise can come one
+  segment later. A millisecond is taken off for the clock's rounding, so exactly the mark isn't
+  enough.
+- A quality above the lowest is only used if the player's room can hold the safety mark plus two
+  segments of it. If two round trips are longer than the mark, they take its place in that sum.
 - Between reports, the buffer is taken to run down at normal speed, but no room is freed.
 - The server sends as far ahead as the player has room for, up to 1,024 segments with those on
-  their way.
+  their way. A skip back can put more than that ahead. Then no segment starts until there's room
+  again, but those on their way carry on, and can still be replaced by a retreat.
 - A segment whose last piece has been sent is never abandoned. A retreat queues behind the pieces in
   flight, which can be 1 MiB, so a sudden collapse can still cause a stall.
 - While a player's socket is full, it's still heard, and only about 32 KiB more is queued for it.
 - A seek empties the buffer, even if its position was in there. The whole segment that holds the
   position is sent, and has a second, less a round trip, before it counts as late.
-- A stall lasts from a report of 0 until the next completed segment, seek or the session's end.
-  Waiting for the first segment, at the start or after a seek, isn't one.
+- A stall lasts from a report of 0 until the next completed segment, seek, skip or the session's
+  end. Waiting for the first segment, at the start or after a seek, isn't one.
 - `stalled` changes only `stalled_ms`, whether up or down. A total that's refused changes nothing.
 - A switch is a completed segment whose quality differs from the completed one before it, even
   across a seek.
-- A segment that was played at all counts as played in full. Every other byte of a segment that was
-  sent is wasted, whether by a retreat, a seek or the session's end.
+- A segment that was played at all counts as played in full, and once. Only reports show what was
+  played, so landing in a segment by a skip doesn't play it. Every other byte of a segment that was
+  sent is wasted, whether by a retreat, a seek, a skip or the session's end.
+- A skip counts in `seeks`, even if it goes to where the viewer already is.
 - Any mistake by the player ends its session, with an account. If its connection is broken, the
   account is only logged, with the reason `lost`.
 - A player is idle after 75 s of silence, which leaves 15 s for a report to be delayed.
