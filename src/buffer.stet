@@ -11,15 +11,26 @@ const max_segments = 1024
 // The most bytes that a player can hold.
 pub type Capacity = Int where 1 <= it <= 1 << 50
 
+// A completed segment that the player hasn't dropped.
+pub data Held { segment: Segment, is_played: Bool = false }
+
+// A part of the lesson that the player has said that it played straight through.
+pub data Stretch { from: Position, to: Position }
+
 pub type Buffer {
   pub readonly capacity: Capacity,
-  pub readonly origin: Position,  // where playing began, or where the last seek went
-  pub readonly playhead: Position,  // how far the player has said that it has played
-  pub readonly furthest: Size,  // it can't have played past this, at normal speed
-  pub readonly end: Position,  // how far the completed segments reach
+  pub readonly origin: Position,       // where playing began, or where the last seek went
+  pub readonly playhead: Position,     // how far the player has said that it has played
+  pub readonly furthest: Size,         // it can't have played past this, at normal speed
+  pub readonly end: Position,          // how far the completed segments reach
   pub readonly left_ms: Position = 0,  // what's left to play, if it has played since its report
-  pub readonly segments: List<Segment> = [],  // those that it hasn't played to their end
-  pub readonly completed: ProofOnly<List<Segment>> = proof_only([]),  // all since `origin`
+  pub readonly held: List<Held> = [],  // in the lesson's order
+
+  // These cover all that's happened since `origin`, so they include what's been dropped.
+  pub readonly completed_bytes: Size = 0,
+  pub readonly played_bytes: Size = 0,
+  pub readonly completed: ProofOnly<List<Segment>> = proof_only([]),
+  pub readonly stretches: ProofOnly<List<Stretch>> = proof_only([]),
 }
   claim @origin <= @playhead <= @end and @left_ms <= @end - @playhead
   claim @end - @furthest <= @left_ms
@@ -37,46 +48,39 @@ pub type Buffer {
   claim every segment in @completed { segment.end <= @end }
 
   // A segment takes up room until it's been played to its end, and they all fit.
-  claim @segments == @completed.filter(segment => segment.end > @playhead)
-  claim @segments.sum(segment => segment.size) <= @capacity
+  claim @held.map(each => each.segment) == @completed.filter(segment => segment.end > @playhead)
+  claim @held.sum(each => each.segment.size) <= @capacity
+
+  // A segment is played if any of it was, and counts once.
+  claim every each in @held { each.is_played == is_played_in(@stretches, each.segment) }
+  claim @played_bytes == bytes_played_in(@stretches, @completed)
+  claim @completed_bytes == @completed.sum(segment => segment.size)
 
 pub fn Buffer.new(capacity: Capacity, origin: Position) -> Buffer {
   Buffer { capacity, origin, playhead: origin, furthest: origin, end: origin }
 }
 
-pub fn Buffer.held_bytes(self) -> Int { @segments.sum(segment => segment.size) }
+pub fn Buffer.held_bytes(self) -> Int { @held.sum(each => each.segment.size) }
 
 // The least that the player can really have left to play. The clock counts whole milliseconds, so
 // it may be one behind.
 pub fn Buffer.sure_ms(self) -> Size { max(@end - @furthest - 1, 0) }
 
-// The bytes of the segments that have been played at all since `origin`.
-pub spec fn Buffer.played_bytes(self) -> Int { bytes_begun(@completed, @origin, @playhead) }
-
-// The bytes of the segments that no longer take up room.
-pub spec fn Buffer.freed_bytes(self) -> Int {
-  @completed.sum(segment => segment.size) - @segments.sum(segment => segment.size)
-}
-
-spec fn bytes_begun(segments: [Segment], origin: Int, playhead: Int) -> Int {
-  segments.sum(segment => if playhead > max(segment.start, origin) { segment.size } else { 0 })
-}
-
-// The size of the segment that's been played in part, or 0 if there's none.
-pub fn Buffer.playing_bytes(self) -> Int {
-  claim result == @played_bytes() - @freed_bytes()
-
-  proof only_the_first_held_is_begun(@completed, @origin, @playhead)
-  if @segments.first() is some(first) and @playhead > max(first.start, @origin) {
-    first.size
-  } else {
-    0
+// Whether any of this segment lies in one of these stretches.
+spec fn is_played_in(stretches: [Stretch], segment: Segment) -> Bool {
+  any stretch in stretches {
+    stretch.from < stretch.to and stretch.from < segment.end and segment.start < stretch.to
   }
+}
+
+// The bytes of the segments that were played at all in these stretches.
+pub spec fn bytes_played_in(stretches: [Stretch], segments: [Segment]) -> Int {
+  segments.sum(segment => if is_played_in(stretches, segment) { segment.size } else { 0 })
 }
 
 // Whether there's room for this many more segments, with this many bytes among them.
 pub fn Buffer.has_room_for(self, count: Size, bytes: Int) -> Bool {
-  count <= max_segments - @segments.size and bytes <= @capacity - @held_bytes()
+  count <= max_segments - @held.size and bytes <= @capacity - @held_bytes()
 }
 
 // Whether the player has had anything to play since `origin`.
@@ -91,12 +95,13 @@ pub spec fn Buffer.is_continued_by(self, segment: Segment) -> Bool {
 // `lag_ms`.
 pub fn Buffer.add(edit self, segment: Segment, lag_ms: Size) {
   proved require @is_continued_by(segment) and @has_room_for(1, segment.size)
-  claim @completed == old @completed + [segment] and @segments == old @segments + [segment]
+  claim @completed == old @completed + [segment] and @held == old @held + [Held { segment }]
 
   @furthest = min(@furthest, @end + lag_ms)
   @left_ms += segment.end - @end
   @end = segment.end
-  @segments.push(segment)
+  @held.push(Held { segment })
+  @completed_bytes += segment.size
   @completed = proof_only(@completed + [segment])
 }
 
@@ -110,19 +115,22 @@ pub fn Buffer.elapse(edit self, ms: Size) {
 pub fn Buffer.report(edit self, left_ms: Size, lag_ms: Size) -> Bool {
   claim result == (left_ms <= old @end - old @playhead)
   claim if result {
-    @left_ms == left_ms and @playhead == @end - left_ms
+    @left_ms == left_ms
+      and @playhead == @end - left_ms
+      and @stretches == old @stretches + [Stretch { from: old @playhead, to: @playhead }]
   } else {
     identical(self, old self)
   }
 
-  claim @segments.sum(segment => segment.size) <= (old @segments).sum(segment => segment.size)
-  claim @segments.size <= old @segments.size
+  claim @held.sum(each => each.segment.size) <= (old @held).sum(each => each.segment.size)
+  claim @held.size <= old @held.size
 
   if left_ms > @end - @playhead { return false }
   playhead = @end - left_ms
-  proof played_stays_played(@completed, @playhead, playhead)
-  @segments.retain(segment => segment.end > playhead)
-  prove @segments == @completed.filter(segment => segment.end > playhead)
+  stretch = Stretch { from: @playhead, to: playhead }
+  @played_bytes += mark_played(edit @held, stretch)
+  @stretches = proof_only(@stretches + [stretch])
+  @held.retain(each => each.segment.end > playhead)
   @playhead = playhead
   @left_ms = left_ms
 
@@ -136,30 +144,16 @@ pub fn Buffer.report(edit self, left_ms: Size, lag_ms: Size) -> Bool {
   true
 }
 
-proof fn played_stays_played(segments: [Segment], earlier: Int, later: Int) {
-  require earlier <= later
-  claim segments.filter(each => each.end > earlier).filter(each => each.end > later)
-    == segments.filter(each => each.end > later)
-
-  if segments.size > 0 {
-    played_stays_played(segments[..segments.size - 1], earlier, later)
-  }
-}
-
-proof fn only_the_first_held_is_begun(segments: [Segment], origin: Int, playhead: Int) {
-  require every i in 1..segments.size { segments[i].start == segments[i - 1].end }
-  require if segments.size > 0 { origin < segments[0].end }
-
-  spec held = segments.filter(each => each.end > playhead)
-  claim bytes_begun(segments, origin, playhead)
-    == segments.sum(each => each.size)
-      - held.sum(each => each.size)
-      + if held.size > 0 and playhead > max(held[0].start, origin) { held[0].size } else { 0 }
-  claim if segments.last() is some(last) {
-    origin < last.end and (held.size > 0) == (last.end > playhead)
+// Marks the segments that this stretch touches. Returns the bytes of those that weren't marked yet.
+fn mark_played(edit held: [Held], stretch: Stretch) -> Size {
+  var bytes = 0
+  for edit each in held {
+    if not each.is_played
+        and max(stretch.from, each.segment.start) < min(stretch.to, each.segment.end) {
+      each.is_played = true
+      bytes += each.segment.size
+    }
   }
 
-  if segments.size > 0 {
-    only_the_first_held_is_begun(segments[..segments.size - 1], origin, playhead)
-  }
+  bytes
 }

@@ -30,6 +30,13 @@ test "a segment's room is freed once it's been played to its end" {
   expect buffer.has_room_for(1, 100)
 }
 
+test "a segment counts as played from its first moment, and only once" {
+  var buffer = sample()
+  for (left_ms, played_bytes) in [(1600, 0), (1599, 100), (1000, 100), (999, 200), (0, 200)] {
+    expect buffer.report(left_ms, 0) and buffer.played_bytes == played_bytes
+  }
+}
+
 test "a paused player's report puts the time back" {
   var buffer = sample()
   buffer.elapse(5000)
@@ -69,5 +76,5 @@ test "a player that plays faster than normal is judged by its latest report" {
 test "the quota on segments holds however much room there is" {
   var buffer = Buffer(1 << 50, 0)
   while buffer.has_room_for(1, 100) { buffer.add(second(buffer.end), 0) }
-  expect buffer.segments.size == 1024
+  expect buffer.held.size == 1024
 }

@@ -3,7 +3,7 @@
 // Segments go in pieces, one after another, and several may be on their way. Nothing here waits or
 // reads a clock.
 import ./account { Account }
-import ./buffer { Buffer, Capacity }
+import ./buffer { Buffer, Capacity, Stretch, bytes_played_in }
 import ./lesson { Lesson, Position, Quality, Segment }
 import ./link { Flight, Link, PieceSize, max_piece_size }
 import ./policy { Outlook }
@@ -41,9 +41,10 @@ pub type Session {
   grace_ms: Size = 0,
   seeked_ms: ProofOnly<Size?> = proof_only(none),  // when the latest seek was heard
   is_stalled: Bool = false,
-  given_stalled_ms: Size = 0,  // the player's own latest total
+  given_stalled_ms: Size = 0,                            // the player's own latest total
   given_totals: ProofOnly<List<Size>> = proof_only([]),  // each one that's been accepted
-  tally: Account = Account {},  // leaves out the fate of what's in the buffer or on its way
+  // leaves out the fate of what's completed since a seek, or on its way
+  tally: Account = Account {},
 
   // The quality of the last segment that was started, and of the last that was completed. A segment
   // that's better than either, or than one that's awaited, is a rise.
@@ -84,17 +85,22 @@ pub type Session {
 
   // The player has room for the whole of every segment on its way.
   claim @room_taken() + (@transfer?.segment.size else 0) <= @buffer.capacity
-  claim @buffer.segments.size + @awaited.size + (if @transfer is none { 0 } else { 1 }) <= 1024
+  claim @buffer.held.size + @awaited.size + (if @transfer is none { 0 } else { 1 }) <= 1024
 
   claim @grace_ms == @rest_of_second_after_seek()
 
   // No byte is lost from the account, or counted twice.
   claim @tally.sent_bytes
-    == @tally.played_bytes + @tally.wasted_bytes + @room_taken() + (@transfer?.sent else 0)
+    == @tally.played_bytes
+      + @tally.wasted_bytes
+      + @buffer.completed_bytes
+      + @awaited.sum(piece => piece.segment.size)
+      + (@transfer?.sent else 0)
 
   // The tally agrees with what has happened.
   claim @tally.sent_bytes == @link.history.sum(flight => flight.size)
-  claim @tally.played_bytes == @past.sum(buffer => buffer.played_bytes()) + @buffer.freed_bytes()
+  claim @tally.played_bytes
+    == @past.sum(buffer => bytes_played_in(buffer.stretches, buffer.completed))
   claim @tally.seeks == @past.size
   claim @tally.segments == @all_completed().size
   claim @tally.switches == switches_in(@all_completed())
@@ -160,7 +166,8 @@ pub fn Session.account(self) -> Account {
   // Of all the pieces' bytes, those of segments that were played at all are played, and the rest
   // are wasted.
   claim result.sent_bytes == @tally.sent_bytes == @link.history.sum(flight => flight.size)
-  claim result.played_bytes == (@past + [@buffer]).sum(buffer => buffer.played_bytes())
+  claim result.played_bytes
+    == (@past + [@buffer]).sum(buffer => bytes_played_in(buffer.stretches, buffer.completed))
   claim result.sent_bytes == result.played_bytes + result.wasted_bytes
 
   claim result.segments == @all_completed().size
@@ -168,11 +175,11 @@ pub fn Session.account(self) -> Account {
   claim result.seeks == @past.size and result.retreats == @tally.retreats
   claim result.stalls == @tally.stalls and result.stalled_ms == @tally.stalled_ms
 
-  playing = @buffer.playing_bytes()
-  unplayed = @buffer.held_bytes() - playing + @awaited_bytes() + (@transfer?.sent else 0)
+  played = @buffer.played_bytes
+  unplayed = @buffer.completed_bytes - played + @awaited_bytes() + (@transfer?.sent else 0)
   Account {
     ..@tally,
-    played_bytes: @tally.played_bytes + playing,
+    played_bytes: @tally.played_bytes + played,
     wasted_bytes: @tally.wasted_bytes + unplayed,
   }
 }
@@ -182,6 +189,7 @@ pub fn Session.elapse(edit self, ms: Size) {
   claim @buffer.left_ms == max(old @buffer.left_ms - ms, 0)
   claim @link.now_ms == old @link.now_ms + ms
   claim @buffer.playhead == old @buffer.playhead and @carries_on_from(old self)
+  claim @buffer.held == old @buffer.held and @buffer.stretches == old @buffer.stretches
 
   @buffer.elapse(ms)
   @link.elapse(ms)
@@ -340,7 +348,7 @@ fn Session.start_segment(edit self) -> Delivery? {
   prove segment.size <= @buffer.capacity
   prove segment.quality == 0 or @is_in_time(segment.size)
   prove if not @has_room_at(segment.quality) { @is_waiting_for_room() }
-  prove if @buffer.playhead == @buffer.end { @buffer.segments.size == 0 }
+  prove if @buffer.playhead == @buffer.end { @buffer.held.size == 0 }
   if not @buffer.has_room_for(@awaited.size + 1, @awaited_bytes() + segment.size) { return none }
 
   @transfer = Transfer { segment }
@@ -443,15 +451,16 @@ fn Session.complete_first(edit self) {
 // The player has this much left to play, in the segments that it has acknowledged.
 pub fn Session.report(edit self, left_ms: Size) fails Mistake {
   claim if succeeds {
-    @buffer.left_ms == left_ms and @buffer.playhead == @buffer.end - left_ms
+    @buffer.left_ms == left_ms
+      and @buffer.playhead == @buffer.end - left_ms
+      and @buffer.stretches
+        == old @buffer.stretches + [Stretch { from: old @buffer.playhead, to: @buffer.playhead }]
   }
 
   claim fails == (left_ms > old @buffer.end - old @buffer.playhead)
   claim @carries_on_from(old self) and identical(@link, old @link)
 
-  held = @buffer.held_bytes()
   if not @buffer.report(left_ms, @link.max_lag_ms()) { fail Mistake.bad_report }
-  @tally.played_bytes += held - @buffer.held_bytes()
 
   // Waiting for the first segment after a seek isn't a stall, and nor is reaching the end.
   if left_ms == 0

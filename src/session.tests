@@ -23,7 +23,7 @@ fn Session.deliver(edit self, kbps: Int) -> Segment {
     @acknowledge(piece.number)
   }
 
-  @buffer.segments.last() else panic("nothing was completed")
+  @buffer.held.last()?.segment else panic("nothing was completed")
 }
 
 test "a segment goes in pieces, and a nearby player gets long ones one at a time" {
@@ -95,7 +95,7 @@ test "nothing follows a rise until it's completed, so a dip below the mark doesn
 test "the quota on segments counts those on their way" {
   var session = Session(Lesson { ..hitches, duration_ms: 600_000 }, roomy, 0)
   while session.send_all().last() is some(piece) { session.arrive(600, piece.number) }
-  expect session.buffer.segments.size == 1024
+  expect session.buffer.held.size == 1024
 }
 
 test "a full player gets nothing more until it reports that it has played a segment" {

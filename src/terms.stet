@@ -46,6 +46,7 @@ spec fn Session.has_completed_up_to(self, number: Int, before: Session) -> Bool 
     and (every piece in before.awaited[..count] { piece.number <= number })
     and @buffer.left_ms == before.buffer.left_ms + @buffer.end - before.buffer.end
     and @buffer.playhead == before.buffer.playhead
+    and @buffer.stretches == before.buffer.stretches
     and @buffer.origin == before.buffer.origin
     and @transfer == before.transfer
     and @past == before.past
@@ -75,7 +76,7 @@ spec fn Session.is_continued_by(self, segment: Segment) -> Bool {
 
 // The bytes of the segments that have been sent in full, and not played to their end.
 spec fn Session.room_taken(self) -> Int {
-  @buffer.segments.sum(held => held.size) + @awaited.sum(piece => piece.segment.size)
+  @buffer.held.sum(each => each.segment.size) + @awaited.sum(piece => piece.segment.size)
 }
 
 // Whether these bytes, sent now at the measured speed, arrive before the player needs them. It
@@ -117,14 +118,14 @@ spec fn Session.next_size(self, quality: Int) -> Int {
 }
 
 spec fn Session.has_room_at(self, quality: Int) -> Bool {
-  @buffer.segments.size + @awaited.size < 1024
+  @buffer.held.size + @awaited.size < 1024
     and @room_taken() + @next_size(quality) <= @buffer.capacity
 }
 
 // Whether the next segment has to wait for room. If the lowest quality would fit, it only waits for
 // a better one that would still be in time.
 spec fn Session.is_waiting_for_room(self) -> Bool {
-  @buffer.segments.size + @awaited.size > 0 and any quality in 0..@lesson.kbps.size {
+  @buffer.held.size + @awaited.size > 0 and any quality in 0..@lesson.kbps.size {
     not @has_room_at(quality) and (quality == 0 or @is_in_time(@next_size(quality)))
   }
 }
