@@ -20,7 +20,7 @@ pub data Stretch { from: Position, to: Position }
 pub type Buffer {
   pub readonly capacity: Capacity,
   pub readonly origin: Position,       // where playing began, or where the last seek went
-  pub readonly playhead: Position,     // how far the player has said that it has played
+  pub readonly playhead: Position,     // where the player has said that it is
   pub readonly furthest: Size,         // it can't have played past this, at normal speed
   pub readonly end: Position,          // how far the completed segments reach
   pub readonly left_ms: Position = 0,  // what's left to play, if it has played since its report
@@ -32,7 +32,7 @@ pub type Buffer {
   pub readonly completed: ProofOnly<List<Segment>> = proof_only([]),
   pub readonly stretches: ProofOnly<List<Stretch>> = proof_only([]),
 }
-  claim @origin <= @playhead <= @end and @left_ms <= @end - @playhead
+  claim @playhead <= @end and @left_ms <= @end - @playhead
   claim @end - @furthest <= @left_ms
 
   // The completed segments cover the timeline from `origin` to `end`, with no gap or overlap.
@@ -47,7 +47,7 @@ pub type Buffer {
 
   claim every segment in @completed { segment.end <= @end }
 
-  // A segment takes up room until it's been played to its end, and they all fit.
+  // A segment takes up room until the viewer is at or past its end, and they all fit.
   claim @held.map(each => each.segment) == @completed.filter(segment => segment.end > @playhead)
   claim @held.sum(each => each.segment.size) <= @capacity
 
@@ -76,6 +76,11 @@ spec fn is_played_in(stretches: [Stretch], segment: Segment) -> Bool {
 // The bytes of the segments that were played at all in these stretches.
 pub spec fn bytes_played_in(stretches: [Stretch], segments: [Segment]) -> Int {
   segments.sum(segment => if is_played_in(stretches, segment) { segment.size } else { 0 })
+}
+
+// Whether this position is in a completed segment that hasn't been dropped.
+pub spec fn Buffer.holds(self, position: Int) -> Bool {
+  any each in @held { each.segment.start <= position < each.segment.end }
 }
 
 // Whether there's room for this many more segments, with this many bytes among them.
@@ -130,9 +135,7 @@ pub fn Buffer.report(edit self, left_ms: Size, lag_ms: Size) -> Bool {
   stretch = Stretch { from: @playhead, to: playhead }
   @played_bytes += mark_played(edit @held, stretch)
   @stretches = proof_only(@stretches + [stretch])
-  @held.retain(each => each.segment.end > playhead)
-  @playhead = playhead
-  @left_ms = left_ms
+  @move_to(playhead)
 
   // A player that's past `furthest` plays faster than normal, so only this report counts.
   @furthest = if playhead > @furthest {
@@ -142,6 +145,28 @@ pub fn Buffer.report(edit self, left_ms: Size, lag_ms: Size) -> Bool {
   }
 
   true
+}
+
+// The player began to play from here, at most `lag_ms` ago. Returns false, and changes nothing, if
+// it doesn't hold that part of the lesson.
+pub fn Buffer.skip(edit self, position: Size, lag_ms: Size) -> Bool {
+  claim result == (old self).holds(position)
+  claim if result {
+    @playhead == position and @left_ms == @end - position and @furthest == position + lag_ms
+  } else {
+    identical(self, old self)
+  }
+
+  if not @held.any(each => each.segment.start <= position < each.segment.end) { return false }
+  @furthest = position + lag_ms
+  @move_to(position)
+  true
+}
+
+fn Buffer.move_to(edit self, playhead: Position) {
+  @held.retain(each => each.segment.end > playhead)
+  @playhead = playhead
+  @left_ms = @end - playhead
 }
 
 // Marks the segments that this stretch touches. Returns the bytes of those that weren't marked yet.

@@ -20,11 +20,11 @@ const lessons = """
   ]
   """
 
-fn with_server(scenario: fn()) {
+fn with_server(scenario: fn(), catalog: Str = lessons) {
   scenarios.run(
     main,
     settings: ["--listen", "127.0.0.1:8090", "--catalog", "lessons.json"],
-    files: [("lessons.json", lessons)],
+    files: [("lessons.json", catalog)],
     scenario,
   )
 }
@@ -62,6 +62,7 @@ test "a bad line closes the connection" {
     "list all",
     "ack 1",
     "stalled 0",
+    "skip 0",
     "play tiny",
     "play tiny 0",
     "play tiny -5",
@@ -568,7 +569,7 @@ test "after the end, a player may talk for a minute for each piece in flight, an
   })
 }
 
-type Verb = ack | buffer | stalled | seek
+type Verb = ack | buffer | stalled | seek | skip
 type Lines = List<(Verb, Size)> where it.size <= 12
 
 test "whatever numbers a player sends, it gets an account of all that it was sent" (
@@ -589,5 +590,76 @@ test "whatever numbers a player sends, it gets an account of all that it was sen
       .filter(line => line.starts_with("piece "))
       .sum(line => line.words().list()[2].to_int() else panic("no size"))
     expect account.contains(" sent={sent} ")
+  })
+}
+
+// Each segment is one piece of 1,000 bytes.
+const slides = `[{"name": "slides", "duration_ms": 20000, "segment_ms": 1000, "kbps": [8]}]`
+
+fn with_slides(scenario: fn()) { with_server(scenario, slides) }
+
+// Sends a line, and acknowledges each piece that comes of it. Returns the server's other lines,
+// apart from `playing`.
+fn brings(line: Str) -> List<Text> {
+  var heard = List<Text>(), output = "{line}\n"
+  while not output.is_empty() {
+    for header in headers(send("ann", replace(edit output, ""))) {
+      match header.words().list() {
+        ["piece", number, _] => output.add("ack {number}\n")
+        ["playing", ..] => {}
+        else => heard.push(header)
+      }
+    }
+  }
+
+  heard
+}
+
+fn slides_between(from: Int, to: Int) -> List<Text> {
+  List.filled_by(
+    (to - from) / 1000,
+    i => "segment {from + i * 1000} {from + i * 1000 + 1000} 8 1000",
+  )
+}
+
+test "a skip forward frees room at once, and what's skipped over is wasted" {
+  with_slides(() => {
+    expect brings("play slides 5000") == slides_between(0, 5000)
+    expect brings("buffer 4500") == []
+    expect brings("skip 3200") == slides_between(5000, 8000)
+    expect send_last("ann", "buffer 4700\nstop\n").lines() == [
+      "account segments=8 switches=0 retreats=0 seeks=1 stalls=0 stalled_ms=0 sent=8000 played=2000 wasted=6000",
+      "end stopped",
+    ]
+  })
+}
+
+test "a skip may go to before where the session began, in the same segment" {
+  with_slides(() => {
+    expect brings("play slides 3000 1500") == slides_between(1000, 4000)
+    for line in ["skip 1000", "buffer 3000"] { expect brings(line) == [] }
+    expect send_last("ann", "buffer 2900\nstop\n").lines() == [
+      "account segments=3 switches=0 retreats=0 seeks=1 stalls=0 stalled_ms=0 sent=3000 played=1000 wasted=2000",
+      "end stopped",
+    ]
+  })
+}
+
+test "a skip that's malformed, or to what isn't held, ends the session with its account" {
+  (line, reason) = each(
+    ("skip", "bad-command"),
+    ("skip -1", "bad-command"),
+    ("skip 0 0", "bad-command"),
+    ("skip 999", "bad-position"),
+    ("skip 3000", "bad-position"),
+    ("skip 99999999999", "bad-position"),
+  )
+
+  with_slides(() => {
+    expect brings("play slides 2000 1000") == slides_between(1000, 3000)
+    expect send_last("ann", "{line}\n").lines() == [
+      "account segments=2 switches=0 retreats=0 seeks=0 stalls=0 stalled_ms=0 sent=2000 played=0 wasted=2000",
+      "end {reason}",
+    ]
   })
 }

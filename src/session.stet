@@ -40,6 +40,7 @@ pub type Session {
   transfer: Transfer? = none,
   grace_ms: Size = 0,
   seeked_ms: ProofOnly<Size?> = proof_only(none),  // when the latest seek was heard
+  skips: ProofOnly<List<Size>> = proof_only([]),   // where each one that's been accepted went
   is_stalled: Bool = false,
   given_stalled_ms: Size = 0,                            // the player's own latest total
   given_totals: ProofOnly<List<Size>> = proof_only([]),  // each one that's been accepted
@@ -101,7 +102,7 @@ pub type Session {
   claim @tally.sent_bytes == @link.history.sum(flight => flight.size)
   claim @tally.played_bytes
     == @past.sum(buffer => bytes_played_in(buffer.stretches, buffer.completed))
-  claim @tally.seeks == @past.size
+  claim @tally.seeks == @past.size + @skips.size
   claim @tally.segments == @all_completed().size
   claim @tally.switches == switches_in(@all_completed())
   claim @completed_quality == (@all_completed().last()?.quality else 0)
@@ -121,9 +122,10 @@ pub type Session {
       }
   }
 
-  // There are never more stalls than segments, and they never last longer than the session.
+  // There are never more stalls than segments and skips, and they never last longer than the
+  // session.
   claim @tally.stalls
-    <= @tally.segments - if @buffer.has_begun() and not @is_stalled { 1 } else { 0 }
+    <= @tally.segments + @skips.size - if @buffer.has_begun() and not @is_stalled { 1 } else { 0 }
   claim @tally.stalled_ms <= @link.now_ms
 
   // A retreat is counted each time that the unfinished segment is replaced by another.
@@ -172,7 +174,7 @@ pub fn Session.account(self) -> Account {
 
   claim result.segments == @all_completed().size
     and result.switches == switches_in(@all_completed())
-  claim result.seeks == @past.size and result.retreats == @tally.retreats
+  claim result.seeks == @past.size + @skips.size and result.retreats == @tally.retreats
   claim result.stalls == @tally.stalls and result.stalled_ms == @tally.stalled_ms
 
   played = @buffer.played_bytes
@@ -458,7 +460,7 @@ pub fn Session.report(edit self, left_ms: Size) fails Mistake {
   }
 
   claim fails == (left_ms > old @buffer.end - old @buffer.playhead)
-  claim @carries_on_from(old self) and identical(@link, old @link)
+  claim @carries_on_from(old self) and identical(@link, old @link) and @skips == old @skips
 
   if not @buffer.report(left_ms, @link.max_lag_ms()) { fail Mistake.bad_report }
 
@@ -496,6 +498,28 @@ pub fn Session.report_stalled(edit self, total_ms: Size) fails Mistake {
   @tally.stalled_ms = total_ms
   @given_stalled_ms = total_ms
   @given_totals = proof_only(@given_totals + [total_ms])
+}
+
+// The player is already playing from here, in a segment that it holds.
+pub fn Session.skip(edit self, position: Size) fails Mistake {
+  claim fails == not (old @buffer).holds(position)
+  claim if fails { identical(self, old self) }
+
+  // All that's completed from there on is left to play at once.
+  claim if succeeds {
+    @buffer.playhead == position
+      and @buffer.left_ms == old @buffer.end - position
+      and @skips == old @skips + [position]
+  }
+
+  // All that's on its way carries on, the next segment stays the same, and nothing is played.
+  claim @carries_on_from(old self) and identical(@link, old @link)
+  claim @buffer.end == old @buffer.end and @buffer.stretches == old @buffer.stretches
+
+  if not @buffer.skip(position, @link.max_lag_ms()) { fail Mistake.bad_position }
+  @tally.seeks += 1
+  @skips = proof_only(@skips + [position])
+  @is_stalled = false
 }
 
 // The player has emptied its buffer, and wants to play from here. The pieces that are in flight

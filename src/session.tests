@@ -292,3 +292,32 @@ test "a retreat wastes what was sent, and only completed segments count as switc
   expect account is Account { segments: 5, switches: 2, retreats: 1, played_bytes: 530_000, .. }
   expect account.wasted_bytes == account.sent_bytes - 530_000 and account.wasted_bytes > 0
 }
+
+test "the segment on its way carries on after a skip, unless that makes it late" {
+  var session = cruising()
+  expect session.next() is some(:start(Segment { start: 8000, quality: 2, .. }))
+
+  // It takes 800 ms to deliver, and the one below it takes 200.
+  (position, quality, retreats) = each((7000, 2, 0), (7500, 1, 1), (7999, 0, 1))
+  session.skip(position)
+  expect session.deliver(4000) == knots.segment_at(8000, quality)
+  expect session.account().retreats == retreats
+}
+
+test "the safety mark counts from where a skip went" {
+  var session = Session(knots, roomy, 0)
+  for _ in 0..3 { _ = session.deliver(4000) }
+  (position, quality) = each((1900, 2), (2000, 0))
+  session.skip(position)
+  expect session.deliver(4000).quality == quality
+}
+
+test "a skip may have been made as long ago as the last piece that's acknowledged was sent" {
+  var session = Session(knots, roomy, 0)
+  for _ in 0..3 { _ = session.deliver(4000) }
+  session.elapse(2000)
+  session.skip(0)
+  expect session.deliver(4000).quality == 0
+  session.report(8000)
+  expect session.deliver(4000).quality == 2
+}

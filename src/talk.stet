@@ -108,6 +108,7 @@ fn stream(
       :ack(number) => session.acknowledge(number)
       :buffer(left_ms) => session.report(left_ms)
       :stalled(total_ms) => session.report_stalled(total_ms)
+      :skip(position) => session.skip(position)
       :seek(position) => {
         session.seek(position)
         outbox.extend(wire.seeked_line(position))

@@ -14,6 +14,7 @@ pub type Command =
   | buffer(left_ms: Size)
   | stalled(total_ms: Size)
   | seek(position: Size)
+  | skip(position: Size)
   | stop
 
 pub fn parse_request(line: [u8]) -> Request? {
@@ -33,6 +34,7 @@ pub fn parse_command(line: [u8]) -> Command? {
     ["buffer", left_ms] => :buffer(try parse_number(left_ms))
     ["stalled", total_ms] => :stalled(try parse_number(total_ms))
     ["seek", position] => :seek(try parse_number(position))
+    ["skip", position] => :skip(try parse_number(position))
     ["stop"] => :stop
     else => none
   }

@@ -62,6 +62,7 @@ fn Viewing.hear(edit self) {
       :ack(number) => @session.acknowledge(number)
       :buffer(left_ms) => @session.report(left_ms)
       :stalled(total_ms) => @session.report_stalled(total_ms)
+      :skip(position) => @session.skip(position)
       :seek(position) => {
         @session.seek(position)
         @downlink.extend(seeked_line(position))
