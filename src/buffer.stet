@@ -1,11 +1,12 @@
 // The server's picture of a player's buffer, from one seek to the next.
 //
-// It errs both ways on purpose. Room is only freed by a report, since the player may be paused. The
-// time left runs down between reports, since it may be playing. A rise in quality goes by the
-// furthest that it can have played, since its reports are out of date by the time they arrive.
+// It errs both ways on purpose. Room is only freed by a report or a skip, since the player may be
+// paused. The time left runs down between reports, since it may be playing. A rise in quality goes
+// by the furthest that it can have played, since its lines are out of date by the time they arrive.
 import ./lesson { Position, Segment }
 
-// A quota on the server's memory. It's more than any safety mark needs, even in short segments.
+// A quota on the server's memory, for the segments behind the viewer and again for the rest. It's
+// more than any safety mark needs, even in short segments.
 const max_segments = 1024
 
 // The most bytes that a player can hold.
@@ -19,12 +20,14 @@ pub data Stretch { from: Position, to: Position }
 
 pub type Buffer {
   pub readonly capacity: Capacity,
-  pub readonly origin: Position,       // where playing began, or where the last seek went
-  pub readonly playhead: Position,     // where the player has said that it is
-  pub readonly furthest: Size,         // it can't have played past this, at normal speed
-  pub readonly end: Position,          // how far the completed segments reach
+  pub readonly keep: Size,  // how much of that is set aside for segments behind the viewer
+  pub readonly origin: Position,  // where playing began, or where the last seek went
+  pub readonly playhead: Position,  // where the player has said that it is
+  pub readonly furthest: Size,  // it can't have played past this, at normal speed
+  pub readonly end: Position,  // how far the completed segments reach
   pub readonly left_ms: Position = 0,  // what's left to play, if it has played since its report
   pub readonly held: List<Held> = [],  // in the lesson's order
+  pub readonly kept_count: Size = 0,  // how many of those are behind the viewer
 
   // These cover all that's happened since `origin`, so they include what's been dropped.
   pub readonly completed_bytes: Size = 0,
@@ -32,6 +35,7 @@ pub type Buffer {
   pub readonly completed: ProofOnly<List<Segment>> = proof_only([]),
   pub readonly stretches: ProofOnly<List<Stretch>> = proof_only([]),
 }
+  claim @keep < @capacity
   claim @playhead <= @end and @left_ms <= @end - @playhead
   claim @end - @furthest <= @left_ms
 
@@ -47,24 +51,49 @@ pub type Buffer {
 
   claim every segment in @completed { segment.end <= @end }
 
-  // A segment takes up room until the viewer is at or past its end, and they all fit.
-  claim @held.map(each => each.segment) == @completed.filter(segment => segment.end > @playhead)
+  // The player holds the latest of them, and has dropped none that isn't behind the viewer.
+  claim @kept_count <= @held.size <= @completed.size
+  claim every i, each in @held { each.segment == @completed[@dropped_count() + i] }
+  claim every segment in @completed[..@dropped_count()] { segment.end <= @playhead }
+  claim every i, each in @held { (i < @kept_count) == (each.segment.end <= @playhead) }
+
+  // Those that are behind fit what's set aside for them, and all together fit its capacity.
+  claim can_keep(@completed[@dropped_count()..@dropped_count() + @kept_count], @keep)
   claim @held.sum(each => each.segment.size) <= @capacity
+
+  // A dropped segment doesn't come back, and one is only dropped if it couldn't be kept as well.
+  claim every method { @drops_only_what_it_must(old self) }
 
   // A segment is played if any of it was, and counts once.
   claim every each in @held { each.is_played == is_played_in(@stretches, each.segment) }
   claim @played_bytes == bytes_played_in(@stretches, @completed)
   claim @completed_bytes == @completed.sum(segment => segment.size)
 
-pub fn Buffer.new(capacity: Capacity, origin: Position) -> Buffer {
-  Buffer { capacity, origin, playhead: origin, furthest: origin, end: origin }
+pub fn Buffer.new(capacity: Capacity, origin: Position, keep: Size = 0) -> Buffer {
+  proved require keep < capacity
+
+  Buffer { capacity, keep, origin, playhead: origin, furthest: origin, end: origin }
 }
 
-pub fn Buffer.held_bytes(self) -> Int { @held.sum(each => each.segment.size) }
+// The bytes that there are for all but the segments behind the viewer.
+pub fn Buffer.room(self) -> Size { @capacity - @keep }
 
 // The least that the player can really have left to play. The clock counts whole milliseconds, so
 // it may be one behind.
 pub fn Buffer.sure_ms(self) -> Size { max(@end - @furthest - 1, 0) }
+
+spec fn Buffer.dropped_count(self) -> Int { @completed.size - @held.size }
+
+spec fn can_keep(segments: [Segment], keep: Int) -> Bool {
+  segments.size <= 1024 and segments.sum(segment => segment.size) <= keep
+}
+
+pub spec fn Buffer.drops_only_what_it_must(self, before: Buffer) -> Bool {
+  dropped = @dropped_count()
+  dropped == before.dropped_count()
+    or (dropped > before.dropped_count()
+      and not can_keep(@completed[dropped - 1..dropped + @kept_count], @keep))
+}
 
 // Whether any of this segment lies in one of these stretches.
 spec fn is_played_in(stretches: [Stretch], segment: Segment) -> Bool {
@@ -85,7 +114,8 @@ pub spec fn Buffer.holds(self, position: Int) -> Bool {
 
 // Whether there's room for this many more segments, with this many bytes among them.
 pub fn Buffer.has_room_for(self, count: Size, bytes: Int) -> Bool {
-  count <= max_segments - @held.size and bytes <= @capacity - @held_bytes()
+  ahead = @held[@kept_count..]
+  count <= max_segments - ahead.size and bytes <= @room() - ahead.sum(each => each.segment.size)
 }
 
 // Whether the player has had anything to play since `origin`.
@@ -99,7 +129,8 @@ pub spec fn Buffer.is_continued_by(self, segment: Segment) -> Bool {
 // Records that the player has acknowledged the whole of this segment, which it has had for at most
 // `lag_ms`.
 pub fn Buffer.add(edit self, segment: Segment, lag_ms: Size) {
-  proved require @is_continued_by(segment) and @has_room_for(1, segment.size)
+  proved require @is_continued_by(segment)
+  proved require @held.sum(each => each.segment.size) + segment.size <= @capacity
   claim @completed == old @completed + [segment] and @held == old @held + [Held { segment }]
 
   @furthest = min(@furthest, @end + lag_ms)
@@ -135,15 +166,15 @@ pub fn Buffer.report(edit self, left_ms: Size, lag_ms: Size) -> Bool {
   stretch = Stretch { from: @playhead, to: playhead }
   @played_bytes += mark_played(edit @held, stretch)
   @stretches = proof_only(@stretches + [stretch])
-  @move_to(playhead)
 
   // A player that's past `furthest` plays faster than normal, so only this report counts.
-  @furthest = if playhead > @furthest {
+  furthest = if playhead > @furthest {
     playhead + lag_ms
   } else {
     min(@furthest, playhead + lag_ms)
   }
 
+  @move_to(playhead, furthest)
   true
 }
 
@@ -158,15 +189,30 @@ pub fn Buffer.skip(edit self, position: Size, lag_ms: Size) -> Bool {
   }
 
   if not @held.any(each => each.segment.start <= position < each.segment.end) { return false }
-  @furthest = position + lag_ms
-  @move_to(position)
+  @move_to(position, position + lag_ms)
   true
 }
 
-fn Buffer.move_to(edit self, playhead: Position) {
-  @held.retain(each => each.segment.end > playhead)
+// Moves the viewer, and drops what the player does on getting there.
+fn Buffer.move_to(edit self, playhead: Position, furthest: Size) {
+  behind_count = @held.partition_point(each => each.segment.end <= playhead)
+  @kept_count = count_to_keep(@held[..behind_count], @keep)
+  @held.remove_range(0, behind_count - @kept_count)
   @playhead = playhead
+  @furthest = furthest
   @left_ms = @end - playhead
+}
+
+// How many of the latest of these segments fit in `keep` bytes, and in the quota.
+fn count_to_keep(behind: [Held], keep: Size) -> Size {
+  var count = 0, bytes = 0
+  for each in reverse behind {
+    bytes += each.segment.size
+    if bytes > keep or count == max_segments { break }
+    count += 1
+  }
+
+  count
 }
 
 // Marks the segments that this stretch touches. Returns the bytes of those that weren't marked yet.

@@ -25,8 +25,8 @@ test "time runs the buffer down, but frees no room" {
 
 test "a segment's room is freed once it's been played to its end" {
   var buffer = sample()
-  expect buffer.report(1001, 0) and buffer.held_bytes() == 200
-  expect buffer.report(1000, 0) and buffer.held_bytes() == 100
+  expect buffer.report(1001, 0) and buffer.held.sum(each => each.segment.size) == 200
+  expect buffer.report(1000, 0) and buffer.held.sum(each => each.segment.size) == 100
   expect buffer.has_room_for(1, 100)
 }
 
@@ -77,4 +77,24 @@ test "the quota on segments holds however much room there is" {
   var buffer = Buffer(1 << 50, 0)
   while buffer.has_room_for(1, 100) { buffer.add(second(buffer.end), 0) }
   expect buffer.held.size == 1024
+}
+
+test "the oldest segments are dropped until the rest fit, even if an older one alone would" {
+  var buffer = Buffer(1000, 0, 250)
+  for size in [50, 200, 100, 100] { buffer.add(Segment { ..second(buffer.end), size }, 0) }
+  expect buffer.skip(2000, 0) and buffer.skip(0, 0)
+  expect buffer.skip(3000, 0)
+  expect not buffer.skip(0, 0) and not buffer.skip(1999, 0) and buffer.skip(2000, 0)
+}
+
+test "no more than 1,024 segments are kept, and they don't use up the quota of those ahead" {
+  var buffer = Buffer(1 << 50, 0, 1 << 40)
+  for _ in 0..3 {
+    expect buffer.report(0, 0)
+    while buffer.has_room_for(1, 100) { buffer.add(second(buffer.end), 0) }
+  }
+
+  expect buffer.end == 3 * 1024_000
+  expect not buffer.skip(1023_999, 0) and buffer.skip(1024_000, 0)
+  expect buffer.left_ms == 2048_000 and not buffer.has_room_for(1, 100)
 }

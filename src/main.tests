@@ -66,6 +66,8 @@ test "a bad line closes the connection" {
     "play tiny",
     "play tiny 0",
     "play tiny -5",
+    "play tiny 2000 0 -1",
+    "play tiny 2000 0 0 0",
     "play tiny 99999999999999999999",
     "x".repeat(300),
   )
@@ -661,5 +663,86 @@ test "a skip that's malformed, or to what isn't held, ends the session with its 
       "account segments=2 switches=0 retreats=0 seeks=0 stalls=0 stalled_ms=0 sent=2000 played=0 wasted=2000",
       "end {reason}",
     ]
+  })
+}
+
+test "a skip back puts kept segments ahead again, and nothing starts until there's room" {
+  (lines, reason) = each(
+    ("stop", "stopped"),
+    ("skip 999", "bad-position"),
+    ("skip 6000", "bad-position"),
+    ("skip 1000\nstop", "stopped"),
+  )
+
+  with_slides(() => {
+    expect brings("play slides 5000 0 2000") == slides_between(0, 3000)
+    expect brings("buffer 500") == slides_between(3000, 5000)
+    for line in ["skip 0", "buffer 5000", "buffer 3000"] { expect brings(line) == [] }
+    expect brings("buffer 2000") == slides_between(5000, 6000)
+    seeks = if lines.starts_with("skip 1000") { 2 } else { 1 }
+    expect send_last("ann", "{lines}\n").lines() == [
+      "account segments=6 switches=0 retreats=0 seeks={seeks} stalls=0 stalled_ms=0 sent=6000 played=3000 wasted=3000",
+      "end {reason}",
+    ]
+  })
+}
+
+test "a segment that was skipped over is played if the viewer goes back to it" {
+  with_slides(() => {
+    expect brings("play slides 5000 0 2000") == slides_between(0, 3000)
+    expect brings("skip 2000") == slides_between(3000, 5000)
+    for line in ["skip 1500", "buffer 3400"] { expect brings(line) == [] }
+    expect send_last("ann", "stop\n").lines() == [
+      "account segments=5 switches=0 retreats=0 seeks=2 stalls=0 stalled_ms=0 sent=5000 played=1000 wasted=4000",
+      "end stopped",
+    ]
+  })
+}
+
+// The player keeps the first segment, and hasn't acknowledged the second.
+fn stall_for_300ms() {
+  expect brings("play slides 2000 0 1000") == slides_between(0, 1000)
+  expect headers(send("ann", "buffer 0\n")) == ["segment 1000 2000 8 1000", "piece 2 1000"]
+  wait(300ms)
+}
+
+test "a skip ends a stall" {
+  with_slides(() => {
+    stall_for_300ms()
+    expect send("ann", "skip 400\nstalled 200\n") == ""
+    wait(1s)
+    expect send_last("ann", "ack 2\nbuffer 1600\nstop\n").lines() == [
+      "account segments=2 switches=0 retreats=0 seeks=1 stalls=1 stalled_ms=200 sent=2000 played=1000 wasted=1000",
+      "end stopped",
+    ]
+  })
+}
+
+test "running dry after a skip is a new stall" {
+  with_slides(() => {
+    stall_for_300ms()
+    expect send_last("ann", "skip 400\nbuffer 0\nstop\n").contains(" seeks=1 stalls=2 ")
+  })
+}
+
+test "a skip can't go to a segment that's still on its way" {
+  with_slides(() => {
+    stall_for_300ms()
+    expect send_last("ann", "skip 1000\n").ends_with("\nend bad-position\n")
+  })
+}
+
+test "a seek empties what's kept too, and the room stays as it was" {
+  with_slides(() => {
+    for line in ["play slides 5000 0 2000", "buffer 500"] { _ = brings(line) }
+    expect brings("seek 10000") == ["seeked 10000"] + slides_between(10_000, 13_000)
+    expect send_last("ann", "skip 0\n").ends_with("\nend bad-position\n")
+  })
+}
+
+test "what's left after KEEP has to hold a segment" {
+  keep = each(1001, 2000, 3000, 1 << 56)
+  with_slides(() => {
+    expect send_last("ann", "play slides 2000 0 {keep}\n") == "end too-small\n"
   })
 }

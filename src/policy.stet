@@ -10,8 +10,8 @@ pub data Outlook {
   sure_ms: Size,          // the least that it can have left, however old its reports are
   awaited_ms: Size = 0,   // what's on its way and plays first, which the safety mark leaves out
   grace_ms: Size = 0,     // how much longer it can fairly be kept waiting, after a seek
-  capacity: Size,
-  steady: Quality,  // anything above this would be a rise
+  room: Size,             // its capacity, less what it keeps for segments behind the viewer
+  steady: Quality,        // anything above this would be a rise
 }
 
 // Returns the best segment at this position that the link and the player can keep up with, or else
@@ -20,8 +20,7 @@ pub fn choose(lesson: Lesson, position: Position, outlook: Outlook) -> Segment {
   require position < lesson.duration_ms
   claim lesson.has_segment(result) and result.start <= position < result.end
   claim if is_below_mark(lesson, outlook) { result.quality <= outlook.steady }
-  claim result.quality == 0
-    or (is_in_time(result.size, outlook) and result.size <= outlook.capacity)
+  claim result.quality == 0 or (is_in_time(result.size, outlook) and result.size <= outlook.room)
   claim every quality in result.quality + 1..lesson.kbps.size {
     not is_within_reach(lesson, result, quality, outlook)
   }
@@ -85,7 +84,7 @@ spec fn is_within_reach(lesson: Lesson, segment: Segment, quality: Int, outlook:
     and bitrate <= spare_kbps
     and arrives_within(needed_in_ms, lesson.size_at(segment, quality), spare_kbps, outlook)
     and bitrate * (max(lesson.safety_ms, 2 * outlook.trip_ms) + 2 * lesson.segment_ms)
-      <= 8 * outlook.capacity
+      <= 8 * outlook.room
 }
 
 fn best_below(limit: Int, lesson: Lesson, position: Position, outlook: Outlook) -> Segment {
@@ -93,8 +92,7 @@ fn best_below(limit: Int, lesson: Lesson, position: Position, outlook: Outlook) 
   claim lesson.has_segment(result) and result.start <= position < result.end
   claim result.quality < limit
   claim if is_below_mark(lesson, outlook) { result.quality <= outlook.steady }
-  claim result.quality == 0
-    or (is_in_time(result.size, outlook) and result.size <= outlook.capacity)
+  claim result.quality == 0 or (is_in_time(result.size, outlook) and result.size <= outlook.room)
   claim every quality in result.quality + 1..limit {
     not is_within_reach(lesson, result, quality, outlook)
   }
@@ -116,7 +114,7 @@ fn is_suitable(lesson: Lesson, segment: Segment, outlook: Outlook) -> Bool {
   claim if is_within_reach(lesson, segment, segment.quality, outlook) { result }
   claim if result {
     is_in_time(segment.size, outlook)
-      and segment.size <= outlook.capacity
+      and segment.size <= outlook.room
       and if is_below_mark(lesson, outlook) { segment.quality <= outlook.steady }
   }
 
@@ -134,7 +132,7 @@ fn is_suitable(lesson: Lesson, segment: Segment, outlook: Outlook) -> Bool {
   prove bitrate * (segment.end - segment.start) <= bitrate * lesson.segment_ms
   bitrate <= budget
     and outlook.can_deliver(segment.size, budget)
-    and room_to_stay_safe(lesson, bitrate, outlook.trip_ms) <= outlook.capacity
+    and room_to_stay_safe(lesson, bitrate, outlook.trip_ms) <= outlook.room
 }
 
 // The bytes wait for those in flight, and take a round trip even if there are none.

@@ -6,7 +6,7 @@ const easy = Outlook {
   bytes_in_flight: 0,
   left_ms: 10_000,
   sure_ms: 10_000,
-  capacity: 1 << 30,
+  room: 1 << 30,
   steady: 0,
 }
 
@@ -62,11 +62,11 @@ test "what's on its way puts off a segment's deadline, but doesn't allow a rise"
 }
 
 test "a small player gets a quality at which it can stay above the mark" {
-  expect chosen(Outlook { ..easy, capacity: 1_600_000 }) == 2
-  expect chosen(Outlook { ..easy, capacity: 1_599_999 }) == 1
-  expect chosen(Outlook { ..easy, capacity: 399_999 }) == 0
-  expect chosen(Outlook { ..easy, capacity: 1_600_000, trip_ms: 2000 }) == 2
-  expect chosen(Outlook { ..easy, capacity: 1_600_000, trip_ms: 2001 }) == 1
+  expect chosen(Outlook { ..easy, room: 1_600_000 }) == 2
+  expect chosen(Outlook { ..easy, room: 1_599_999 }) == 1
+  expect chosen(Outlook { ..easy, room: 399_999 }) == 0
+  expect chosen(Outlook { ..easy, room: 1_600_000, trip_ms: 2000 }) == 2
+  expect chosen(Outlook { ..easy, room: 1_600_000, trip_ms: 2001 }) == 1
 }
 
 // The quality that replaces a segment of 400,000 bytes.

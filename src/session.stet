@@ -58,7 +58,8 @@ pub type Session {
   }
 
   // An empty buffer has room for any segment at the lowest quality.
-  claim (@lesson.kbps[0] * min(@lesson.segment_ms, @lesson.duration_ms) + 7) / 8 <= @buffer.capacity
+  claim (@lesson.kbps[0] * min(@lesson.segment_ms, @lesson.duration_ms) + 7) / 8
+    <= @buffer.capacity - @buffer.keep
 
   // The awaited segments follow the completed ones, with no gap or overlap.
   claim if @awaited.first() is some(first) { @buffer.is_continued_by(first.segment) }
@@ -84,9 +85,9 @@ pub type Session {
       and @started_quality == transfer.segment.quality
   }
 
-  // The player has room for the whole of every segment on its way.
-  claim @room_taken() + (@transfer?.segment.size else 0) <= @buffer.capacity
-  claim @buffer.held.size + @awaited.size + (if @transfer is none { 0 } else { 1 }) <= 1024
+  // What the player keeps, has ahead and is being sent all fits its capacity.
+  claim @bytes_taken() + (@transfer?.segment.size else 0) <= @buffer.capacity
+  claim @buffer.held.size + @awaited.size + (if @transfer is none { 0 } else { 1 }) <= 2 * 1024
 
   claim @grace_ms == @rest_of_second_after_seek()
 
@@ -136,15 +137,19 @@ pub type Session {
   }
 
   claim every method {
-    @buffer.capacity == old @buffer.capacity and @lesson == old @lesson
+    @buffer.capacity == old @buffer.capacity
+      and @buffer.keep == old @buffer.keep
+      and @lesson == old @lesson
   }
 
-pub fn Session.new(lesson: Lesson, capacity: Capacity, position: Size) -> Session fails Mistake {
+pub fn Session.new(lesson: Lesson, capacity: Capacity, position: Size, keep: Size = 0) -> Session
+    fails Mistake {
   claim fails
     == (position >= lesson.duration_ms
-      or 8 * capacity < lesson.kbps[0] * min(lesson.segment_ms, lesson.duration_ms))
+      or 8 * (capacity - keep) < lesson.kbps[0] * min(lesson.segment_ms, lesson.duration_ms))
   claim if succeeds {
     result.buffer.capacity == capacity
+      and result.buffer.keep == keep
       and result.buffer.origin == position
       and result.buffer.completed.size == 0
       and result.awaited.size == 0
@@ -155,9 +160,13 @@ pub fn Session.new(lesson: Lesson, capacity: Capacity, position: Size) -> Sessio
   if position >= lesson.duration_ms { fail Mistake.bad_position }
 
   // No segment is longer than the first, so the lowest quality always fits in an empty buffer.
-  if lesson.segment_at(0, 0).size > capacity { fail Mistake.too_small }
+  if lesson.segment_at(0, 0).size > capacity - keep { fail Mistake.too_small }
   best_kbps = lesson.kbps[lesson.kbps.size - 1]
-  Session { lesson, buffer: Buffer(capacity, position), link: Link(useful_speedup * best_kbps) }
+  Session {
+    lesson,
+    buffer: Buffer(capacity, position, keep),
+    link: Link(useful_speedup * best_kbps),
+  }
 }
 
 // Whether the player has played the lesson to its end.
@@ -206,6 +215,9 @@ pub fn Session.next(edit self) -> Delivery? {
   claim if result is some(:start(segment)) {
     old @transfer is none and @is_continued_by(segment) and @transfer == Transfer { segment }
   }
+
+  // It only starts once there's room for it, apart from what's set aside for segments behind.
+  claim if result is some(:start(segment)) { (old self).has_room_at(segment.quality) }
 
   // A retreat starts the same part of the lesson again, from its first byte.
   claim if result is some(:retreat(segment)) {
@@ -294,7 +306,8 @@ pub fn Session.next(edit self) -> Delivery? {
       needed_in_ms = @buffer.left_ms + @reach() - @buffer.end
       if bitrate <= spare_kbps
           and @arrives_within(needed_in_ms, @lesson.size_at(segment, quality), spare_kbps)
-          and bitrate * (reserve_ms + 2 * @lesson.segment_ms) <= 8 * @buffer.capacity {
+          and bitrate * (reserve_ms + 2 * @lesson.segment_ms)
+            <= 8 * (@buffer.capacity - @buffer.keep) {
         segment.quality >= quality
       }
     }
@@ -307,7 +320,7 @@ pub fn Session.next(edit self) -> Delivery? {
 
   // The player can hold it, even if it has played nothing since its last report.
   claim if result is some(:piece(piece)) {
-    (old self).room_taken() + piece.offset + piece.size <= @buffer.capacity
+    (old self).bytes_taken() + piece.offset + piece.size <= @buffer.capacity
   }
 
   if not @link.can_send() { return none }
@@ -347,10 +360,10 @@ fn Session.start_segment(edit self) -> Delivery? {
   prove segment.size == @next_size(segment.quality)
   prove @lesson.kbps[0] * (segment.end - segment.start)
     <= @lesson.kbps[0] * min(@lesson.segment_ms, @lesson.duration_ms)
-  prove segment.size <= @buffer.capacity
+  prove segment.size <= @buffer.capacity - @buffer.keep
   prove segment.quality == 0 or @is_in_time(segment.size)
   prove if not @has_room_at(segment.quality) { @is_waiting_for_room() }
-  prove if @buffer.playhead == @buffer.end { @buffer.held.size == 0 }
+  prove if @buffer.playhead == @buffer.end { @buffer.held.size == @buffer.kept_count }
   if not @buffer.has_room_for(@awaited.size + 1, @awaited_bytes() + segment.size) { return none }
 
   @transfer = Transfer { segment }
@@ -409,7 +422,7 @@ fn Session.outlook(self) -> Outlook {
     sure_ms: @buffer.sure_ms(),
     awaited_ms: @awaited_end() - @buffer.end,
     grace_ms: if @buffer.has_begun() { 0 } else { @grace_ms },
-    capacity: @buffer.capacity,
+    room: @buffer.room(),
     steady: @steady_quality(),
   }
 }
@@ -528,7 +541,7 @@ pub fn Session.seek(edit self, position: Size) fails Mistake {
   claim fails == (position >= @lesson.duration_ms)
   claim if fails { identical(self, old self) }
   claim if succeeds {
-    identical(@buffer, Buffer(old @buffer.capacity, position))
+    identical(@buffer, Buffer(old @buffer.capacity, position, old @buffer.keep))
       and @awaited.size == 0
       and @transfer is none
       and @seeked_ms == @link.now_ms
@@ -543,7 +556,7 @@ pub fn Session.seek(edit self, position: Size) fails Mistake {
   @tally.seeks += 1
   @is_stalled = false
   @past = proof_only(@past + [@buffer])
-  @buffer = Buffer(@buffer.capacity, position)
+  @buffer = Buffer(@buffer.capacity, position, @buffer.keep)
   @awaited.clear()
   @transfer = none
   @grace_ms = seek_grace_ms

@@ -321,3 +321,19 @@ test "a skip may have been made as long ago as the last piece that's acknowledge
   session.report(8000)
   expect session.deliver(4000).quality == 2
 }
+
+test "what's kept doesn't count toward the room that a quality needs" {
+  (keep, quality) = each((400_000, 2), (400_001, 1))
+  var session = Session(knots, 2_000_000, 0, keep)
+  expect List.filled_by(4, _ => session.deliver(4000).quality) == [0, 0, 0, quality]
+}
+
+test "what's on its way carries on after a skip back, though there's no room for it now" {
+  var session = Session(knots, 40_000, 0, 20_000)
+  for _ in 0..2 { _ = session.deliver(1000) }
+  session.report(0)
+  expect session.next() is some(:start(Segment { start: 4000, .. }))
+  session.skip(0)
+  expect session.deliver(1000) == knots.segment_at(4000, 0)
+  expect session.next() is none
+}

@@ -27,10 +27,10 @@ pub fn handle_connection(edit connection: listener.Connection, catalog: Catalog)
         for _, lesson in catalog.lessons { connection.send(wire.lesson_line(lesson)) }
         connection.send("listed\n")
       }
-      :play(name, capacity, position) => {
+      :play(name, capacity, position, keep) => {
         lesson =
           catalog.lessons.get(name) else return connection.send(wire.end_line(:unknown_lesson))
-        session = Session(lesson, capacity, position) catch mistake {
+        session = Session(lesson, capacity, position, keep) catch mistake {
           return connection.send(wire.end_line(:mistake(mistake)))
         }
 

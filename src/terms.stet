@@ -74,10 +74,17 @@ spec fn Session.is_continued_by(self, segment: Segment) -> Bool {
   if @awaited.size > 0 { segment.start == @reach() } else { @buffer.is_continued_by(segment) }
 }
 
-// The bytes of the segments that have been sent in full, and not played to their end.
-spec fn Session.room_taken(self) -> Int {
+// The bytes of the segments that have been sent in full, and not dropped.
+spec fn Session.bytes_taken(self) -> Int {
   @buffer.held.sum(each => each.segment.size) + @awaited.sum(piece => piece.segment.size)
 }
+
+// The same, without those that are behind the viewer.
+spec fn Session.bytes_ahead(self) -> Int {
+  @bytes_taken() - @buffer.held[..@buffer.kept_count].sum(each => each.segment.size)
+}
+
+spec fn Session.count_ahead(self) -> Int { @buffer.held.size - @buffer.kept_count + @awaited.size }
 
 // Whether these bytes, sent now at the measured speed, arrive before the player needs them. It
 // doesn't use `outlook`, so that a slip there breaks a proof.
@@ -118,14 +125,13 @@ spec fn Session.next_size(self, quality: Int) -> Int {
 }
 
 spec fn Session.has_room_at(self, quality: Int) -> Bool {
-  @buffer.held.size + @awaited.size < 1024
-    and @room_taken() + @next_size(quality) <= @buffer.capacity
+  @count_ahead() < 1024 and @bytes_ahead() + @next_size(quality) <= @buffer.capacity - @buffer.keep
 }
 
 // Whether the next segment has to wait for room. If the lowest quality would fit, it only waits for
 // a better one that would still be in time.
 spec fn Session.is_waiting_for_room(self) -> Bool {
-  @buffer.held.size + @awaited.size > 0 and any quality in 0..@lesson.kbps.size {
+  @count_ahead() > 0 and any quality in 0..@lesson.kbps.size {
     not @has_room_at(quality) and (quality == 0 or @is_in_time(@next_size(quality)))
   }
 }

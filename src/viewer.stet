@@ -26,11 +26,12 @@ pub fn Viewing.new(
   lesson: Lesson,
   capacity: Capacity,
   position: Size,
+  keep: Size,
   take playheads: Playheads,
 ) -> Viewing {
   proved require is_playback(playheads) and playheads.size > 1 and playheads[0] == position
 
-  Viewing { session: Session(lesson, capacity, position), playheads }
+  Viewing { session: Session(lesson, capacity, position, keep), playheads }
 }
 
 pub fn Viewing.elapse(edit self, ms: Size) {

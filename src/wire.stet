@@ -7,7 +7,7 @@ import ./session { Delivery, Mistake }
 pub const max_line_size = 256
 
 // What a player sends before its session, and what it sends during it.
-pub type Request = list | play(name: Text, capacity: Capacity, position: Size)
+pub type Request = list | play(name: Text, capacity: Capacity, position: Size, keep: Size)
 
 pub type Command =
   | ack(number: Size)
@@ -20,12 +20,20 @@ pub type Command =
 pub fn parse_request(line: [u8]) -> Request? {
   match (try line.utf8()).words().list() {
     ["list"] => :list
-    ["play", name, capacity] => :play(name, try Capacity.of(try parse_number(capacity)), 0)
-    ["play", name, capacity, position] => {
-      :play(name, try Capacity.of(try parse_number(capacity)), try parse_number(position))
-    }
+    ["play", name, capacity] => parse_play(name, capacity, "0", "0")
+    ["play", name, capacity, position] => parse_play(name, capacity, position, "0")
+    ["play", name, capacity, position, keep] => parse_play(name, capacity, position, keep)
     else => none
   }
+}
+
+fn parse_play(name: Str, capacity: Str, position: Str, keep: Str) -> Request? {
+  :play(
+    name,
+    try Capacity.of(try parse_number(capacity)),
+    try parse_number(position),
+    try parse_number(keep),
+  )
 }
 
 pub fn parse_command(line: [u8]) -> Command? {

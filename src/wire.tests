@@ -23,7 +23,7 @@ type Viewing {
 
 fn Viewing.new(lesson: Lesson, capacity: Capacity, lag_ms: Int) -> Viewing {
   var player = Player(lesson.name, capacity)
-  expect parse_request(player.take_output().trim()) == :play(lesson.name, capacity, 0)
+  expect parse_request(player.take_output().trim()) == :play(lesson.name, capacity, 0, 0)
   session = Session(lesson, capacity, 0)
   Viewing { session, player, lag_ms, downlink: playing_line(lesson).into_bytes() }
 }
