@@ -15,16 +15,17 @@ type Viewing {
   report_every_ms: Int = 500,
   step_ms: Int = tick_ms,
   now_ms: Int = 0,
-  started_kbps: Int? = none,  // of the last segment that the server started
+  started_kbps: Int? = none,      // of the last segment that the server started
+  unheard_skips: List<Int> = [],  // how far forward each went
   downlink: List<u8>,
   carried: Deque<(Int, List<u8>)> = Deque(),
   uplink: Deque<(Int, Text)> = Deque(),
 }
 
-fn Viewing.new(lesson: Lesson, capacity: Capacity, lag_ms: Int) -> Viewing {
-  var player = Player(lesson.name, capacity)
-  expect parse_request(player.take_output().trim()) == :play(lesson.name, capacity, 0, 0)
-  session = Session(lesson, capacity, 0)
+fn Viewing.new(lesson: Lesson, capacity: Capacity, lag_ms: Int, keep: Size = 0) -> Viewing {
+  var player = Player(lesson.name, capacity, keep)
+  expect parse_request(player.take_output().trim()) == :play(lesson.name, capacity, 0, keep)
+  session = Session(lesson, capacity, 0, keep)
   Viewing { session, player, lag_ms, downlink: playing_line(lesson).into_bytes() }
 }
 
@@ -62,7 +63,10 @@ fn Viewing.hear(edit self) {
       :ack(number) => @session.acknowledge(number)
       :buffer(left_ms) => @session.report(left_ms)
       :stalled(total_ms) => @session.report_stalled(total_ms)
-      :skip(position) => @session.skip(position)
+      :skip(position) => {
+        @session.skip(position)
+        _ = @unheard_skips.remove(0)
+      }
       :seek(position) => {
         @session.seek(position)
         @downlink.extend(seeked_line(position))
@@ -73,12 +77,25 @@ fn Viewing.hear(edit self) {
   }
 }
 
-// Judges a rise by what the player really has left, at the moment that the server starts it.
+fn Viewing.skip(edit self, position: Int) {
+  @unheard_skips.push(max(position - @player.playhead, 0))
+  @player.skip(position)
+}
+
+fn Viewing.skip_within_held(edit self, offset: Int) {
+  earliest = @player.earliest_held()
+  if earliest < @player.end { @skip(earliest + offset % (@player.end - earliest)) }
+}
+
+// Judges a rise by what the player really has left, at the moment that the server starts it. It
+// still has whatever it has skipped over, until the server hears of that.
 fn Viewing.check_rise(edit self, segment: Segment) {
   kbps = @session.lesson.kbps[segment.quality]
   started = replace(edit @started_kbps, kbps) else return
   before = min(started, @player.history_kbps.last() else started)
-  if @player.pending_seeks == 0 and kbps > before { expect @player.left_ms() >= @player.safety_ms }
+  if @player.pending_seeks == 0 and kbps > before {
+    expect @player.left_ms() + @unheard_skips.sum() >= @player.safety_ms
+  }
 }
 
 // Stops the session, and compares the two accounts.
@@ -219,8 +236,8 @@ const forklift = Lesson {
 
 // The clock starts when the server hears `play`, which is `lag_ms` after the player sent it. Its
 // steps are short, so that pieces arrive one by one as they would on a real link.
-fn at_a_distance(lesson: Lesson, capacity: Capacity, trip_ms: Int) -> Viewing {
-  var viewing = Viewing(lesson, capacity, trip_ms / 2)
+fn at_a_distance(lesson: Lesson, capacity: Capacity, trip_ms: Int, keep: Size = 0) -> Viewing {
+  var viewing = Viewing(lesson, capacity, trip_ms / 2, keep)
   viewing.down_lag_ms = trip_ms / 2
   viewing.report_every_ms = 200
   viewing.step_ms = 1
@@ -362,16 +379,60 @@ test "an outage in both directions is timed truly if the player gives its stalle
   expect viewing.player.server_account["stalled_ms"] == viewing.player.stalled_ms
 }
 
+test "skipping 10 s at a time costs no wait and no quality" {
+  set_time_limit(120s)
+  by_ms = each(10_000, -10_000)
+  var viewing = at_a_distance(forklift, 30_000_000, 20, keep: 10_000_000)
+  viewing.kbps = 12_000
+  viewing.run(30_000)
+  for _ in 0..4 {
+    viewing.skip(viewing.player.playhead + by_ms)
+    viewing.run(15_000)
+  }
+
+  viewing.settle()
+  expect viewing.player.history_kbps.last() == 6000
+  expect viewing.session.account() is Account { switches: 1, retreats: 0, seeks: 4, stalls: 0, .. }
+}
+
+test "after a skip to below the safety mark, a faster link only brings a rise once it's back" {
+  var viewing = at_a_distance(forklift, 30_000_000, 20)
+  viewing.kbps = 1200
+  viewing.run(40_000)
+  viewing.kbps = 12_000
+  viewing.skip(viewing.player.end - 3000)
+  while not viewing.unheard_skips.is_empty() { viewing.run(1) }
+  expect viewing.started_kbps == 750
+  while viewing.player.left_ms() < 8000 {
+    expect viewing.started_kbps is some(kbps) and kbps <= 750
+    viewing.run(1)
+  }
+
+  viewing.run(20_000)
+  expect viewing.player.history_kbps.last() == 6000
+  viewing.settle()
+}
+
 type Speed = Int where 0 <= it <= 8
 type Ticks = Int where 1 <= it <= 150
 type Lag = Int where 0 <= it <= 20
 type Spare = Int where 0 <= it <= 40
-type Event = speed(Speed) | lags(up: Lag, down: Lag) | seek(u16) | pause | resume | cut | restore
+
+type Event =
+  | speed(Speed)
+  | lags(up: Lag, down: Lag)
+  | seek(u16)
+  | skip(u16)
+  | pause
+  | resume
+  | cut
+  | restore
 
 test "whatever the link and the viewer do, the rules hold and the lesson can be finished" (
   events: List<(Event, Ticks)>,
   lag: Lag,
   spare: Spare,
+  kept: Spare,
   has_short_segments: Bool,
   gives_stalled_time: Bool,
 ) {
@@ -383,7 +444,8 @@ test "whatever the link and the viewer do, the rules hold and the lesson can be 
     kbps: [16, 100, 400],
   }
 
-  var viewing = Viewing(lesson, 2000 + spare * 10_000, lag * tick_ms)
+  keep = kept * kept * 250
+  var viewing = Viewing(lesson, 2000 + spare * 10_000 + keep, lag * tick_ms, keep)
   viewing.player.gives_stalled_time = gives_stalled_time
   viewing.run(2000)
   for (event, ticks) in events {
@@ -395,6 +457,7 @@ test "whatever the link and the viewer do, the rules hold and the lesson can be 
         viewing.down_lag_ms = down * tick_ms
       }
       :seek(position) => viewing.player.seek(position % lesson.duration_ms)
+      :skip(offset) => viewing.skip_within_held(offset)
       :pause => viewing.player.is_paused = true
       :resume => viewing.player.is_paused = false
       :cut => viewing.is_cut = true
@@ -412,5 +475,35 @@ test "whatever the link and the viewer do, the rules hold and the lesson can be 
   viewing.player.is_paused = false
   viewing.run(60_000)
   expect viewing.session.is_finished()
+  viewing.settle()
+}
+
+type Gap = Int where 0 <= it <= 30
+
+test "the rules hold for a viewer that skips again before the server has heard of its last skip" (
+  skips: List<(u16, Gap, Speed)>,
+  lag: Lag,
+  spare: Spare,
+  kept: Spare,
+) {
+  lesson = Lesson {
+    name: "any",
+    duration_ms: 3_600_000,
+    segment_ms: 500,
+    safety_ms: 1000,
+    kbps: [16, 100, 400],
+  }
+
+  keep = kept * kept * 100
+  var viewing = Viewing(lesson, 1000 + spare * 5000 + keep, lag * tick_ms, keep)
+  viewing.down_lag_ms = lag * tick_ms
+  viewing.player.gives_stalled_time = true
+  viewing.run(3000)
+  for (offset, gap, level) in skips {
+    viewing.skip_within_held(offset)
+    viewing.kbps = level * level * level * 4
+    viewing.run(gap * tick_ms)
+  }
+
   viewing.settle()
 }

@@ -6,6 +6,7 @@ data Segment { start: Int, end: Int, kbps: Int, size: Int, received: Int = 0 }
 pub type Player {
   name: Text,
   capacity: Int,
+  keep: Int,
   inbox: List<u8> = [],
   outbox: Text,
   pub is_paused: Bool = false,
@@ -16,9 +17,10 @@ pub type Player {
   pub readonly pending_seeks: Int = 0,
   has_stopped: Bool = false,
   origin: Int = 0,
-  playhead: Int = 0,
-  end: Int = 0,
+  pub readonly playhead: Int = 0,
+  pub readonly end: Int = 0,
   held: List<Segment> = [],
+  played_starts: Set<Int> = Set(),  // of the segments that it has played since its last seek
   partial: Segment? = none,
   is_stalled: Bool = false,
 
@@ -39,8 +41,9 @@ pub type Player {
   pub readonly ending: Text? = none,
 }
 
-pub fn Player.new(name: Str, capacity: Int) -> Player {
-  Player { name, capacity, outbox: "play {name} {capacity}\n" }
+pub fn Player.new(name: Str, capacity: Int, keep: Int = 0) -> Player {
+  rest = if keep == 0 { "" } else { " 0 {keep}" }
+  Player { name, capacity, keep, outbox: "play {name} {capacity}{rest}\n" }
 }
 
 pub fn Player.take_output(edit self) -> Text { replace(edit @outbox, "") }
@@ -49,13 +52,16 @@ pub fn Player.left_ms(self) -> Int { @end - @playhead }
 
 pub fn Player.has_everything(self) -> Bool { @duration_ms > 0 and @end == @duration_ms }
 
+// It can skip to anywhere from here up to `end`.
+pub fn Player.earliest_held(self) -> Int { @held.first()?.start else @end }
+
 pub fn Player.report(edit self) { @outbox.add("buffer {@left_ms()}\n") }
 
 fn Player.give_stalled_time(edit self) {
   if @gives_stalled_time { @outbox.add("stalled {@stalled_ms}\n") }
 }
 
-// Call it just after the `ack` or `seek` that would end a stall.
+// Call it just after the `ack`, `seek` or `skip` that would end a stall.
 fn Player.end_stall(edit self) {
   if replace(edit @is_stalled, false) { @give_stalled_time() }
 }
@@ -67,15 +73,38 @@ pub fn Player.elapse(edit self, ms: Int) {
   from = @playhead
   @playhead = min(from + ms, @end)
   for segment in @held {
-    if from <= max(segment.start, @origin) < @playhead { @played_bytes += segment.size }
+    if from < segment.end and segment.start < @playhead and @played_starts.add(segment.start) {
+      @played_bytes += segment.size
+    }
   }
 
-  playhead = @playhead
-  @held.retain(segment => segment.end > playhead)
+  @drop_oldest()
   if @left_ms() > 0 { return }
   @report()
   @is_stalled = not @has_everything()
   if @is_stalled { @stalls += 1 }
+}
+
+fn Player.drop_oldest(edit self) {
+  behind = @held.filter(segment => segment.end <= @playhead)
+  var bytes = behind.sum(segment => segment.size), dropped = 0
+  while bytes > @keep or behind.size - dropped > 1024 {
+    bytes -= behind[dropped].size
+    dropped += 1
+  }
+
+  @held.remove_range(0, dropped)
+}
+
+pub fn Player.skip(edit self, position: Int) {
+  if not (@earliest_held() <= position < @end) { panic("the player doesn't hold {position}") }
+  @report()
+  @outbox.add("skip {position}\n")
+  @seeks += 1
+  @playhead = position
+  @drop_oldest()
+  @end_stall()
+  if @left_ms() >= @safety_ms { @could_be_safe = true }
 }
 
 pub fn Player.seek(edit self, position: Int) {
@@ -87,6 +116,7 @@ pub fn Player.seek(edit self, position: Int) {
   @playhead = position
   @end = position
   @held.clear()
+  @played_starts.clear()
   @partial = none
   @end_stall()
   @could_be_safe = false
