@@ -28,6 +28,7 @@ fn main() {
 
   _ = tasks.map_index(crowd_size, number => watch_and_seek(port, number))
   fill_to_the_quota(port)
+  skip_across_both_quotas(port)
   start_the_largest_segment(port)
   _ = tasks.map([300ms, 3s], gap => give_up_on_a_collapsed_link(port, gap))
 
@@ -36,9 +37,16 @@ fn main() {
 
 fn watch_and_seek(port: net.Port, number: Int) {
   socket = net.connect("127.0.0.1", port)
-  var player = Player("brief", 4000 + number * 1000)
+  keep = number % 3 * 10_000
+  var player = Player("brief", 4000 + number * 1000 + keep, keep)
   player.gives_stalled_time = number % 2 == 0
   play_until(socket, edit player, now => now.history_kbps.size >= 4)
+  if keep > 0 {
+    position = player.earliest_held()
+    player.skip(position)
+    play_until(socket, edit player, now => now.playhead > position + 250)
+  }
+
   player.seek(number * 9)
   finish(socket, edit player, "finished")
 }
@@ -53,6 +61,29 @@ fn fill_to_the_quota(port: net.Port) {
   player.seek(86_399_999)
   player.is_paused = false
   finish(socket, edit player, "finished")
+}
+
+// The player holds 2,048 segments, which is the most, and skips among them as fast as it can.
+fn skip_across_both_quotas(port: net.Port) {
+  socket = net.connect("127.0.0.1", port)
+  var player = Player("long", 1 << 50, 1 << 49)
+  player.is_paused = true
+  play_until(socket, edit player, now => now.history_kbps.size == 1024)
+  for count in [2047, 3070] {
+    player.skip(player.end - 1)
+    play_until(socket, edit player, now => now.history_kbps.size == count)
+  }
+
+  if player.end - player.earliest_held() != 2048 * 100 { panic("it doesn't hold the most") }
+  behind = player.earliest_held()
+  here = player.playhead
+  for _ in 0..10_000 {
+    player.skip(behind)
+    player.skip(here)
+  }
+
+  player.stop()
+  finish(socket, edit player, "stopped")
 }
 
 // It's 7.5 GB, so the server has to make it as it goes.
