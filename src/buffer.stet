@@ -41,13 +41,17 @@ pub type Buffer {
 
   // The completed segments cover the timeline from `origin` to `end`, with no gap or overlap.
   claim if @completed.size == 0 {
-    @end == @origin
+    @end == @origin == @playhead
   } else {
     @completed[0].start <= @origin < @completed[0].end
       and @completed[@completed.size - 1].end == @end
   }
   claim (@completed.size > 0) == (@end > @origin)
   claim every i in 1..@completed.size { @completed[i].start == @completed[i - 1].end }
+
+  claim every later in 0..@completed.size {
+    every earlier in 0..later { @completed[earlier].end <= @completed[later].start }
+  }
 
   claim every segment in @completed { segment.end <= @end }
 
@@ -63,6 +67,11 @@ pub type Buffer {
 
   // A dropped segment doesn't come back, and one is only dropped if it couldn't be kept as well.
   claim every method { @drops_only_what_it_must(old self) }
+
+  // Nothing is played before it's completed.
+  claim every stretch in @stretches {
+    stretch.to <= @end and (@completed.size > 0 or stretch.from == stretch.to)
+  }
 
   // A segment is played if any of it was, and counts once.
   claim every each in @held { each.is_played == is_played_in(@stretches, each.segment) }
@@ -97,9 +106,15 @@ pub spec fn Buffer.drops_only_what_it_must(self, before: Buffer) -> Bool {
 
 // Whether any of this segment lies in one of these stretches.
 spec fn is_played_in(stretches: [Stretch], segment: Segment) -> Bool {
-  any stretch in stretches {
-    stretch.from < stretch.to and stretch.from < segment.end and segment.start < stretch.to
-  }
+  any stretch in stretches { touches(stretch, segment) }
+}
+
+spec fn touches(stretch: Stretch, segment: Segment) -> Bool {
+  stretch.from < stretch.to and stretch.from < segment.end and segment.start < stretch.to
+}
+
+spec fn newly_played(stretch: Stretch, each: Held) -> Int {
+  if not each.is_played and touches(stretch, each.segment) { each.segment.size } else { 0 }
 }
 
 // The bytes of the segments that were played at all in these stretches.
@@ -164,6 +179,7 @@ pub fn Buffer.report(edit self, left_ms: Size, lag_ms: Size) -> Bool {
   if left_ms > @end - @playhead { return false }
   playhead = @end - left_ms
   stretch = Stretch { from: @playhead, to: playhead }
+  proof only_held_are_newly_played(@stretches, stretch, @completed, @held)
   @played_bytes += mark_played(edit @held, stretch)
   @stretches = proof_only(@stretches + [stretch])
 
@@ -195,6 +211,11 @@ pub fn Buffer.skip(edit self, position: Size, lag_ms: Size) -> Bool {
 
 // Moves the viewer, and drops what the player does on getting there.
 fn Buffer.move_to(edit self, playhead: Position, furthest: Size) {
+  proved require @playhead <= playhead <= @end or @holds(playhead)
+  proved require playhead <= furthest
+  claim @held.size <= old @held.size
+  claim @held.sum(each => each.segment.size) <= (old @held).sum(each => each.segment.size)
+
   behind_count = @held.partition_point(each => each.segment.end <= playhead)
   @kept_count = count_to_keep(@held[..behind_count], @keep)
   @held.remove_range(0, behind_count - @kept_count)
@@ -205,8 +226,16 @@ fn Buffer.move_to(edit self, playhead: Position, furthest: Size) {
 
 // How many of the latest of these segments fit in `keep` bytes, and in the quota.
 fn count_to_keep(behind: [Held], keep: Size) -> Size {
+  claim result <= min(behind.size, 1024)
+  claim behind[behind.size - result..].sum(each => each.segment.size) <= keep
+  claim result == min(behind.size, 1024)
+    or behind[behind.size - result - 1..].sum(each => each.segment.size) > keep
+
   var count = 0, bytes = 0
-  for each in reverse behind {
+  for at, each in reverse behind {
+    invariant count == behind.size - at and count <= 1024
+    invariant bytes == behind[at..].sum(other => other.segment.size) <= keep
+
     bytes += each.segment.size
     if bytes > keep or count == max_segments { break }
     count += 1
@@ -217,8 +246,27 @@ fn count_to_keep(behind: [Held], keep: Size) -> Size {
 
 // Marks the segments that this stretch touches. Returns the bytes of those that weren't marked yet.
 fn mark_played(edit held: [Held], stretch: Stretch) -> Size {
+  claim held.size == (old held).size
+  claim every i, each in held {
+    each.segment == (old held)[i].segment
+      and each.is_played == ((old held)[i].is_played or touches(stretch, each.segment))
+  }
+
+  claim held.sum(each => each.segment.size) == (old held).sum(each => each.segment.size)
+  claim result == (old held).sum(each => newly_played(stretch, each))
+
   var bytes = 0
-  for edit each in held {
+  for at, edit each in held {
+    invariant held.size == (old held).size
+    invariant held.sum(other => other.segment.size) == (old held).sum(other => other.segment.size)
+    invariant every i in 0..held.size {
+      held[i].segment == (old held)[i].segment
+        and held[i].is_played
+          == ((old held)[i].is_played or (i < at and touches(stretch, held[i].segment)))
+    }
+
+    invariant bytes == (old held)[..at].sum(other => newly_played(stretch, other))
+
     if not each.is_played
         and max(stretch.from, each.segment.start) < min(stretch.to, each.segment.end) {
       each.is_played = true
@@ -227,4 +275,33 @@ fn mark_played(edit held: [Held], stretch: Stretch) -> Size {
   }
 
   bytes
+}
+
+proof fn only_held_are_newly_played(
+  stretches: [Stretch],
+  stretch: Stretch,
+  completed: [Segment],
+  held: [Held],
+) {
+  require held.size <= completed.size
+  require every i, each in held {
+    each.segment == completed[completed.size - held.size + i]
+      and each.is_played == is_played_in(stretches, each.segment)
+  }
+
+  require every segment in completed[..completed.size - held.size] { segment.end <= stretch.from }
+
+  claim bytes_played_in(stretches + [stretch], completed)
+    == bytes_played_in(stretches, completed) + held.sum(each => newly_played(stretch, each))
+
+  if completed.last() is some(last) {
+    prove is_played_in(stretches + [stretch], last)
+      == (is_played_in(stretches, last) or touches(stretch, last))
+    only_held_are_newly_played(
+      stretches,
+      stretch,
+      completed[..completed.size - 1],
+      held[..max(held.size - 1, 0)],
+    )
+  }
 }

@@ -473,7 +473,7 @@ pub fn Session.report(edit self, left_ms: Size) fails Mistake {
   }
 
   claim fails == (left_ms > old @buffer.end - old @buffer.playhead)
-  claim @carries_on_from(old self) and identical(@link, old @link) and @skips == old @skips
+  claim @carries_on_from(old self) and identical(@link, old @link)
 
   if not @buffer.report(left_ms, @link.max_lag_ms()) { fail Mistake.bad_report }
 

@@ -9,7 +9,8 @@ part of session
 // Where the viewer is in the lesson, at each millisecond of the session's clock.
 pub type Playheads = ProofOnly<List<Int>>
 
-// It may pause or stall at any time, but never plays backward or faster than normal.
+// It may pause or stall at any time, but never plays backward or faster than normal. A seek or a
+// skip starts a new playback.
 spec fn is_playback(playheads: [Int]) -> Bool {
   every later in 0..playheads.size {
     every earlier in 0..=later {
@@ -62,6 +63,19 @@ pub fn Viewing.report(edit self, left_ms: Size, made_ms: Size) {
 }
 
 pub fn Viewing.report_stalled(edit self, total_ms: Size) { @session.report_stalled(total_ms) }
+
+// The viewer has been playing from the position since it made the skip, which was after the pieces
+// that it had acknowledged were sent. The line may have taken any time to arrive.
+pub fn Viewing.skip(edit self, position: Size, made_ms: Size, take playheads: Playheads) {
+  proved require is_playback(playheads) and @session.link.now_ms + 1 < playheads.size
+  proved require @session.link.sent_ms_of(@session.link.acknowledged())
+    <= made_ms
+    <= @session.link.now_ms
+  proved require playheads[made_ms] == position
+
+  @session.skip(position)
+  @playheads = playheads
+}
 
 // The viewer waits at the position until the server has heard of the seek.
 pub fn Viewing.seek(edit self, position: Size, take playheads: Playheads) {
