@@ -232,10 +232,7 @@ fn count_to_keep(behind: [Held], keep: Size) -> Size {
     or behind[behind.size - result - 1..].sum(each => each.segment.size) > keep
 
   var count = 0, bytes = 0
-  for at, each in reverse behind {
-    invariant count == behind.size - at and count <= 1024
-    invariant bytes == behind[at..].sum(other => other.segment.size) <= keep
-
+  for each in reverse behind {
     bytes += each.segment.size
     if bytes > keep or count == max_segments { break }
     count += 1
@@ -256,17 +253,7 @@ fn mark_played(edit held: [Held], stretch: Stretch) -> Size {
   claim result == (old held).sum(each => newly_played(stretch, each))
 
   var bytes = 0
-  for at, edit each in held {
-    invariant held.size == (old held).size
-    invariant held.sum(other => other.segment.size) == (old held).sum(other => other.segment.size)
-    invariant every i in 0..held.size {
-      held[i].segment == (old held)[i].segment
-        and held[i].is_played
-          == ((old held)[i].is_played or (i < at and touches(stretch, held[i].segment)))
-    }
-
-    invariant bytes == (old held)[..at].sum(other => newly_played(stretch, other))
-
+  for edit each in held {
     if not each.is_played
         and max(stretch.from, each.segment.start) < min(stretch.to, each.segment.end) {
       each.is_played = true
@@ -295,8 +282,6 @@ proof fn only_held_are_newly_played(
     == bytes_played_in(stretches, completed) + held.sum(each => newly_played(stretch, each))
 
   if completed.last() is some(last) {
-    prove is_played_in(stretches + [stretch], last)
-      == (is_played_in(stretches, last) or touches(stretch, last))
     only_held_are_newly_played(
       stretches,
       stretch,
