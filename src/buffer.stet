@@ -243,6 +243,10 @@ fn count_to_keep(behind: [Held], keep: Size) -> Size {
 
 // Marks the segments that this stretch touches. Returns the bytes of those that weren't marked yet.
 fn mark_played(edit held: [Held], stretch: Stretch) -> Size {
+  proved require every later in 0..held.size {
+    every earlier in 0..later { held[earlier].segment.start < held[later].segment.start }
+  }
+
   claim held.size == (old held).size
   claim every i, each in held {
     each.segment == (old held)[i].segment
@@ -254,8 +258,8 @@ fn mark_played(edit held: [Held], stretch: Stretch) -> Size {
 
   var bytes = 0
   for edit each in held {
-    if not each.is_played
-        and max(stretch.from, each.segment.start) < min(stretch.to, each.segment.end) {
+    if each.segment.start >= stretch.to { break }
+    if not each.is_played and stretch.from < min(stretch.to, each.segment.end) {
       each.is_played = true
       bytes += each.segment.size
     }
