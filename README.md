@@ -2,7 +2,7 @@
 
 A TCP media server for a training site. It picks the quality of each segment of a lesson from the
 measured delivery speed and what the viewer has left to play. It abandons a segment that would be
-late for a smaller one, handles seeks, and ends each session with an account.
+late for a smaller one, handles seeks and skips, and ends each session with an account.
 
     stet build
     tmp/main --listen 127.0.0.1:9000 --catalog lessons.json
@@ -37,11 +37,12 @@ Each message is a line. Times are in milliseconds and sizes in bytes. A connecti
 | The player sends | Meaning |
 |-|-|
 | `list` | Before a session, asks for a `lesson` line for each lesson, and then `listed` |
-| `play NAME CAPACITY [POSITION]` | Starts the session. The player can hold CAPACITY bytes, from 1 to 2^50 |
+| `play NAME CAPACITY [POSITION [KEEP]]` | Starts the session. The player can hold CAPACITY bytes, from 1 to 2^50. KEEP of them, or 0, are for segments behind the viewer |
 | `ack N` | It has every piece up to N. Send it at once, since it's how speed is measured |
 | `buffer MS` | It has this much left to play, in the segments that it has acknowledged in full |
-| `stalled MS` | It has been stalled for this long in all, across seeks too. There's no reply |
+| `stalled MS` | It has been stalled for this long in all, across seeks and skips too. There's no reply |
 | `seek POSITION` | It has emptied its buffer, and wants to play from here |
+| `skip POSITION` | It's already playing from here, in a completed segment that it holds. There's no reply |
 | `stop` | Ends the session |
 
 | The server sends | Meaning |
@@ -59,31 +60,57 @@ A segment may be sent before the last is acknowledged, but all of its pieces com
 `segment` line. So a `retreat` only ever replaces the unfinished one.
 
 A player has to:
-- Send `buffer` a few times a second while it plays, since only that frees its room. Send it as soon
-  as it runs dry, and just before `seek` or `stop`, for the account to be right. While paused, send
-  it at least once a minute.
-- Keep a segment until it has played to the segment's end, and then drop it.
+- Send `buffer` a few times a second while it plays, since playing frees no room until it's
+  reported. Send it as soon as it runs dry, and just before `seek`, `skip` or `stop`, for the
+  account to be right. While paused, send it at least once a minute.
+- Hold a segment until it's behind, which is once the viewer is at or past its end, by playing or by
+  skipping. Drop the oldest of those that are behind, until the rest fit in KEEP and number 1,024 at
+  most. A dropped segment doesn't come back.
 - After `seek`, acknowledge but drop all that arrives until the matching `seeked`.
 - Read on until `end`, even if a write fails, and then hang up. The account comes after the pieces
   that were already on their way.
 
-A player should also send `stalled` just after the `ack` or `seek` that ends a stall, and just
-before `stop`. Waiting for a first segment, at the start or after a seek, isn't a stall. MS replaces
-the server's total so far, and the server counts on from there. If a player never sends it, a stall
-is timed from when the server hears of it, so an outage in both directions shows as almost no time.
+A player should also send `stalled` just after the `ack`, `seek` or `skip` that ends a stall, and
+just before `stop`. Waiting for a first segment, at the start or after a seek, isn't a stall. MS
+replaces the server's total so far, and the server counts on from there. If a player never sends it,
+a stall is timed from when the server hears of it, so an outage in both directions shows as almost
+no time.
 
 REASON is `finished` (it played to the end), `stopped`, `closed` (it closed its sending side),
 `idle`, `shutdown` or `full` (the server is). Or it's a mistake: `bad-command`, `unknown-lesson`,
-`too-small` (it can't hold a segment at the lowest quality), `bad-position` (not before the lesson's
-end), `bad-ack` (a piece that wasn't sent) or `bad-report` (more left than it can have, or a stalled
-time that's more than the session has lasted, less than its own last one, or above 0 before any
-stall).
+`too-small` (CAPACITY less KEEP can't hold a segment at the lowest quality), `bad-position` (not
+before the lesson's end, or a skip to what it doesn't hold), `bad-ack` (a piece that wasn't sent) or
+`bad-report` (more left than it can have, or a stalled time that's more than the session has lasted,
+less than its own last one, or above 0 before any stall).
 
 [NOTES.md](NOTES.md) has the rules for choosing a quality and for the account.
 
+## Skip or seek?
+**Skip if the player holds the position,** in a segment that it has acknowledged in full and hasn't
+dropped. It plays on at once, all that's on its way carries on, and `buffer` counts from the new
+position. A skip forward frees room. A skip back puts kept segments ahead again, so no new one
+starts until there's room. A skip counts in the account's `seeks`.
+
+**Seek to anywhere else,** even into a segment that's on its way. That empties everything, including
+what's kept, and the viewer waits for a new segment.
+
+Until the server hears of a skip, it goes by the old buffer. So just after a skip forward, it may
+start a better segment though the viewer is below the safety mark, or be slow to retreat. Once it
+has heard, it retreats from that segment if it would be late.
+
+**To choose KEEP,** round the longest step back up to whole segments, and take their size at the
+best quality. For 10 s of `forklift-safety`, that's three segments of 3,000,000 bytes. With a KEEP
+of 0, a player can still skip forward, or back within the segment that's playing.
+
+CAPACITY less KEEP is the room for all else, and decides which qualities are used, so add KEEP on
+top of what the player needs ahead. A quality needs room for the safety mark and two segments. Add
+the longest step forward, for a skip from a full buffer to leave the viewer above the mark. For 10 s
+of `forklift-safety`, that makes 26 s, or 19,500,000 bytes. So
+`play forklift-safety 30000000 0 10000000` allows 10 s each way.
+
 ## What's proved
 These are proved of a session (src/session.stet, with buffer, link and policy), for any order of
-acknowledgments, reports, seeks and delays. The proofs start from the parsed commands and the
+acknowledgments, reports, seeks, skips and delays. The proofs start from the parsed commands and the
 milliseconds between them, and stop at the decision of what to send. A session isn't asked for one
 while its socket is full, or during a shutdown.
 
@@ -92,8 +119,18 @@ while its socket is full, or during a shutdown.
 - Between seeks, the completed segments cover the timeline from the position asked for, with no gap
   or overlap. Those on their way follow on in the same way.
 - A segment's pieces are in order and of one quality. A retreat starts again from the first byte.
-- The segments that the player hasn't reported playing to their end, plus all those on their way,
-  fit its capacity. Pieces from before a seek don't count, since the player drops them.
+- The segments that the player keeps and has ahead, going by its lines so far, plus all those on
+  their way, fit its capacity. Pieces from before a seek don't count, since the player drops them.
+- A segment only starts if it fits in CAPACITY less KEEP, with those that are ahead or on their way.
+
+**Skips**
+- The server takes the player to hold every segment that's completed since its last seek, less the
+  oldest of those behind it. It drops just as many as it takes for the rest to fit in KEEP and
+  number 1,024 at most, and none comes back.
+- A skip is accepted just when its position is in one of those. All that's completed from there on
+  is then left to play, and any stall is over.
+- A skip changes neither what's on its way nor where the next segment starts, so it never causes a
+  completed segment to be sent again.
 
 **The safety mark**
 - While the viewer really has less than the mark left, no segment is started that's better than the
@@ -101,8 +138,8 @@ while its socket is full, or during a shutdown.
   as left. That holds however long lines and pieces take to arrive.
 - It assumes that the viewer never plays faster than normal, starts a segment only once it has all
   of it, and never acknowledges or reports more than it has (src/viewer.stet). A viewer that has
-  sent a seek is judged by its old buffer until the server hears of it, and drops what's sent
-  meanwhile.
+  sent a seek or a skip is judged by its old buffer until the server hears of it. After a seek, it
+  drops what's sent meanwhile.
 
 **Retreats**
 - If the unfinished segment would be late and a lower quality wouldn't, the next thing sent is a
@@ -110,8 +147,9 @@ while its socket is full, or during a shutdown.
   smaller than what was still to be sent.
 - "Late" is a forecast, from the measured speed and round trip, the pieces that haven't been
   acknowledged, the segments on their way that play first, and the server's picture of the buffer:
-  the last report, plus the segments completed since, less the time since. That picture is ahead of
-  a distant player by its lag. Measuring the speed and the round trip is only tested.
+  what was left at the last report or skip, plus the segments completed since, less the time since.
+  That picture is ahead of a distant player by its lag. Measuring the speed and the round trip is
+  only tested.
 
 **Progress**
 - While less than 16 KiB and 1,024 pieces are unacknowledged, a session only holds back between
@@ -126,17 +164,19 @@ while its socket is full, or during a shutdown.
 - Before the lesson's end, it never holds back from a player that has acknowledged and played
   everything.
 - Once the buffer is surely at the mark, each new segment is at least as good as any quality that
-  three quarters of the speed would sustain and deliver in time, and of which the player can hold
-  two segments plus the mark, or plus two round trips if that's more.
+  three quarters of the speed would sustain and deliver in time, and of which the player's room can
+  hold two segments plus the mark, or plus two round trips if that's more.
 - A session refuses only what's listed above as `too-small`, `bad-position`, `bad-ack` or
   `bad-report`.
 
 **The account,** going by what the player has reported
 - `sent` is the total of the pieces. `played` is the bytes of the segments that were played at all,
-  and `wasted` is the rest.
-- `segments`, `switches`, `retreats` and `seeks` count just what happened, across seeks too.
+  each counted once, and `wasted` is the rest. A skip plays nothing.
+- `segments`, `switches`, `retreats` and `seeks` count just what happened, across seeks too. `seeks`
+  includes skips.
 - `stalls` counts the times that the player ran dry before the lesson's end, apart from waiting for
-  a first segment. `stalled_ms` is the time from hearing that until the next segment, seek or end.
+  a first segment. `stalled_ms` is the time from hearing that until the next segment, seek, skip or
+  end.
 - A `stalled` total that's accepted replaces `stalled_ms` so far, and changes nothing else. One
   that's refused changes nothing.
 
@@ -149,6 +189,7 @@ starts no burst once one has begun.
 - That on a steady link with speed to spare, a viewer up to 600 ms away starts promptly, doesn't
   keep stalling, and gets the best quality, whatever the segments' length. NOTES.md gives the
   limits on room and bitrate.
+- That with the room and KEEP given above, skips of 10 s cost no stall and no quality.
 - Measuring the speed and the round trip, and how far the window opens beyond 16 KiB.
 - When quality drops between segments, the retreat when nothing can be in time, and that a rise
   isn't put off for long by doubt about the buffer.
@@ -158,7 +199,7 @@ starts no burst once one has begun.
 - The lines and bytes on the wire, the catalog, timeouts and shutdown.
 
 An independent player (test/support/player.stet) checks what it's sent and keeps its own account. It
-runs on simulated links with random speeds, outages, pauses, seeks and lags each way
+runs on simulated links with random speeds, outages, pauses, seeks, skips and lags each way
 (src/wire.tests), where each rise is checked against its real buffer. It also runs 300 at once
 against the built server (test/run.stet).
 
