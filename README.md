@@ -96,7 +96,7 @@ what's kept, and the viewer waits for a new segment.
 
 Until the server hears of a skip, it goes by the old buffer. So just after a skip forward, it may
 start a better segment though the viewer is below the safety mark, or be slow to retreat. Once it
-has heard, it retreats from that segment if it would be late.
+has heard, it retreats from a segment that would be late, if enough of it is still unsent.
 
 **To choose KEEP,** round the longest step back up to whole segments, and take their size at the
 best quality. For 10 s of `forklift-safety`, that's three segments of 3,000,000 bytes. With a KEEP
