@@ -1,14 +1,16 @@
 # Notes
 
 ## Open questions
-None.
+- Should a pick ever override the safety mark, a retreat or the room that a quality needs? The
+  ticket says that new segments come at the pick, and names none of those. For now they all come
+  first, so a viewer can get less than it picked, and never more.
 
 ## Rules that must always hold
 1. Between seeks, the segments that I complete cover the lesson from the moment that I asked for,
    with no gap and no overlap, however I skip.
 2. Each segment that I complete is all of one quality, so quality changes only at a boundary.
-3. Quality never rises while my buffer is below the safety mark, even by way of a retreat, a seek or
-   a skip that the server has heard of. A segment doesn't count toward the mark until it's
+3. Quality never rises while my buffer is below the safety mark, even by way of a retreat, a seek, a
+   pick or a skip that the server has heard of. A segment doesn't count toward the mark until it's
    completed.
 4. I'm never sent more than I can hold, even while I'm paused. What I keep, have ahead and am being
    sent never exceeds my capacity.
@@ -21,8 +23,11 @@ None.
    down. That's for round trips of up to 600 ms, and segments of any length. Rules 3 and 4 come
    first: my room has to cover what's on its way as well as what I have left to play. And only
    1 MiB of pieces is ever in flight, which is 14 Mbps at 600 ms. A rise needs speed to spare, so a
-   quality above about 10 Mbps is out of reach at that distance, however fast the link.
+   quality above about 10 Mbps is out of reach at that distance, however fast the link, unless I
+   pick it.
 9. A skip never makes me wait for what I hold, or be sent it again.
+10. While my pick stands, the server starts no segment that's better than it, even in a retreat.
+11. Picking never makes me lose what I hold, or be sent it again.
 
 ## Other rules
 - Nothing limits how long a caller that keeps talking keeps its place.
@@ -49,15 +54,19 @@ None.
   It waits for the pieces in flight, and takes a round trip even if there are none.
 - While the buffer is at the mark and there's a better quality, a segment of 4 KiB or less goes in
   two pieces, since one can't show that the link has got faster.
-- A session starts at the lowest quality. After that, each segment is the best that wouldn't be
-  late and whose bitrate is within the speed, or else the lowest.
-- To rise, or while the buffer is below the mark, only three quarters of the speed is counted.
+- A session starts at the lowest quality, even with a pick. After that, with no pick, each segment
+  is the best that wouldn't be late and whose bitrate is within the speed, or else the lowest.
+- With no pick, only three quarters of the speed is counted to rise, or while the buffer is below
+  the mark.
+- With a pick, each segment or retreat is the best up to the pick that wouldn't be late at the full
+  speed, and that the mark and the room allow, or else the lowest. Its bitrate may exceed the speed.
 - A rise goes by the least that the player can have left. A report or a skip may be as old as the
   last piece that was acknowledged before it, so after a pause or a skip, a rise can come one
   segment later. A millisecond is taken off for the clock's rounding, so exactly the mark isn't
   enough.
 - A quality above the lowest is only used if the player's room can hold the safety mark plus two
-  segments of it. If two round trips are longer than the mark, they take its place in that sum.
+  segments of it, even if it's picked. If two round trips are longer than the mark, they take its
+  place in that sum.
 - Between reports, the buffer is taken to run down at normal speed, but no room is freed.
 - The server sends as far ahead as the player has room for, up to 1,024 segments with those on
   their way. A skip back can put more than that ahead. Then no segment starts until there's room
