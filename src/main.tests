@@ -63,6 +63,8 @@ test "a bad line closes the connection" {
     "ack 1",
     "stalled 0",
     "skip 0",
+    "quality 8",
+    "quality auto",
     "play tiny",
     "play tiny 0",
     "play tiny -5",
@@ -571,7 +573,7 @@ test "after the end, a player may talk for a minute for each piece in flight, an
   })
 }
 
-type Verb = ack | buffer | stalled | seek | skip
+type Verb = ack | buffer | stalled | seek | skip | quality
 type Lines = List<(Verb, Size)> where it.size <= 12
 
 test "whatever numbers a player sends, it gets an account of all that it was sent" (
@@ -617,10 +619,13 @@ fn brings(line: Str) -> List<Text> {
   heard
 }
 
-fn slides_between(from: Int, to: Int) -> List<Text> {
+fn slides_between(from: Int, to: Int) -> List<Text> { seconds_between(from, to, 8) }
+
+// The lines that start segments of a second each.
+fn seconds_between(from: Int, to: Int, kbps: Int) -> List<Text> {
   List.filled_by(
     (to - from) / 1000,
-    i => "segment {from + i * 1000} {from + i * 1000 + 1000} 8 1000",
+    i => "segment {from + i * 1000} {from + i * 1000 + 1000} {kbps} {kbps * 125}",
   )
 }
 
@@ -744,5 +749,98 @@ test "what's left after KEEP has to hold a segment" {
   keep = each(1001, 2000, 3000, 1 << 56)
   with_slides(() => {
     expect send_last("ann", "play slides 2000 0 {keep}\n") == "end too-small\n"
+  })
+}
+
+// Its segments are 1,000, 2,000 or 3,000 bytes.
+const demo = """
+  [\{"name": "demo", "duration_ms": 20000, "segment_ms": 1000, "safety_ms": 2000, "kbps": [8, 16, 24]}]
+  """
+
+// The player has picked the lowest quality, and filled its room with it.
+fn with_lowest_picked(scenario: fn()) {
+  with_server(catalog: demo, scenario: () => {
+    expect brings("play demo 12000\nquality 8") == seconds_between(0, 12_000, 8)
+    scenario()
+  })
+}
+
+test "a pick holds the quality down to the lesson's end, on a link that could carry more" {
+  with_lowest_picked(() => {
+    expect brings("buffer 4000") == seconds_between(12_000, 20_000, 8)
+    expect send_last("ann", "buffer 0\n").lines() == [
+      "account segments=20 switches=0 retreats=0 seeks=0 stalls=0 stalled_ms=0 sent=20000 played=20000 wasted=0",
+      "end finished",
+    ]
+  })
+}
+
+test "only the latest pick counts, and repeating it changes nothing" {
+  earlier = each("", "quality 24\n", "quality 16\n")
+  with_lowest_picked(() => {
+    expect send("ann", earlier) == "" and brings("quality 16") == []
+    expect brings("buffer 8000") == seconds_between(12_000, 14_000, 16)
+    expect send_last("ann", "stop\n").lines() == [
+      "account segments=14 switches=1 retreats=0 seeks=0 stalls=0 stalled_ms=0 sent=16000 played=4000 wasted=12000",
+      "end stopped",
+    ]
+  })
+}
+
+test "a player can give the choice back to the server" {
+  with_lowest_picked(() => {
+    expect brings("quality auto") == []
+    expect brings("buffer 6000") == seconds_between(12_000, 14_000, 24)
+    expect send_last("ann", "stop\n").lines() == [
+      "account segments=14 switches=1 retreats=0 seeks=0 stalls=0 stalled_ms=0 sent=18000 played=6000 wasted=12000",
+      "end stopped",
+    ]
+  })
+}
+
+test "a pick lasts across a skip and a seek" {
+  with_lowest_picked(() => {
+    for line in ["quality 16", "buffer 8000"] { _ = brings(line) }
+    expect brings("skip 6000") == seconds_between(14_000, 15_000, 16)
+    expect brings("seek 18000") == ["seeked 18000"] + seconds_between(18_000, 20_000, 16)
+    expect send_last("ann", "stop\n").lines() == [
+      "account segments=17 switches=1 retreats=0 seeks=2 stalls=0 stalled_ms=0 sent=22000 played=4000 wasted=18000",
+      "end stopped",
+    ]
+  })
+}
+
+test "a segment that's on its way is completed, though it's better than a new pick" {
+  with_lowest_picked(() => {
+    [start, piece] = headers(send("ann", "quality 24\nbuffer 6000\n")) else panic("not one piece")
+    expect start == "segment 12000 13000 24 3000"
+    expect brings("quality 8") == []
+    expect brings("ack {piece.words().list()[1]}") == seconds_between(13_000, 16_000, 8)
+    expect send_last("ann", "stop\n").lines() == [
+      "account segments=16 switches=2 retreats=0 seeks=0 stalls=0 stalled_ms=0 sent=18000 played=6000 wasted=12000",
+      "end stopped",
+    ]
+  })
+}
+
+test "a pick that's malformed, or that the lesson doesn't have, ends the session with its account" {
+  line = each(
+    "quality 12",
+    "quality 0",
+    "quality -8",
+    "quality best",
+    "quality",
+    "quality 8 8",
+    "quality auto 8",
+    "quality 72057594037927936",
+    "quality 99999999999999999999",
+  )
+
+  with_server(catalog: demo, scenario: () => {
+    _ = send("ann", "play demo 12000\n")
+    expect send_last("ann", "{line}\n").lines() == [
+      "account segments=0 switches=0 retreats=0 seeks=0 stalls=0 stalled_ms=0 sent=1000 played=0 wasted=1000",
+      "end bad-command",
+    ]
   })
 }

@@ -12,10 +12,11 @@ pub data Outlook {
   grace_ms: Size = 0,     // how much longer it can fairly be kept waiting, after a seek
   room: Size,             // its capacity, less what it keeps for segments behind the viewer
   steady: Quality,        // anything above this would be a rise
+  pick: Quality? = none,  // what the viewer has asked for, if it hasn't left that to the server
 }
 
 // Returns the best segment at this position that the link and the player can keep up with, or else
-// the lowest.
+// the lowest. It's never better than a pick.
 pub fn choose(lesson: Lesson, position: Position, outlook: Outlook) -> Segment {
   require position < lesson.duration_ms
   claim lesson.has_segment(result) and result.start <= position < result.end
@@ -122,17 +123,22 @@ fn is_suitable(lesson: Lesson, segment: Segment, outlook: Outlook) -> Bool {
   is_rise = segment.quality > outlook.steady
   if is_rise and not (is_safe and outlook.sure_ms >= lesson.safety_ms) { return false }
 
+  bitrate = lesson.kbps[segment.quality]
+  prove bitrate * (segment.end - segment.start) <= bitrate * lesson.segment_ms
+  if room_to_stay_safe(lesson, bitrate, outlook.trip_ms) > outlook.room { return false }
+
+  // A pick may outrun the link, for as long as the buffer makes up the difference.
+  if outlook.pick is some(pick) {
+    return segment.quality <= pick and outlook.can_deliver(segment.size, outlook.kbps)
+  }
+
   // It takes speed to spare to rise, or to refill the buffer, but not to stay. So a link that
   // wavers a little doesn't keep switching.
   budget = if is_safe and not is_rise { outlook.kbps } else { outlook.kbps * 3 / 4 }
-  bitrate = lesson.kbps[segment.quality]
   spec needed_in_ms = outlook.left_ms + outlook.awaited_ms
   spec due_ms = needed_in_ms + outlook.grace_ms
   proof more_is_no_worse(segment.size, outlook.kbps * 3 / 4, budget, needed_in_ms, due_ms, outlook)
-  prove bitrate * (segment.end - segment.start) <= bitrate * lesson.segment_ms
-  bitrate <= budget
-    and outlook.can_deliver(segment.size, budget)
-    and room_to_stay_safe(lesson, bitrate, outlook.trip_ms) <= outlook.room
+  bitrate <= budget and outlook.can_deliver(segment.size, budget)
 }
 
 // The bytes wait for those in flight, and take a round trip even if there are none.

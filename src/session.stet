@@ -26,7 +26,7 @@ pub type Delivery = start(Segment) | retreat(Segment) | piece(Piece)
 pub data Piece { number: Size, segment: Segment, offset: Size, size: PieceSize }
 
 // Why a player's command can't be obeyed.
-pub type Mistake = too_small | bad_position | bad_ack | bad_report
+pub type Mistake = too_small | bad_position | bad_ack | bad_report | unknown_quality
 
 // The unfinished segment, and how many of its bytes have been sent.
 data Transfer { segment: Segment, sent: Size = 0 } where sent < segment.size
@@ -38,6 +38,7 @@ pub type Session {
   pub readonly link: Link,
   awaited: List<Piece> = [],  // the last piece of each segment that's all sent, and not completed
   transfer: Transfer? = none,
+  pick: Quality? = none,  // none while the choice is the server's
   grace_ms: Size = 0,
   seeked_ms: ProofOnly<Size?> = proof_only(none),  // when the latest seek was heard
   skips: ProofOnly<List<Size>> = proof_only([]),   // where each one that's been accepted went
@@ -424,6 +425,7 @@ fn Session.outlook(self) -> Outlook {
     grace_ms: if @buffer.has_begun() { 0 } else { @grace_ms },
     room: @buffer.room(),
     steady: @steady_quality(),
+    pick: @pick,
   }
 }
 
@@ -511,6 +513,15 @@ pub fn Session.report_stalled(edit self, total_ms: Size) fails Mistake {
   @tally.stalled_ms = total_ms
   @given_stalled_ms = total_ms
   @given_totals = proof_only(@given_totals + [total_ms])
+}
+
+// The viewer wants new segments at this bitrate. None gives the choice back to the server.
+pub fn Session.pick_quality(edit self, kbps: Size?) fails Mistake {
+  @pick = if kbps is some(wanted) {
+    @lesson.kbps.find_where(bitrate => bitrate == wanted) else fail Mistake.unknown_quality
+  } else {
+    none
+  }
 }
 
 // The player is already playing from here, in a segment that it holds.

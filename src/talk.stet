@@ -109,6 +109,7 @@ fn stream(
       :buffer(left_ms) => session.report(left_ms)
       :stalled(total_ms) => session.report_stalled(total_ms)
       :skip(position) => session.skip(position)
+      :quality(kbps) => session.pick_quality(kbps)
       :seek(position) => {
         session.seek(position)
         outbox.extend(wire.seeked_line(position))

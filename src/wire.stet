@@ -15,6 +15,7 @@ pub type Command =
   | stalled(total_ms: Size)
   | seek(position: Size)
   | skip(position: Size)
+  | quality(kbps: Size?)  // none for `auto`
   | stop
 
 pub fn parse_request(line: [u8]) -> Request? {
@@ -43,6 +44,8 @@ pub fn parse_command(line: [u8]) -> Command? {
     ["stalled", total_ms] => :stalled(try parse_number(total_ms))
     ["seek", position] => :seek(try parse_number(position))
     ["skip", position] => :skip(try parse_number(position))
+    ["quality", "auto"] => :quality(none)
+    ["quality", kbps] => :quality(try parse_number(kbps))
     ["stop"] => :stop
     else => none
   }
@@ -64,19 +67,20 @@ pub type Ending =
   | lost
 
 pub table ending_word(ending: Ending) -> Literal {
-  :finished               => "finished"
-  :stopped                => "stopped"
-  :bad_command            => "bad-command"
-  :unknown_lesson         => "unknown-lesson"
-  :mistake(:too_small)    => "too-small"
-  :mistake(:bad_position) => "bad-position"
-  :mistake(:bad_ack)      => "bad-ack"
-  :mistake(:bad_report)   => "bad-report"
-  :full                   => "full"
-  :idle                   => "idle"
-  :shutdown               => "shutdown"
-  :closed                 => "closed"
-  :lost                   => "lost"
+  :finished                  => "finished"
+  :stopped                   => "stopped"
+  :bad_command               => "bad-command"
+  :unknown_lesson            => "unknown-lesson"
+  :mistake(:too_small)       => "too-small"
+  :mistake(:bad_position)    => "bad-position"
+  :mistake(:bad_ack)         => "bad-ack"
+  :mistake(:bad_report)      => "bad-report"
+  :mistake(:unknown_quality) => "bad-command"
+  :full                      => "full"
+  :idle                      => "idle"
+  :shutdown                  => "shutdown"
+  :closed                    => "closed"
+  :lost                      => "lost"
 }
 
 pub fn end_line(ending: Ending) -> Text { "end {ending_word(ending)}\n" }

@@ -71,6 +71,7 @@ fn Viewing.hear(edit self) {
         @session.seek(position)
         @downlink.extend(seeked_line(position))
       }
+      :quality(kbps) => @session.pick_quality(kbps)
       :stop => @downlink.extend(account_line(@session.account()))
       none => panic("the player sent {line}")
     }
