@@ -95,3 +95,24 @@ test "below the mark, a retreat isn't better than the segment before" {
   outlook = Outlook { ..easy, kbps: 600, left_ms: 3999, steady: 0 }
   expect retreat(knots, knots.segment_at(2000, 2), 390_000, outlook)?.quality == 0
 }
+
+test "a pick needs no speed to spare, but has to be in time" {
+  picked = Outlook { ..easy, pick: 2 }
+  expect chosen(Outlook { ..picked, kbps: 1600 }) == 2
+  expect chosen(Outlook { ..picked, kbps: 320 }) == 2
+  expect chosen(Outlook { ..picked, kbps: 319 }) == 1
+  expect chosen(Outlook { ..picked, kbps: 0 }) == 0
+}
+
+test "below the mark, a pick can keep or lower the quality, but not raise it" {
+  (steady, pick) = (each(0..3), each(0..3))
+  expect chosen(Outlook { ..easy, kbps: 1600, left_ms: 3999, steady, pick }) == min(steady, pick)
+  expect chosen(Outlook { ..easy, kbps: 1600, sure_ms: 3999, steady, pick }) == min(steady, pick)
+  expect chosen(Outlook { ..easy, kbps: 1600, left_ms: 4000, steady, pick }) == pick
+}
+
+test "a pick needs as much room as the server's own choice would" {
+  expect chosen(Outlook { ..easy, room: 1_600_000, pick: 2 }) == 2
+  expect chosen(Outlook { ..easy, room: 1_599_999, pick: 2 }) == 1
+  expect chosen(Outlook { ..easy, room: 10_000, pick: 2 }) == 0
+}

@@ -337,3 +337,25 @@ test "what's on its way carries on after a skip back, though there's no room for
   expect session.deliver(1000) == knots.segment_at(4000, 0)
   expect session.next() is none
 }
+
+test "the unfinished segment carries on after a low pick, and a retreat from it obeys the pick" {
+  var session = cruising()
+  expect session.next() is some(:start(Segment { start: 8000, quality: 2, .. }))
+  session.pick_quality(40)
+
+  // With no pick, the retreat at 200 kbps would be to quality 1.
+  (kbps, quality, retreats) = each((4000, 2, 0), (200, 0, 1))
+  expect session.deliver(kbps) == knots.segment_at(8000, quality)
+  expect session.account().retreats == retreats
+}
+
+test "a better pick waits for the safety mark, at the start and after a seek" {
+  var session = Session(knots, roomy, 0)
+  if each(false, true) {
+    for _ in 0..3 { _ = session.deliver(16_000) }
+    session.seek(20_000)
+  }
+
+  session.pick_quality(400)
+  expect List.filled_by(5, _ => session.deliver(16_000).quality) == [0, 0, 0, 1, 1]
+}

@@ -15,8 +15,10 @@ type Viewing {
   report_every_ms: Int = 500,
   step_ms: Int = tick_ms,
   now_ms: Int = 0,
-  started_kbps: Int? = none,      // of the last segment that the server started
-  unheard_skips: List<Int> = [],  // how far forward each went
+  started_kbps: Int? = none,  // of the last segment that the server started
+  heard_pick_kbps: Int? = none,
+  kbps_since_pick: List<Int> = [],  // of each segment started since it heard a `quality` line
+  unheard_skips: List<Int> = [],    // how far forward each went
   downlink: List<u8>,
   carried: Deque<(Int, List<u8>)> = Deque(),
   uplink: Deque<(Int, Text)> = Deque(),
@@ -45,7 +47,11 @@ fn Viewing.run(edit self, ms: Int) {
 
     while not @is_cut and @uplink.first() is some((due_ms, _)) and due_ms <= @now_ms { @hear() }
     while @session.next() is some(delivery) {
-      if delivery is :start(segment) | :retreat(segment) { @check_rise(segment) }
+      if delivery is :start(segment) | :retreat(segment) {
+        @check_rise(segment)
+        @check_pick(segment)
+      }
+
       put_delivery(edit @downlink, @session.lesson, delivery)
     }
   }
@@ -71,7 +77,11 @@ fn Viewing.hear(edit self) {
         @session.seek(position)
         @downlink.extend(seeked_line(position))
       }
-      :quality(kbps) => @session.pick_quality(kbps)
+      :quality(kbps) => {
+        @session.pick_quality(kbps)
+        @heard_pick_kbps = kbps
+        @kbps_since_pick.clear()
+      }
       :stop => @downlink.extend(account_line(@session.account()))
       none => panic("the player sent {line}")
     }
@@ -97,6 +107,12 @@ fn Viewing.check_rise(edit self, segment: Segment) {
   if @player.pending_seeks == 0 and kbps > before {
     expect @player.left_ms() + @unheard_skips.sum() >= @player.safety_ms
   }
+}
+
+fn Viewing.check_pick(edit self, segment: Segment) {
+  kbps = @session.lesson.kbps[segment.quality]
+  if @heard_pick_kbps is some(pick) { expect kbps <= pick }
+  @kbps_since_pick.push(kbps)
 }
 
 // Stops the session, and compares the two accounts.
@@ -414,16 +430,74 @@ test "after a skip to below the safety mark, a faster link only brings a rise on
   viewing.settle()
 }
 
+test "a pick gets a quality that the link can only just carry" {
+  var viewing = at_a_distance(forklift, 30_000_000, 20)
+  viewing.kbps = 3500
+  viewing.run(30_000)
+  expect viewing.player.history_kbps.last() == 1500
+  viewing.player.pick(3000)
+  viewing.run(60_000)
+  viewing.settle()
+  expect Set.of(viewing.kbps_since_pick).keys() == [3000]
+  expect viewing.session.account() is Account { switches: 2, retreats: 0, stalls: 0, .. }
+}
+
+test "a low pick lets the segment that's under way finish, and quality comes back after it" {
+  set_time_limit(120s)
+  var viewing = at_a_distance(forklift, 30_000_000, 20)
+  viewing.kbps = 12_000
+  viewing.run(20_000)
+  under_way = viewing.player.history_kbps.size
+  viewing.player.pick(750)
+  viewing.run(20_000)
+  expect viewing.player.history_kbps[under_way - 1..under_way + 2] == [6000, 6000, 750]
+  expect Set.of(viewing.kbps_since_pick).keys() == [750]
+
+  viewing.player.pick(none)
+  viewing.run(50_000)
+  viewing.settle()
+  expect Set.of(viewing.kbps_since_pick).keys() == [6000]
+  expect viewing.session.account() is Account { retreats: 0, stalls: 0, .. }
+}
+
+test "a pick that the link can't carry comes whenever the buffer allows, with no stall" {
+  var viewing = at_a_distance(forklift, 30_000_000, 20)
+  viewing.kbps = 3500
+  viewing.player.pick(6000)
+  viewing.run(90_000)
+  viewing.settle()
+  expect Set.of(viewing.player.history_kbps.last_items(12)) == Set.of([3000, 6000])
+  expect viewing.session.account() is Account { retreats: 0, stalls: 0, .. }
+}
+
+test "a pick gives way in a collapse, and comes back afterward" {
+  var viewing = Viewing(knots, 1_000_000, 20)
+  viewing.kbps = 1500
+  viewing.player.pick(800)
+  viewing.run(20_500)
+  viewing.kbps = 100
+  viewing.run(30_000)
+  expect viewing.player.retreats == 1
+
+  viewing.kbps = 900
+  viewing.run(30_000)
+  expect viewing.player.history_kbps.last() == 800 and viewing.player.stalls == 0
+  viewing.settle()
+}
+
 type Speed = Int where 0 <= it <= 8
 type Ticks = Int where 1 <= it <= 150
 type Lag = Int where 0 <= it <= 20
 type Spare = Int where 0 <= it <= 40
+
+type Rung = Int where 0 <= it <= 3  // One past the ladder's top stands for `auto`.
 
 type Event =
   | speed(Speed)
   | lags(up: Lag, down: Lag)
   | seek(u16)
   | skip(u16)
+  | pick(Rung)
   | pause
   | resume
   | cut
@@ -459,6 +533,7 @@ test "whatever the link and the viewer do, the rules hold and the lesson can be 
       }
       :seek(position) => viewing.player.seek(position % lesson.duration_ms)
       :skip(offset) => viewing.skip_within_held(offset)
+      :pick(rung) => viewing.player.pick(lesson.kbps.get(rung))
       :pause => viewing.player.is_paused = true
       :resume => viewing.player.is_paused = false
       :cut => viewing.is_cut = true

@@ -122,6 +122,11 @@ pub fn Player.seek(edit self, position: Int) {
   @could_be_safe = false
 }
 
+// None gives the choice back to the server.
+pub fn Player.pick(edit self, kbps: Int?) {
+  @outbox.add(if kbps is some(wanted) { "quality {wanted}\n" } else { "quality auto\n" })
+}
+
 pub fn Player.stop(edit self) {
   @report()
   @give_stalled_time()
