@@ -59,7 +59,8 @@
 - With no pick, only three quarters of the speed is counted to rise, or while the buffer is below
   the mark.
 - With a pick, each segment or retreat is the best up to the pick that wouldn't be late at the full
-  speed, and that the mark and the room allow, or else the lowest. Its bitrate may exceed the speed.
+  speed, and that the mark and the room allow, or else the lowest. Its bitrate may exceed the speed,
+  but then it has to be a round trip early, for the sake of rule 8.
 - A rise goes by the least that the player can have left. A report or a skip may be as old as the
   last piece that was acknowledged before it, so after a pause or a skip, a rise can come one
   segment later. A millisecond is taken off for the clock's rounding, so exactly the mark isn't

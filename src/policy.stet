@@ -127,9 +127,11 @@ fn is_suitable(lesson: Lesson, segment: Segment, outlook: Outlook) -> Bool {
   prove bitrate * (segment.end - segment.start) <= bitrate * lesson.segment_ms
   if room_to_stay_safe(lesson, bitrate, outlook.trip_ms) > outlook.room { return false }
 
-  // A pick may outrun the link, for as long as the buffer makes up the difference.
+  // A pick may outrun the link, for as long as the buffer makes up the difference. That stops a
+  // round trip short, since a distant player runs dry sooner than its reports suggest.
   if outlook.pick is some(pick) {
-    return segment.quality <= pick and outlook.can_deliver(segment.size, outlook.kbps)
+    early_ms = if bitrate > outlook.kbps { outlook.trip_ms } else { 0 }
+    return segment.quality <= pick and outlook.can_deliver(segment.size, outlook.kbps, early_ms)
   }
 
   // It takes speed to spare to rise, or to refill the buffer, but not to stay. So a link that
@@ -142,10 +144,10 @@ fn is_suitable(lesson: Lesson, segment: Segment, outlook: Outlook) -> Bool {
 }
 
 // The bytes wait for those in flight, and take a round trip even if there are none.
-fn Outlook.can_deliver(self, bytes: Size, kbps: Size) -> Bool {
-  claim result == arrives_within(@left_ms + @awaited_ms + @grace_ms, bytes, kbps, self)
+fn Outlook.can_deliver(self, bytes: Size, kbps: Size, early_ms: Size = 0) -> Bool {
+  claim result == arrives_within(@left_ms + @awaited_ms + @grace_ms - early_ms, bytes, kbps, self)
 
-  due_ms = @left_ms + @awaited_ms + @grace_ms
+  due_ms = @left_ms + @awaited_ms + @grace_ms - early_ms
   i128(@bytes_in_flight + bytes) * 8 <= i128(kbps) * due_ms
     and i128(bytes) * 8 <= i128(kbps) * (due_ms - @trip_ms)
 }

@@ -104,6 +104,13 @@ test "a pick needs no speed to spare, but has to be in time" {
   expect chosen(Outlook { ..picked, kbps: 0 }) == 0
 }
 
+test "a pick that outruns the link has to be a round trip early" {
+  far = Outlook { ..easy, kbps: 800, trip_ms: 600, pick: 2 }
+  expect chosen(Outlook { ..far, left_ms: 5200 }) == 2
+  expect chosen(Outlook { ..far, left_ms: 5199 }) == 1
+  expect chosen(Outlook { ..far, kbps: 1600, left_ms: 2600, steady: 2 }) == 2
+}
+
 test "below the mark, a pick can keep or lower the quality, but not raise it" {
   (steady, pick) = (each(0..3), each(0..3))
   expect chosen(Outlook { ..easy, kbps: 1600, left_ms: 3999, steady, pick }) == min(steady, pick)

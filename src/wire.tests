@@ -470,6 +470,20 @@ test "a pick that the link can't carry comes whenever the buffer allows, with no
   expect viewing.session.account() is Account { retreats: 0, stalls: 0, .. }
 }
 
+test "a pick that outruns the window doesn't keep a distant viewer stalling" {
+  set_time_limit(120s)
+  lesson = Lesson { name: "any", duration_ms: 600_000, segment_ms: 100, kbps: [250, 8000, 40_000] }
+  var viewing = at_a_distance(lesson, 100_000_000, each(400, 600))
+  viewing.kbps = 100_000
+  viewing.step_ms = 5
+  viewing.run(5000)
+  stalls = viewing.player.stalls
+  viewing.player.pick(40_000)
+  viewing.run(60_000)
+  expect viewing.player.history_kbps.has(40_000) and viewing.player.stalls == stalls
+  viewing.settle()
+}
+
 test "a pick gives way in a collapse, and comes back afterward" {
   var viewing = Viewing(knots, 1_000_000, 20)
   viewing.kbps = 1500
