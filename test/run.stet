@@ -29,6 +29,7 @@ fn main() {
   _ = tasks.map_index(crowd_size, number => watch_and_seek(port, number))
   fill_to_the_quota(port)
   skip_across_both_quotas(port)
+  pick_with_a_full_buffer(port)
   start_the_largest_segment(port)
   _ = tasks.map([300ms, 3s], gap => give_up_on_a_collapsed_link(port, gap))
 
@@ -47,6 +48,7 @@ fn watch_and_seek(port: net.Port, number: Int) {
     play_until(socket, edit player, now => now.playhead > position + 250)
   }
 
+  if number % 5 < 2 { player.pick([100, 400][number % 5]) }
   player.seek(number * 9)
   finish(socket, edit player, "finished")
 }
@@ -82,6 +84,25 @@ fn skip_across_both_quotas(port: net.Port) {
     player.skip(here)
   }
 
+  player.stop()
+  finish(socket, edit player, "stopped")
+}
+
+// Only the last of a flood of picks counts, and none disturbs what the player holds.
+fn pick_with_a_full_buffer(port: net.Port) {
+  socket = net.connect("127.0.0.1", port)
+  var player = Player("long", 1 << 50)
+  player.is_paused = true
+  play_until(socket, edit player, now => now.history_kbps.size == 1024)
+  for _ in 0..10_000 {
+    player.pick(2)
+    player.pick(none)
+    player.pick(1)
+  }
+
+  player.skip(player.end - 1)
+  play_until(socket, edit player, now => now.history_kbps.size == 2047)
+  if player.history_kbps[1024..].has(2) { panic("a segment is better than the pick") }
   player.stop()
   finish(socket, edit player, "stopped")
 }
