@@ -22,6 +22,7 @@ pub fn choose(lesson: Lesson, position: Position, outlook: Outlook) -> Segment {
   claim lesson.has_segment(result) and result.start <= position < result.end
   claim if is_below_mark(lesson, outlook) { result.quality <= outlook.steady }
   claim result.quality == 0 or (is_in_time(result.size, outlook) and result.size <= outlook.room)
+  claim if outlook.pick is some(pick) { result.quality <= pick }
   claim every quality in result.quality + 1..lesson.kbps.size {
     not is_within_reach(lesson, result, quality, outlook)
   }
@@ -39,6 +40,8 @@ pub fn retreat(lesson: Lesson, current: Segment, unsent: Size, outlook: Outlook)
       and smaller.quality < current.quality
       and if is_below_mark(lesson, outlook) { smaller.quality <= outlook.steady }
   }
+
+  claim if result is some(smaller) and outlook.pick is some(pick) { smaller.quality <= pick }
 
   // Only a late segment is abandoned, and never for one that would take as long.
   claim if result is some(smaller) { not is_in_time(unsent, outlook) and smaller.size < unsent }
@@ -75,17 +78,26 @@ spec fn arrives_within(ms: Int, bytes: Int, kbps: Int, outlook: Outlook) -> Bool
   8 * (outlook.bytes_in_flight + bytes) <= kbps * ms and 8 * bytes <= kbps * (ms - outlook.trip_ms)
 }
 
-// Whether the buffer is safe, and the link and the player could take this part of the lesson at
-// this quality with speed to spare.
+// Whether the link and the player could take this part of the lesson at this quality. With no pick,
+// that's with a safe buffer and speed to spare.
 spec fn is_within_reach(lesson: Lesson, segment: Segment, quality: Int, outlook: Outlook) -> Bool {
   bitrate = lesson.kbps.get(quality) else 0
   spare_kbps = outlook.kbps * 3 / 4
   needed_in_ms = outlook.left_ms + outlook.awaited_ms
-  not is_below_mark(lesson, outlook)
-    and bitrate <= spare_kbps
-    and arrives_within(needed_in_ms, lesson.size_at(segment, quality), spare_kbps, outlook)
-    and bitrate * (max(lesson.safety_ms, 2 * outlook.trip_ms) + 2 * lesson.segment_ms)
-      <= 8 * outlook.room
+  size = lesson.size_at(segment, quality)
+  reserve_ms = max(lesson.safety_ms, 2 * outlook.trip_ms)
+  has_room = bitrate * (reserve_ms + 2 * lesson.segment_ms) <= 8 * outlook.room
+  has_room
+    and if outlook.pick is some(pick) {
+      early_ms = if bitrate > outlook.kbps { outlook.trip_ms } else { 0 }
+      quality <= pick
+        and (quality <= outlook.steady or not is_below_mark(lesson, outlook))
+        and arrives_within(needed_in_ms + outlook.grace_ms - early_ms, size, outlook.kbps, outlook)
+    } else {
+      not is_below_mark(lesson, outlook)
+        and bitrate <= spare_kbps
+        and arrives_within(needed_in_ms, size, spare_kbps, outlook)
+    }
 }
 
 fn best_below(limit: Int, lesson: Lesson, position: Position, outlook: Outlook) -> Segment {
@@ -94,6 +106,7 @@ fn best_below(limit: Int, lesson: Lesson, position: Position, outlook: Outlook) 
   claim result.quality < limit
   claim if is_below_mark(lesson, outlook) { result.quality <= outlook.steady }
   claim result.quality == 0 or (is_in_time(result.size, outlook) and result.size <= outlook.room)
+  claim if outlook.pick is some(pick) { result.quality <= pick }
   claim every quality in result.quality + 1..limit {
     not is_within_reach(lesson, result, quality, outlook)
   }
@@ -113,6 +126,7 @@ fn best_below(limit: Int, lesson: Lesson, position: Position, outlook: Outlook) 
 fn is_suitable(lesson: Lesson, segment: Segment, outlook: Outlook) -> Bool {
   proved require lesson.has_segment(segment)
   claim if is_within_reach(lesson, segment, segment.quality, outlook) { result }
+  claim if result and outlook.pick is some(pick) { segment.quality <= pick }
   claim if result {
     is_in_time(segment.size, outlook)
       and segment.size <= outlook.room

@@ -91,6 +91,7 @@ pub type Session {
   claim @buffer.held.size + @awaited.size + (if @transfer is none { 0 } else { 1 }) <= 2 * 1024
 
   claim @grace_ms == @rest_of_second_after_seek()
+  claim if @pick is some(pick) { pick < @lesson.kbps.size }
 
   // No byte is lost from the account, or counted twice.
   claim @tally.sent_bytes
@@ -155,6 +156,7 @@ pub fn Session.new(lesson: Lesson, capacity: Capacity, position: Size, keep: Siz
       and result.buffer.completed.size == 0
       and result.awaited.size == 0
       and result.seeked_ms is none
+      and result.pick is none
       and result.tally == Account {}
   }
 
@@ -298,23 +300,31 @@ pub fn Session.next(edit self) -> Delivery? {
       }
   }
 
-  // Above the mark, a segment is at least as good as any quality that's comfortably within reach.
+  // Nothing that's started is better than the pick, even in place of a segment that was.
+  claim if result is some(:start(segment) | :retreat(segment)) { @is_within_pick(segment.quality) }
+
+  // A segment only falls short of the pick as far as the mark, the room or its deadline demands.
+  claim if result is some(:start(segment)) and @pick is some(pick) {
+    every quality in segment.quality + 1..=pick { not (old self).allows(segment, quality) }
+  }
+
+  // Above the mark and with no pick, a segment is at least as good as any quality that's
+  // comfortably within reach.
   claim if result is some(:start(segment))
+      and @pick is none
       and @buffer.end - @buffer.furthest - 1 >= @lesson.safety_ms {
     every quality, bitrate in @lesson.kbps {
       spare_kbps = @link.kbps() * 3 / 4
-      reserve_ms = max(@lesson.safety_ms, 2 * @link.trip_ms())
       needed_in_ms = @buffer.left_ms + @reach() - @buffer.end
       if bitrate <= spare_kbps
           and @arrives_within(needed_in_ms, @lesson.size_at(segment, quality), spare_kbps)
-          and bitrate * (reserve_ms + 2 * @lesson.segment_ms)
-            <= 8 * (@buffer.capacity - @buffer.keep) {
+          and @has_room_to_stay_at(bitrate) {
         segment.quality >= quality
       }
     }
   }
 
-  claim @completed_quality == old @completed_quality
+  claim @completed_quality == old @completed_quality and @pick == old @pick
 
   claim @tally.sent_bytes
     == old @tally.sent_bytes + if result is some(:piece(piece)) { piece.size } else { 0 }
@@ -517,6 +527,19 @@ pub fn Session.report_stalled(edit self, total_ms: Size) fails Mistake {
 
 // The viewer wants new segments at this bitrate. None gives the choice back to the server.
 pub fn Session.pick_quality(edit self, kbps: Size?) fails Mistake {
+  claim fails == (kbps is some(wanted) and not @lesson.kbps.any(bitrate => bitrate == wanted))
+  claim if fails { identical(self, old self) }
+  claim if succeeds {
+    if kbps is some(wanted) {
+      @pick is some(pick) and @lesson.kbps[pick] == wanted
+    } else {
+      @pick is none
+    }
+  }
+
+  // What's held, what's on its way, where the next segment starts and the account all stay.
+  claim identical(self, Session { ..old self, pick: @pick })
+
   @pick = if kbps is some(wanted) {
     @lesson.kbps.find_where(bitrate => bitrate == wanted) else fail Mistake.unknown_quality
   } else {
@@ -560,7 +583,7 @@ pub fn Session.seek(edit self, position: Size) fails Mistake {
   }
 
   claim @started_quality == old @started_quality and @completed_quality == old @completed_quality
-  claim identical(@link, old @link)
+  claim identical(@link, old @link) and @pick == old @pick
 
   if position >= @lesson.duration_ms { fail Mistake.bad_position }
   @tally = @account()

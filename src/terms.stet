@@ -21,7 +21,7 @@ spec fn Session.is_dry(self) -> Bool {
   @buffer.completed.size > 0 and @buffer.playhead == @buffer.end < @lesson.duration_ms
 }
 
-// No segment has been started, completed or forgotten since `before`.
+// No segment has been started, completed or forgotten since `before`, and the pick is the same.
 spec fn Session.carries_on_from(self, before: Session) -> Bool {
   @buffer.origin == before.buffer.origin
     and @buffer.completed == before.buffer.completed
@@ -33,6 +33,7 @@ spec fn Session.carries_on_from(self, before: Session) -> Bool {
     and @link.acknowledged() == before.link.acknowledged()
     and @started_quality == before.started_quality
     and @completed_quality == before.completed_quality
+    and @pick == before.pick
 }
 
 // Since `before`, the first of the awaited segments have been completed, in order, and none of
@@ -52,6 +53,7 @@ spec fn Session.has_completed_up_to(self, number: Int, before: Session) -> Bool 
     and @past == before.past
     and @seeked_ms == before.seeked_ms
     and @started_quality == before.started_quality
+    and @pick == before.pick
     and if count == 0 { identical(self, Session { ..before, link: @link }) }
 }
 
@@ -89,6 +91,11 @@ spec fn Session.count_ahead(self) -> Int { @buffer.held.size - @buffer.kept_coun
 // Whether these bytes, sent now at the measured speed, arrive before the player needs them. It
 // doesn't use `outlook`, so that a slip there breaks a proof.
 spec fn Session.is_in_time(self, bytes: Int) -> Bool {
+  @arrives_within(@due_ms(), bytes, @link.kbps())
+}
+
+// How soon the player needs what's sent next.
+spec fn Session.due_ms(self) -> Int {
   dry_in_ms = if @buffer.completed.size > 0 {
     @buffer.left_ms
   } else {
@@ -96,7 +103,7 @@ spec fn Session.is_in_time(self, bytes: Int) -> Bool {
   }
 
   // The awaited segments play first.
-  @arrives_within(dry_in_ms + @reach() - @buffer.end, bytes, @link.kbps())
+  dry_in_ms + @reach() - @buffer.end
 }
 
 // Bytes go behind every piece that hasn't been acknowledged, and take a round trip in any case.
@@ -128,11 +135,37 @@ spec fn Session.has_room_at(self, quality: Int) -> Bool {
   @count_ahead() < 1024 and @bytes_ahead() + @next_size(quality) <= @buffer.capacity - @buffer.keep
 }
 
+spec fn Session.is_within_pick(self, quality: Int) -> Bool { quality <= (@pick else quality) }
+
+// Whether the player's room can hold two segments of this bitrate, plus the safety mark or two
+// round trips.
+spec fn Session.has_room_to_stay_at(self, bitrate: Int) -> Bool {
+  reserve_ms = max(@lesson.safety_ms, 2 * @link.trip_ms())
+  bitrate * (reserve_ms + 2 * @lesson.segment_ms) <= 8 * (@buffer.capacity - @buffer.keep)
+}
+
+spec fn Session.is_rise_to(self, quality: Int) -> Bool {
+  quality > min(@started_quality, @completed_quality)
+    or any piece in @awaited { quality > piece.segment.quality }
+}
+
+// Whether the safety mark, the room and the deadline all allow this part of the lesson at this
+// quality. If its bitrate is above the speed, it has to be a round trip early.
+spec fn Session.allows(self, segment: Segment, quality: Int) -> Bool {
+  bitrate = @lesson.kbps.get(quality) else 0
+  early_ms = if bitrate > @link.kbps() { @link.trip_ms() } else { 0 }
+  (@buffer.end - @buffer.furthest - 1 >= @lesson.safety_ms or not @is_rise_to(quality))
+    and @has_room_to_stay_at(bitrate)
+    and @arrives_within(@due_ms() - early_ms, @lesson.size_at(segment, quality), @link.kbps())
+}
+
 // Whether the next segment has to wait for room. If the lowest quality would fit, it only waits for
-// a better one that would still be in time.
+// a better one that would still be in time, and isn't above the pick.
 spec fn Session.is_waiting_for_room(self) -> Bool {
   @count_ahead() > 0 and any quality in 0..@lesson.kbps.size {
-    not @has_room_at(quality) and (quality == 0 or @is_in_time(@next_size(quality)))
+    not @has_room_at(quality)
+      and @is_within_pick(quality)
+      and (quality == 0 or @is_in_time(@next_size(quality)))
   }
 }
 

@@ -64,6 +64,8 @@ pub fn Viewing.report(edit self, left_ms: Size, made_ms: Size) {
 
 pub fn Viewing.report_stalled(edit self, total_ms: Size) { @session.report_stalled(total_ms) }
 
+pub fn Viewing.pick_quality(edit self, kbps: Size?) { @session.pick_quality(kbps) }
+
 // The viewer has been playing from the position since it made the skip, which was after the pieces
 // that it had acknowledged were sent. The line may have taken any time to arrive.
 pub fn Viewing.skip(edit self, position: Size, made_ms: Size, take playheads: Playheads) {
