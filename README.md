@@ -2,7 +2,8 @@
 
 A TCP media server for a training site. It picks the quality of each segment of a lesson from the
 measured delivery speed and what the viewer has left to play. It abandons a segment that would be
-late for a smaller one, handles seeks and skips, and ends each session with an account.
+late for a smaller one, handles seeks and skips, lets the viewer pick a quality, and ends each
+session with an account.
 
     stet build
     tmp/main --listen 127.0.0.1:9000 --catalog lessons.json
@@ -43,6 +44,8 @@ Each message is a line. Times are in milliseconds and sizes in bytes. A connecti
 | `stalled MS` | It has been stalled for this long in all, across seeks and skips too. There's no reply |
 | `seek POSITION` | It has emptied its buffer, and wants to play from here |
 | `skip POSITION` | It's already playing from here, in a completed segment that it holds. There's no reply |
+| `quality KBPS` | The viewer picks this bitrate, one of the lesson's, for new segments. There's no reply |
+| `quality auto` | The server chooses again, as it does at the start. There's no reply |
 | `stop` | Ends the session |
 
 | The server sends | Meaning |
@@ -108,11 +111,34 @@ the longest step forward, for a skip from a full buffer to leave the viewer abov
 of `forklift-safety`, that makes 26 s, or 19,500,000 bytes. So
 `play forklift-safety 30000000 0 10000000` allows 10 s each way.
 
+## Picking a quality
+A player may send `quality` at any time in a session. Before `play`, or with a KBPS that the lesson
+doesn't have, it's a `bad-command`. A pick lasts until the next `quality` line, across seeks and
+skips. The line counts as nothing in the account, where `switches` still goes by completed segments.
+
+**Once the server has heard a pick, it starts nothing better,** even in a retreat. New segments come
+at the pick, with no need for speed to spare. But they can be lower, so show the viewer the KBPS of
+each `segment` or `retreat` line. The server sends the best quality up to the pick that these allow:
+- **The safety mark.** Quality doesn't rise below it. So a session starts at the lowest quality, and
+  a better pick waits until the buffer is at the mark.
+- **Arriving in time.** A segment that would be late gives way to a smaller one. That includes the
+  first after a seek, which has a second. A pick above the link's speed is sent while the buffer
+  covers it with a round trip to spare, so quality will alternate and the buffer will run low.
+- **Room.** A pick needs the same room as any quality: the safety mark and two segments, in CAPACITY
+  less KEEP. One that doesn't have it is accepted but never sent, so leave it off the menu. The
+  lowest is always available.
+
+**A pick doesn't show at once.** What the player holds and all that's on its way carries on,
+including the unfinished segment, so the viewer plays through that first. To see a lower pick
+sooner, a player can `seek` to where it is, which wastes what it holds. That may not help with a
+better pick, which then waits for the mark. The server still fills the player's room, so to save
+data on a short viewing, give a smaller CAPACITY too.
+
 ## What's proved
 These are proved of a session (src/session.stet, with buffer, link and policy), for any order of
-acknowledgments, reports, seeks, skips and delays. The proofs start from the parsed commands and the
-milliseconds between them, and stop at the decision of what to send. A session isn't asked for one
-while its socket is full, or during a shutdown.
+acknowledgments, reports, seeks, skips, picks and delays. The proofs start from the parsed commands
+and the milliseconds between them, and stop at the decision of what to send. A session isn't asked
+for one while its socket is full, or during a shutdown.
 
 **Segments**
 - A segment is completed just when the player acknowledges the piece that holds its last byte.
@@ -131,6 +157,16 @@ while its socket is full, or during a shutdown.
   is then left to play, and any stall is over.
 - A skip changes neither what's on its way nor where the next segment starts, so it never causes a
   completed segment to be sent again.
+
+**Picks**
+- A session starts with no pick. One is accepted just when the lesson has that bitrate, and only
+  another `quality` line changes it.
+- While a pick stands, no segment or retreat is started that's better than it.
+- A `quality` line changes nothing but the pick: not what's held or on its way, where the next
+  segment starts, or the account.
+- A new segment is only below the pick if each better quality up to the pick would be a rise while
+  the buffer may be below the mark, would lack the room given under Progress, or would be late. For
+  a bitrate above the speed, less than a round trip early counts as late.
 
 **The safety mark**
 - While the viewer really has less than the mark left, no segment is started that's better than the
@@ -156,18 +192,18 @@ while its socket is full, or during a shutdown.
   segments, and only for one of these reasons:
   - The lesson has all been sent.
   - The next segment has no room. It may wait for room for a better segment when the lowest would
-    fit, but only while the better one would be in time.
+    fit, but only while the better one would be in time, and isn't above a pick.
   - The playing time on its way is at least a second, and at least eight round trips.
   - A rise is on its way.
   - Segments are on their way, and pieces have been late for 2 s and 16 round trips. Judging that is
     only tested.
 - Before the lesson's end, it never holds back from a player that has acknowledged and played
   everything.
-- Once the buffer is surely at the mark, each new segment is at least as good as any quality that
-  three quarters of the speed would sustain and deliver in time, and of which the player's room can
-  hold two segments plus the mark, or plus two round trips if that's more.
+- With no pick, once the buffer is surely at the mark, each new segment is at least as good as any
+  quality that three quarters of the speed would sustain and deliver in time, and of which the
+  player's room can hold two segments plus the mark, or plus two round trips if that's more.
 - A session refuses only what's listed above as `too-small`, `bad-position`, `bad-ack` or
-  `bad-report`.
+  `bad-report`, and a pick that the lesson doesn't have.
 
 **The account,** going by what the player has reported
 - `sent` is the total of the pieces. `played` is the bytes of the segments that were played at all,
@@ -190,6 +226,8 @@ starts no burst once one has begun.
   keep stalling, and gets the best quality, whatever the segments' length. NOTES.md gives the
   limits on room and bitrate.
 - That with the room and KEEP given above, skips of 10 s cost no stall and no quality.
+- That a pick which a steady link can only just carry is kept, and that one which it can't carry
+  doesn't keep the viewer stalling.
 - Measuring the speed and the round trip, and how far the window opens beyond 16 KiB.
 - When quality drops between segments, the retreat when nothing can be in time, and that a rise
   isn't put off for long by doubt about the buffer.
@@ -199,7 +237,7 @@ starts no burst once one has begun.
 - The lines and bytes on the wire, the catalog, timeouts and shutdown.
 
 An independent player (test/support/player.stet) checks what it's sent and keeps its own account. It
-runs on simulated links with random speeds, outages, pauses, seeks, skips and lags each way
+runs on simulated links with random speeds, outages, pauses, seeks, skips, picks and lags each way
 (src/wire.tests), where each rise is checked against its real buffer. It also runs 300 at once
 against the built server (test/run.stet).
 
