@@ -140,6 +140,13 @@ acknowledgments, reports, seeks, skips, picks and delays. The proofs start from 
 and the milliseconds between them, and stop at the decision of what to send. A session isn't asked
 for one while its socket is full, or during a shutdown.
 
+**"Late" and "in time" are the server's forecasts, so nothing here proves that a viewer won't
+stall.** They go by the measured speed and round trip, all that's on its way, and the server's
+picture of the buffer. That picture is what was left at the last report or skip, plus the segments
+completed since, less the time since. A distant player has less than that, by the time that its
+lines take to arrive. The measuring is only tested, and so is that a viewer on a good link ever gets
+more than the lowest quality, with a pick or without.
+
 **Segments**
 - A segment is completed just when the player acknowledges the piece that holds its last byte.
 - Between seeks, the completed segments cover the timeline from the position asked for, with no gap
@@ -161,12 +168,16 @@ for one while its socket is full, or during a shutdown.
 **Picks**
 - A session starts with no pick. One is accepted just when the lesson has that bitrate, and only
   another `quality` line changes it.
-- While a pick stands, no segment or retreat is started that's better than it.
+- From when the server hears a pick until it's changed, no segment or retreat is started that's
+  better than it.
 - A `quality` line changes nothing but the pick: not what's held or on its way, where the next
   segment starts, or the account.
-- A new segment is only below the pick if each better quality up to the pick would be a rise while
-  the buffer may be below the mark, would lack the room given under Progress, or would be late. For
-  a bitrate above the speed, less than a round trip early counts as late.
+- A new segment is at least as good as each quality up to the pick, apart from any that:
+  - would be a rise while the server can't be sure that the buffer is at the mark,
+  - lacks the room given under Progress, or
+  - would be late. For a bitrate above the speed, less than a round trip early counts as late.
+
+  That isn't proved of a retreat. How far one drops is only tested.
 
 **The safety mark**
 - While the viewer really has less than the mark left, no segment is started that's better than the
@@ -179,13 +190,9 @@ for one while its socket is full, or during a shutdown.
 
 **Retreats**
 - If the unfinished segment would be late and a lower quality wouldn't, the next thing sent is a
-  retreat that's in time. A segment that's in time isn't abandoned, and a replacement is always
-  smaller than what was still to be sent.
-- "Late" is a forecast, from the measured speed and round trip, the pieces that haven't been
-  acknowledged, the segments on their way that play first, and the server's picture of the buffer:
-  what was left at the last report or skip, plus the segments completed since, less the time since.
-  That picture is ahead of a distant player by its lag. Measuring the speed and the round trip is
-  only tested.
+  retreat that's in time. Once a segment's last piece has been sent, it's too late to retreat.
+- A segment that's in time isn't abandoned, and a replacement is always smaller than what was still
+  to be sent.
 
 **Progress**
 - While less than 16 KiB and 1,024 pieces are unacknowledged, a session only holds back between
@@ -216,8 +223,8 @@ for one while its socket is full, or during a shutdown.
 - A `stalled` total that's accepted replaces `stalled_ms` so far, and changes nothing else. One
   that's refused changes nothing.
 
-One thing is proved of the connection: it checks for a shutdown before each burst of pieces, and
-starts no burst once one has begun.
+One thing is proved of the connection: it only decides on more to send if its latest check found
+that the server wasn't shutting down.
 
 ## What's only tested
 - That a whole viewing gets to its end, rides out a collapse, and gets its quality back after an
@@ -227,7 +234,7 @@ starts no burst once one has begun.
   limits on room and bitrate.
 - That with the room and KEEP given above, skips of 10 s cost no stall and no quality.
 - That a pick which a steady link can only just carry is kept, and that one which it can't carry
-  doesn't keep the viewer stalling.
+  doesn't keep the viewer stalling. Neither holds on every link yet: see [REVIEWS.md](REVIEWS.md).
 - Measuring the speed and the round trip, and how far the window opens beyond 16 KiB.
 - When quality drops between segments, the retreat when nothing can be in time, and that a rise
   isn't put off for long by doubt about the buffer.
