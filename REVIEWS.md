@@ -75,3 +75,65 @@ README.md or NOTES.md allows each of these. The lesson is `forklift-safety` unle
 - 900,000 lines of picks and seeks in one write (0.2 s), and a catalog of 100,000 lessons.
 - A lesson of 1 ms, 24 hours in 100 ms segments (6 s), and 2.9 GB of the largest segment.
 - A shutdown with 50 busy players, and again after a restart. Each got an account of all its bytes.
+
+## 2027-01-07, at aa42120
+One more bug, with no pick. Bugs 1 and 2 are still open, since the code hasn't changed. I looked at
+links that change, at the room for skips, and at the server's surroundings. I searched some 30,000
+viewings on a model of my own, and then ran about 140 through the built server, on loopback sockets
+with an emulated link. All the figures below are from the built server. No real long-distance path
+or packet loss was tried.
+
+The player acknowledges each piece at once, and reports every 200 or 250 ms.
+
+### Bug 3: quality doesn't come back after a slow spell, if segments are just over 4 KiB
+Each lesson is 30 minutes long, with the default mark. The link is slow for the first 60 s, which
+fills the player's room, and is then a steady 10 Mbps until the viewer stops at 540 s. Each CAPACITY
+has room for the best quality. The last two columns are the time from the link getting fast until a
+segment is completed at the best quality.
+
+| `kbps` | `segment_ms` | CAPACITY | Slow link | Round trip | It took | With the lowest changed |
+|-|-|-|-|-|-|-|
+| 33, 96, 256 | 1,000 | 250,000 | 80 kbps | 300 ms | Not in 8 minutes | 20 s, at 32 kbps |
+| 66, 200, 600 | 500 | 400,000 | 150 kbps | 300 ms | 203 s | 20 s, at 64 kbps |
+| 132, 400, 1200 | 250 | 800,000 | 300 kbps | 200 ms | 106 s | 16 s, at 128 kbps |
+| 165, 500, 1500 | 200 | 1,000,000 | 400 kbps | 200 ms | 83 s | 15 s, at 160 kbps |
+
+**The right answer** is about the last column. Rule 8 in NOTES.md says that on a steady link with
+speed to spare, distance alone doesn't hold quality down, for segments of any length. Here the link
+has at least six times the best bitrate, and at a 50 ms round trip the same viewings took 16 to 30 s.
+
+**What it did:** in the first row, it sent only 33 kbps to the end, with the buffer far above the
+mark, and the account had `switches=0`. The other rows stayed at the lowest until about 15 s before
+the time given. With the first row's lesson and player, it was also stuck to the end:
+- at 600 ms, and with 10 ms of jitter,
+- on a link that began at 10 Mbps, and was only slow from 30 s to 120 s,
+- at 33 kbps as a middle quality, with `kbps` of 16, 33, 96 and 256.
+
+A `seek` brought the best quality within 2 s. The lowest segments in each row are 4,125 bytes. At
+4,250 bytes it took up to 55 s, and at 4,500 up to 32 s. No segment in lessons.json is that small.
+
+### Gaps for the owner to decide
+- **The room that README.md gives for skips isn't always enough.** Take 2 s segments at 250, 800 and
+  2,400 kbps, a 1 s mark, and so a CAPACITY of 7,500,000 and a KEEP of 3,000,000. On a steady
+  3,400 kbps at 600 ms, four skips forward of 10 s, 50 s apart, each caused a stall of about 0.2 s.
+  Two of them cost quality too. There was none at 300 ms, with a 2 s mark, or with `forklift-safety`.
+  It's a bug if "skips of 10 s cost no stall and no quality" is meant of every lesson.
+- **A paused player that reports once a minute loses some of its pick.** Take `forklift-safety` with
+  `quality 6000` and 100,000,000 bytes, on 4,000 kbps at 20 ms, paused from 5 s to 125 s. It fell to
+  3,000 three times in the pause, and had `switches=7`. Reporting every 250 ms, it never fell.
+  README.md allows the rare reports, and doesn't say that they cost quality.
+- **README.md doesn't tell a player's author to set TCP_NODELAY.** With Nagle's delay emulated,
+  `forklift-safety` on 20 Mbps at 600 ms stayed at 3,000 kbps for all 90 s. Without it, it had 6,000
+  in 4 s. On plain loopback, the option made no difference.
+- **A log that isn't read loses accounts.** With the output in a pipe that nobody read, 10,947 of
+  20,000 accounts weren't logged, and a last line said so. Every player still got its own. And SIGHUP
+  ends the server at once, with no accounts. Both are the library's ways.
+
+### Tried, with nothing wrong
+- On the model: steady, wavering and jittery links, outages, a changing round trip, acknowledgments
+  in batches, pauses and bursts of seeks. What else turned up came from the limits on room and on
+  pieces in flight, which NOTES.md and the review above give.
+- A fall from 50 Mbps to 400 kbps at 100 ms, and skips in `forklift-safety` with README.md's room.
+- Catalogs that are empty, cut short, doubled, nested, mistyped, behind a link or replaced in use.
+- 100 callers flooding skips beside a viewer, which had no stall and the same account as alone.
+- Silent callers, half a line, CRLF, a full server, SIGINT, and a server frozen for 80 s.
