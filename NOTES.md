@@ -1,10 +1,5 @@
 # Notes
 
-## Open questions
-- Should a pick ever override the safety mark, a retreat or the room that a quality needs? The
-  ticket says that new segments come at the pick, and names none of those. For now they all come
-  first, so a viewer can get less than it picked, and never more.
-
 ## Rules that must always hold
 1. Between seeks, the segments that I complete cover the lesson from the moment that I asked for,
    with no gap and no overlap, however I skip.
@@ -58,6 +53,7 @@
   is the best that wouldn't be late and whose bitrate is within the speed, or else the lowest.
 - With no pick, only three quarters of the speed is counted to rise, or while the buffer is below
   the mark.
+- A pick never overrides the safety mark, a retreat or the room that a quality needs.
 - With a pick, each segment or retreat is the best up to the pick that wouldn't be late at the full
   speed, and that the mark and the room allow, or else the lowest. Its bitrate may exceed the speed,
   but then it has to be a round trip early, for the sake of rule 8.
