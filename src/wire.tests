@@ -38,7 +38,8 @@ fn Viewing.run(edit self, ms: Int) {
     @session.elapse(@step_ms)
     @player.elapse(@step_ms)
 
-    size = if @is_cut { 0 } else { min(@kbps * @step_ms / 8, @downlink.size) }
+    step_bytes = @kbps * @now_ms / 8 - @kbps * (@now_ms - @step_ms) / 8
+    size = if @is_cut { 0 } else { min(step_bytes, @downlink.size) }
     @carried.push_back((@now_ms + @down_lag_ms, copy @downlink[..size]))
     @downlink.remove_range(0, size)
     while not @is_cut and @carried.first() is some((due_ms, _)) and due_ms <= @now_ms { @arrive() }
@@ -255,7 +256,7 @@ const forklift = Lesson {
 // steps are short, so that pieces arrive one by one as they would on a real link.
 fn at_a_distance(lesson: Lesson, capacity: Capacity, trip_ms: Int, keep: Size = 0) -> Viewing {
   var viewing = Viewing(lesson, capacity, trip_ms / 2, keep)
-  viewing.down_lag_ms = trip_ms / 2
+  viewing.down_lag_ms = trip_ms - trip_ms / 2
   viewing.report_every_ms = 200
   viewing.step_ms = 1
   viewing
@@ -497,6 +498,36 @@ test "a pick gives way in a collapse, and comes back afterward" {
   viewing.run(30_000)
   expect viewing.player.history_kbps.last() == 800 and viewing.player.stalls == 0
   viewing.settle()
+}
+
+// A viewing on a steady link, by a player that reports four times a second.
+fn on_link(lesson: Lesson, capacity: Capacity, kbps: Int, trip_ms: Int, keep: Size = 0) -> Viewing {
+  var viewing = at_a_distance(lesson, capacity, trip_ms, keep)
+  viewing.kbps = kbps
+  viewing.report_every_ms = 250
+  viewing
+}
+
+// Whether a segment has been started at this bitrate, and so has each one after it.
+fn Viewing.has_kept(self, kbps: Int) -> Bool {
+  first = @kbps_since_pick.find(kbps) else return false
+  @kbps_since_pick[first..].all(started => started == kbps)
+}
+
+test "a pick is kept on a link with 5% to spare, at a middling distance" {
+  set_time_limit(120s)
+  (lesson, pick, kbps, trip_ms, until_ms) = each(
+    (forklift, 3000, 3200, 450, 220_000),
+    (forklift, 3000, 3150, 450, 220_000),
+    (second, 2400, 2600, 105, 180_000),
+  )
+
+  var viewing = on_link(lesson, 30_000_000, kbps, trip_ms)
+  viewing.player.pick(pick)
+  viewing.run(until_ms)
+  viewing.settle()
+  expect viewing.has_kept(pick)
+  expect viewing.session.account() is Account { retreats: 0, stalls: 0, .. }
 }
 
 type Speed = Int where 0 <= it <= 8
