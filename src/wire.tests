@@ -530,6 +530,29 @@ test "a pick is kept on a link with 5% to spare, at a middling distance" {
   expect viewing.session.account() is Account { retreats: 0, stalls: 0, .. }
 }
 
+type AnySegment = Int where 100 <= it <= 8000
+type Surplus = Int where 5 <= it <= 40  // in percent
+
+test "a link that's 5% faster than a pick keeps it, at any distance and segment length" (
+  trip_ms: Trip,
+  segment_ms: AnySegment,
+  surplus: Surplus,
+) {
+  set_time_limit(120s)
+  lesson = Lesson { name: "any", duration_ms: 3_600_000, segment_ms, kbps: [100, 400, 1200] }
+  var viewing = on_link(lesson, 30_000_000, 4 * (100 + surplus), trip_ms)
+  viewing.step_ms = 5
+  viewing.player.pick(400)
+  viewing.run(30_000)
+  left_ms = viewing.player.left_ms()
+
+  // A buffer that shrinks would lose the pick in the end, however long that took.
+  viewing.run(20 * segment_ms + 60_000)
+  expect viewing.has_kept(400) and viewing.player.retreats == 0
+  expect viewing.player.left_ms() > left_ms - segment_ms
+  viewing.settle()
+}
+
 type Speed = Int where 0 <= it <= 8
 type Ticks = Int where 1 <= it <= 150
 type Lag = Int where 0 <= it <= 20
