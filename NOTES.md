@@ -23,6 +23,8 @@
 9. A skip never makes me wait for what I hold, or be sent it again.
 10. While my pick stands, the server starts no segment that's better than it, even in a retreat.
 11. Picking never makes me lose what I hold, or be sent it again.
+12. Once my pick is reached, a steady link up to 600 ms away keeps it if it's 5% faster than the pick
+    needs, lines included. Rule 8's limits on room and on pieces in flight apply.
 
 ## Other rules
 - Nothing limits how long a caller that keeps talking keeps its place.
@@ -45,6 +47,8 @@
 - No segment follows a rise until the rise is completed. And once pieces have been late for 16 round
   trips, or 2 s if that's more, the next waits for the link to clear, so that the trip is timed
   again.
+- A link is tight if its speed is at least the last segment's bitrate, and less than a third more.
+  Then those eight round trips are 64, and above the lowest quality, the 16 are 128.
 - A segment is late if it would arrive after the buffer and the segments ahead of it have run out.
   It waits for the pieces in flight, and takes a round trip even if there are none.
 - While the buffer is at the mark and there's a better quality, a segment of 4 KiB or less goes in

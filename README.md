@@ -200,7 +200,8 @@ more than the lowest quality, with a pick or without.
   - The lesson has all been sent.
   - The next segment has no room. It may wait for room for a better segment when the lowest would
     fit, but only while the better one would be in time, and isn't above a pick.
-  - The playing time on its way is at least a second, and at least eight round trips.
+  - The playing time on its way is at least a second, and at least eight round trips. That's 64 if
+    the link carries the last segment's bitrate with less than a third more to spare.
   - A rise is on its way.
   - Segments are on their way, and pieces have been late for 2 s and 16 round trips. Judging that is
     only tested.
@@ -233,8 +234,9 @@ that the server wasn't shutting down.
   keep stalling, and gets the best quality, whatever the segments' length. NOTES.md gives the
   limits on room and bitrate.
 - That with the room and KEEP given above, skips of 10 s cost no stall and no quality.
-- That a pick which a steady link can only just carry is kept, and that one which it can't carry
-  doesn't keep the viewer stalling. Neither holds on every link yet: see [REVIEWS.md](REVIEWS.md).
+- That a pick is kept on a steady link with 5% to spare, up to 600 ms away.
+- That a pick which the link can't carry doesn't keep the viewer stalling. That doesn't hold on
+  every link yet: see [REVIEWS.md](REVIEWS.md).
 - Measuring the speed and the round trip, and how far the window opens beyond 16 KiB.
 - When quality drops between segments, the retreat when nothing can be in time, and that a rise
   isn't put off for long by doubt about the buffer.

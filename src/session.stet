@@ -21,6 +21,10 @@ const useful_speedup = 4
 const overlap_trips = 8
 const min_overlap_ms = 1000
 
+// Each such wait can idle the link for a round trip. With no speed to spare, it takes this many to
+// keep that loss well under 5%.
+const tight_overlap_trips = 64
+
 // What the server sends next. A retreat starts a segment in place of the unfinished one.
 pub type Delivery = start(Segment) | retreat(Segment) | piece(Piece)
 pub data Piece { number: Size, segment: Segment, offset: Size, size: PieceSize }
@@ -400,11 +404,24 @@ fn Session.may_overlap(self) -> Bool {
   // Until a rise is completed, keeping its quality would be a rise too. If that weren't allowed,
   // quality would fall straight back.
   is_rising = @started_quality > @steady_quality()
-  overlap_ms = max(overlap_trips * @link.trip_ms(), min_overlap_ms)
+  @awaited_end() - @buffer.end < @overlap_ms() and not is_rising and not @needs_timing()
+}
 
-  // A path that has got longer looks like a queue, until the link is left to clear and timed again.
-  needs_timing = @link.late_for_ms() > 2 * overlap_ms
-  @awaited_end() - @buffer.end < overlap_ms and not is_rising and not needs_timing
+fn Session.overlap_ms(self) -> Int {
+  is_tight = @link.kbps() * 3 / 4 < @lesson.kbps[@started_quality] <= @link.kbps()
+  trips = if is_tight { tight_overlap_trips } else { overlap_trips }
+  max(trips * @link.trip_ms(), min_overlap_ms)
+}
+
+// A path that has got longer looks like a queue, until the link is left to clear and timed again.
+fn Session.needs_timing(self) -> Bool {
+  // A longer path may be why it's struggling, in which case this can't be put off.
+  budget = if @started_quality == 0 { @link.kbps() * 3 / 4 } else { @link.kbps() }
+  if @lesson.kbps[@started_quality] > budget {
+    return @link.late_for_ms() > 2 * max(overlap_trips * @link.trip_ms(), min_overlap_ms)
+  }
+
+  @link.late_for_ms() > 2 * @overlap_ms()
 }
 
 fn Session.awaited_end(self) -> Position { @awaited.last()?.segment.end else @buffer.end }

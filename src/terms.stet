@@ -169,13 +169,20 @@ spec fn Session.is_waiting_for_room(self) -> Bool {
   }
 }
 
-// Whether the next segment may wait for earlier ones to be completed. It may if a second and eight
-// round trips of playing time are on their way, if a rise is, or if pieces have been late for twice
-// that long.
+// Whether the next segment may wait for earlier ones to be completed. It may if enough playing time
+// is on its way, if a rise is, or if pieces have been late for twice that long.
 spec fn Session.is_waiting_for_acks(self) -> Bool {
   is_rising = @started_quality > @completed_quality
     or any piece in @awaited { @started_quality > piece.segment.quality }
-  enough_ms = max(1000, 8 * @link.trip_ms())
-  @awaited.size > 0
-    and (@reach() - @buffer.end >= enough_ms or is_rising or @link.late_for_ms() > 2 * enough_ms)
+  bitrate = @lesson.kbps.get(@started_quality) else 0
+  has_spare = 4 * bitrate <= 3 * @link.kbps()
+  is_tight = bitrate <= @link.kbps() and not has_spare
+  enough_ms = max(1000, (if is_tight { 64 } else { 8 }) * @link.trip_ms())
+  is_overdue = if has_spare or (is_tight and @started_quality > 0) {
+    @link.late_for_ms() > 2 * enough_ms
+  } else {
+    @link.late_for_ms() > max(2000, 16 * @link.trip_ms())
+  }
+
+  @awaited.size > 0 and (@reach() - @buffer.end >= enough_ms or is_rising or is_overdue)
 }
