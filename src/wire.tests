@@ -553,6 +553,44 @@ test "a link that's 5% faster than a pick keeps it, at any distance and segment 
   viewing.settle()
 }
 
+// Plays the same lesson on the same link twice, and returns the viewing that has the pick.
+fn Viewing.expect_no_more_stalls(take self, pick: Int, script: fn(edit Viewing)) -> Viewing {
+  var picked = copy self
+  picked.player.pick(pick)
+  script(edit picked)
+  script(edit self)
+  expect picked.player.stalls <= @player.stalls
+  picked.settle()
+  picked
+}
+
+test "a pick that the link can't carry adds no stalls, and still beats the lowest quality" {
+  set_time_limit(120s)
+  (base, segment_ms, safety_ms, kbps, trip_ms) = each(
+    (short, 200, 1000, 500, 300),
+    (short, 200, 500, 500, 600),
+    (forklift, 100, 4000, 760, 400),
+    (forklift, 200, 4000, 760, 600),
+    (forklift, 500, 2000, 920, 600),
+  )
+
+  lesson = Lesson { ..base, duration_ms: 600_000, segment_ms, safety_ms }
+  picked = on_link(lesson, 30_000_000, kbps, trip_ms)
+    .expect_no_more_stalls(lesson.kbps[lesson.kbps.size - 1], viewing => viewing.run(180_000))
+  played_kbps = picked.player.history_kbps[..picked.player.playhead / segment_ms]
+  expect played_kbps.sum() > played_kbps.size * lesson.kbps[0]
+}
+
+test "a pick that's a little too much for the link gets at least half of the segments" {
+  var viewing = on_link(forklift, 30_000_000, 5000, 20)
+  viewing.player.pick(6000)
+  viewing.run(120_000)
+  viewing.settle()
+  history_kbps = viewing.player.history_kbps
+  expect viewing.player.stalls == 0
+    and 2 * history_kbps.count(kbps => kbps == 6000) >= history_kbps.size
+}
+
 type Speed = Int where 0 <= it <= 8
 type Ticks = Int where 1 <= it <= 150
 type Lag = Int where 0 <= it <= 20
