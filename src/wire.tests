@@ -591,6 +591,39 @@ test "a pick that's a little too much for the link gets at least half of the seg
     and 2 * history_kbps.count(kbps => kbps == 6000) >= history_kbps.size
 }
 
+type LinkKbps = Int where 90 <= it <= 900
+type ShortSegment = Int where 100 <= it <= 2000
+type AnyMark = Int where 100 <= it <= 8000
+type RoomMs = Int where 0 <= it <= 30_000
+
+test "on a steady link, picking never gives more stalls than leaving it to the server" (
+  trip_ms: Trip,
+  segment_ms: ShortSegment,
+  safety_ms: AnyMark,
+  kbps: LinkKbps,
+  extra_ms: RoomMs,
+  rung: u8,
+) {
+  set_time_limit(120s)
+  lesson = Lesson {
+    name: "any",
+    duration_ms: 600_000,
+    segment_ms,
+    safety_ms,
+    kbps: [100, 240, 280, 800],
+  }
+
+  pick = lesson.kbps[3 - rung % 4]
+  capacity = pick * (safety_ms + 2 * segment_ms + extra_ms) / 8
+  var viewing = on_link(lesson, capacity, kbps, trip_ms)
+  viewing.step_ms = 5
+  _ = viewing.expect_no_more_stalls(pick, twin => {
+    twin.run(50_000)
+    twin.player.seek(100 * segment_ms)
+    twin.run(20_000)
+  })
+}
+
 type Speed = Int where 0 <= it <= 8
 type Ticks = Int where 1 <= it <= 150
 type Lag = Int where 0 <= it <= 20
