@@ -25,6 +25,8 @@
 11. Picking never makes me lose what I hold, or be sent it again.
 12. Once my pick is reached, a steady link up to 600 ms away keeps it if it's 5% faster than the pick
     needs, lines included. Rule 8's limits on room and on pieces in flight apply.
+13. On a steady link up to 600 ms away, picking a quality never gives me more stalls than leaving it
+    to the server.
 
 ## Other rules
 - Nothing limits how long a caller that keeps talking keeps its place.
@@ -58,9 +60,13 @@
 - With no pick, only three quarters of the speed is counted to rise, or while the buffer is below
   the mark.
 - A pick never overrides the safety mark, a retreat or the room that a quality needs.
-- With a pick, each segment or retreat is the best up to the pick that wouldn't be late at the full
-  speed, and that the mark and the room allow, or else the lowest. Its bitrate may exceed the speed,
-  but then it has to be a round trip early, for the sake of rule 8.
+- With a pick, each segment or retreat is the best up to the pick that the mark and the room allow,
+  and that either has speed to spare and would be chosen with no pick, or is covered by the buffer.
+- A segment is covered if, at 31/32 of the speed, it leaves a reserve of two round trips and 250 ms.
+  One that isn't a rise, and whose bitrate is within that speed, only has to be in time. The second
+  after a seek doesn't count, so on a tight link, a pick comes back at the mark.
+- Nothing is covered unless the lowest quality could take over. The link has to sustain that, and
+  to deliver a segment of it within the time that all but one of a roomful would play, less 250 ms.
 - A rise goes by the least that the player can have left. A report or a skip may be as old as the
   last piece that was acknowledged before it, so after a pause or a skip, a rise can come one
   segment later. A millisecond is taken off for the clock's rounding, so exactly the mark isn't

@@ -122,8 +122,12 @@ each `segment` or `retreat` line. The server sends the best quality up to the pi
 - **The safety mark.** Quality doesn't rise below it. So a session starts at the lowest quality, and
   a better pick waits until the buffer is at the mark.
 - **Arriving in time.** A segment that would be late gives way to a smaller one. That includes the
-  first after a seek, which has a second. A pick above the link's speed is sent while the buffer
-  covers it with a round trip to spare, so quality will alternate and the buffer will run low.
+  first after a seek, which has a second.
+- **A reserve.** With less than a third of its bitrate to spare, a quality waits until the buffer
+  covers it with two round trips and a quarter of a second in hand. So does one after a seek. A link
+  that's 5% faster than the pick needs then keeps it. A pick above the link's speed is sent whenever
+  the buffer has that reserve, so quality will alternate, and there will be little to skip into or
+  to ride out an outage with.
 - **Room.** A pick needs the same room as any quality: the safety mark and two segments, in CAPACITY
   less KEEP. One that doesn't have it is accepted but never sent, so leave it off the menu. The
   lowest is always available.
@@ -172,10 +176,15 @@ more than the lowest quality, with a pick or without.
   better than it.
 - A `quality` line changes nothing but the pick: not what's held or on its way, where the next
   segment starts, or the account.
+- Above the lowest quality, a segment or retreat that outruns the speed, or that's a rise with less
+  than a third to spare, is forecast to leave two round trips and 250 ms. Its link is at least as
+  fast as the lowest quality.
 - A new segment is at least as good as each quality up to the pick, apart from any that:
   - would be a rise while the server can't be sure that the buffer is at the mark,
   - lacks the room given under Progress, or
-  - would be late. For a bitrate above the speed, less than a round trip early counts as late.
+  - can't be sustained and delivered in time at three quarters of the speed, and isn't covered by
+    the buffer as NOTES.md defines that. Below the pick, this counts only those that leave the
+    reserve.
 
   That isn't proved of a retreat. How far one drops is only tested.
 
@@ -235,8 +244,7 @@ that the server wasn't shutting down.
   limits on room and bitrate.
 - That with the room and KEEP given above, skips of 10 s cost no stall and no quality.
 - That a pick is kept on a steady link with 5% to spare, up to 600 ms away.
-- That a pick which the link can't carry doesn't keep the viewer stalling. That doesn't hold on
-  every link yet: see [REVIEWS.md](REVIEWS.md).
+- That on a steady link of any speed, up to 600 ms away, a pick gives no more stalls than no pick.
 - Measuring the speed and the round trip, and how far the window opens beyond 16 KiB.
 - When quality drops between segments, the retreat when nothing can be in time, and that a rise
   isn't put off for long by doubt about the buffer.

@@ -1,6 +1,12 @@
 // Which quality to send, and when to give up on one.
 import ./lesson { Lesson, Position, Quality, Segment }
 
+// The server only decides when a player speaks, and one that's playing reports about this often.
+const report_ms = 250
+
+// About what the lines of a small segment add to it on the wire.
+const line_bytes = 64
+
 // The facts that a choice depends on.
 pub data Outlook {
   kbps: Size,             // the measured speed, or 0 before there is one
@@ -23,6 +29,7 @@ pub fn choose(lesson: Lesson, position: Position, outlook: Outlook) -> Segment {
   claim if is_below_mark(lesson, outlook) { result.quality <= outlook.steady }
   claim result.quality == 0 or (is_in_time(result.size, outlook) and result.size <= outlook.room)
   claim if outlook.pick is some(pick) { result.quality <= pick }
+  claim is_prudent(lesson, result, outlook)
   claim every quality in result.quality + 1..lesson.kbps.size {
     not is_within_reach(lesson, result, quality, outlook)
   }
@@ -42,6 +49,7 @@ pub fn retreat(lesson: Lesson, current: Segment, unsent: Size, outlook: Outlook)
   }
 
   claim if result is some(smaller) and outlook.pick is some(pick) { smaller.quality <= pick }
+  claim if result is some(smaller) { is_prudent(lesson, smaller, outlook) }
 
   // Only a late segment is abandoned, and never for one that would take as long.
   claim if result is some(smaller) { not is_in_time(unsent, outlook) and smaller.size < unsent }
@@ -89,15 +97,44 @@ spec fn is_within_reach(lesson: Lesson, segment: Segment, quality: Int, outlook:
   has_room = bitrate * (reserve_ms + 2 * lesson.segment_ms) <= 8 * outlook.room
   has_room
     and if outlook.pick is some(pick) {
-      early_ms = if bitrate > outlook.kbps { outlook.trip_ms } else { 0 }
+      is_comfortable = bitrate <= spare_kbps
+        and arrives_within(needed_in_ms + outlook.grace_ms, size, spare_kbps, outlook)
       quality <= pick
         and (quality <= outlook.steady or not is_below_mark(lesson, outlook))
-        and arrives_within(needed_in_ms + outlook.grace_ms - early_ms, size, outlook.kbps, outlook)
+        and (is_comfortable or is_affordable(lesson, size, quality, outlook))
     } else {
       not is_below_mark(lesson, outlook)
         and bitrate <= spare_kbps
         and arrives_within(needed_in_ms, size, spare_kbps, outlook)
     }
+}
+
+// Whether a segment of this size can do without speed to spare.
+pub spec fn is_affordable(lesson: Lesson, size: Int, quality: Int, outlook: Outlook) -> Bool {
+  needed_in_ms = outlook.left_ms + outlook.awaited_ms
+  sure_kbps = outlook.kbps - outlook.kbps / 32
+  is_kept = outlook.pick == quality
+    and quality <= outlook.steady
+    and (lesson.kbps.get(quality) else 0) <= sure_kbps
+    and arrives_within(needed_in_ms, size, outlook.kbps, outlook)
+  bytes = outlook.bytes_in_flight + 64 * (outlook.awaited_ms / lesson.segment_ms) + size
+  has_reserve = 8 * bytes <= sure_kbps * (needed_in_ms - 2 * outlook.trip_ms - 250)
+  refill_ms = (outlook.room / size - 1) * lesson.segment_ms - 250 - outlook.trip_ms
+  (is_kept or has_reserve)
+    and lesson.kbps[0] <= outlook.kbps
+    and lesson.kbps[0] * lesson.segment_ms <= outlook.kbps * refill_ms
+}
+
+// A segment with no speed to spare only risks the buffer with a reserve in hand, and on a link that
+// can sustain the lowest quality.
+spec fn is_prudent(lesson: Lesson, segment: Segment, outlook: Outlook) -> Bool {
+  bitrate = lesson.kbps.get(segment.quality) else 0
+  due_ms = outlook.left_ms + outlook.awaited_ms - 2 * outlook.trip_ms - 250
+  segment.quality == 0
+    or 4 * bitrate <= 3 * outlook.kbps
+    or (bitrate <= outlook.kbps and segment.quality <= outlook.steady)
+    or (lesson.kbps[0] <= outlook.kbps
+      and 8 * (outlook.bytes_in_flight + segment.size) <= outlook.kbps * due_ms)
 }
 
 fn best_below(limit: Int, lesson: Lesson, position: Position, outlook: Outlook) -> Segment {
@@ -107,6 +144,7 @@ fn best_below(limit: Int, lesson: Lesson, position: Position, outlook: Outlook) 
   claim if is_below_mark(lesson, outlook) { result.quality <= outlook.steady }
   claim result.quality == 0 or (is_in_time(result.size, outlook) and result.size <= outlook.room)
   claim if outlook.pick is some(pick) { result.quality <= pick }
+  claim is_prudent(lesson, result, outlook)
   claim every quality in result.quality + 1..limit {
     not is_within_reach(lesson, result, quality, outlook)
   }
@@ -130,6 +168,7 @@ fn is_suitable(lesson: Lesson, segment: Segment, outlook: Outlook) -> Bool {
   claim if result {
     is_in_time(segment.size, outlook)
       and segment.size <= outlook.room
+      and is_prudent(lesson, segment, outlook)
       and if is_below_mark(lesson, outlook) { segment.quality <= outlook.steady }
   }
 
@@ -141,11 +180,14 @@ fn is_suitable(lesson: Lesson, segment: Segment, outlook: Outlook) -> Bool {
   prove bitrate * (segment.end - segment.start) <= bitrate * lesson.segment_ms
   if room_to_stay_safe(lesson, bitrate, outlook.trip_ms) > outlook.room { return false }
 
-  // A pick may outrun the link, for as long as the buffer makes up the difference. That stops a
-  // round trip short, since a distant player runs dry sooner than its reports suggest.
+  // A pick gets what the server would choose anyway, or more if the buffer covers it.
   if outlook.pick is some(pick) {
-    early_ms = if bitrate > outlook.kbps { outlook.trip_ms } else { 0 }
-    return segment.quality <= pick and outlook.can_deliver(segment.size, outlook.kbps, early_ms)
+    if segment.quality > pick { return false }
+    if can_fall_back(lesson, segment, outlook) and is_covered(lesson, segment, outlook) {
+      return true
+    }
+
+    if bitrate > outlook.kbps * 3 / 4 { return false }
   }
 
   // It takes speed to spare to rise, or to refill the buffer, but not to stay. So a link that
@@ -154,14 +196,42 @@ fn is_suitable(lesson: Lesson, segment: Segment, outlook: Outlook) -> Bool {
   spec needed_in_ms = outlook.left_ms + outlook.awaited_ms
   spec due_ms = needed_in_ms + outlook.grace_ms
   proof more_is_no_worse(segment.size, outlook.kbps * 3 / 4, budget, needed_in_ms, due_ms, outlook)
+  proof more_is_no_worse(segment.size, outlook.kbps * 3 / 4, budget, due_ms, due_ms, outlook)
   bitrate <= budget and outlook.can_deliver(segment.size, budget)
 }
 
-// The bytes wait for those in flight, and take a round trip even if there are none.
-fn Outlook.can_deliver(self, bytes: Size, kbps: Size, early_ms: Size = 0) -> Bool {
-  claim result == arrives_within(@left_ms + @awaited_ms + @grace_ms - early_ms, bytes, kbps, self)
+// Whether the lowest quality could take over from this one with no stall. The link has to sustain
+// it, and to deliver it before a room that's full of this one has run out.
+fn can_fall_back(lesson: Lesson, segment: Segment, outlook: Outlook) -> Bool {
+  others_ms = i128(outlook.room / segment.size - 1) * lesson.segment_ms
+  due_ms = others_ms - report_ms - outlook.trip_ms
+  lesson.kbps[0] <= outlook.kbps and lesson.kbps[0] * lesson.segment_ms <= outlook.kbps * due_ms
+}
 
-  due_ms = @left_ms + @awaited_ms + @grace_ms - early_ms
+// Whether the buffer can stand in for speed to spare. The second after a seek doesn't count, since
+// the player starts as soon as it can.
+fn is_covered(lesson: Lesson, segment: Segment, outlook: Outlook) -> Bool {
+  sure_kbps = outlook.kbps - outlook.kbps / 32
+  is_sustained = segment.quality <= outlook.steady and lesson.kbps[segment.quality] <= sure_kbps
+
+  // A segment that can't lower the buffer only has to be in time. Any other leaves a reserve: a
+  // round trip for what's in flight, one for the link to idle after it, and a wait for a report.
+  kbps = if is_sustained { outlook.kbps } else { sure_kbps }
+  reserve_ms = if is_sustained { 0 } else { 2 * outlook.trip_ms + report_ms }
+
+  // Unless the pick is being kept, the speed may be from larger segments, which have fewer lines.
+  is_kept = is_sustained and outlook.pick == segment.quality
+  lines = if is_kept { 0 } else { line_bytes * (outlook.awaited_ms / lesson.segment_ms) }
+  bits = i128(outlook.bytes_in_flight + lines + segment.size) * 8
+  bits <= i128(kbps) * (outlook.left_ms + outlook.awaited_ms - reserve_ms)
+    and outlook.can_deliver(segment.size, outlook.kbps)
+}
+
+// The bytes wait for those in flight, and take a round trip even if there are none.
+fn Outlook.can_deliver(self, bytes: Size, kbps: Size) -> Bool {
+  claim result == arrives_within(@left_ms + @awaited_ms + @grace_ms, bytes, kbps, self)
+
+  due_ms = @left_ms + @awaited_ms + @grace_ms
   i128(@bytes_in_flight + bytes) * 8 <= i128(kbps) * due_ms
     and i128(bytes) * 8 <= i128(kbps) * (due_ms - @trip_ms)
 }

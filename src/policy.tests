@@ -99,16 +99,47 @@ test "below the mark, a retreat isn't better than the segment before" {
 test "a pick needs no speed to spare, but has to be in time" {
   picked = Outlook { ..easy, pick: 2 }
   expect chosen(Outlook { ..picked, kbps: 1600 }) == 2
-  expect chosen(Outlook { ..picked, kbps: 320 }) == 2
-  expect chosen(Outlook { ..picked, kbps: 319 }) == 1
+  expect chosen(Outlook { ..picked, kbps: 339 }) == 2
+  expect chosen(Outlook { ..picked, kbps: 338 }) == 1
   expect chosen(Outlook { ..picked, kbps: 0 }) == 0
 }
 
-test "a pick that outruns the link has to be a round trip early" {
-  far = Outlook { ..easy, kbps: 800, trip_ms: 600, pick: 2 }
-  expect chosen(Outlook { ..far, left_ms: 5200 }) == 2
-  expect chosen(Outlook { ..far, left_ms: 5199 }) == 1
-  expect chosen(Outlook { ..far, kbps: 1600, left_ms: 2600, steady: 2 }) == 2
+test "a pick that outruns the link leaves two round trips and a quarter of a second" {
+  // It takes 4,130 ms at 31/32 of the speed.
+  far = Outlook { ..easy, kbps: 800, trip_ms: 600, pick: 2, steady: each(0, 2) }
+  expect chosen(Outlook { ..far, left_ms: 5580 }) == 2
+  expect chosen(Outlook { ..far, left_ms: 5579 }) == 1
+  expect chosen(Outlook { ..far, left_ms: 5580, bytes_in_flight: 100 }) == 1
+}
+
+test "a pick that the link surely sustains needs that reserve to rise, but not to stay" {
+  far = Outlook { ..easy, kbps: 1651, trip_ms: 1100, pick: 2 }
+  expect chosen(Outlook { ..far, left_ms: 4450 }) == 2
+  expect chosen(Outlook { ..far, left_ms: 4449 }) == 1
+  expect chosen(Outlook { ..far, left_ms: 3039, steady: 2 }) == 2
+  expect chosen(Outlook { ..far, left_ms: 3038, steady: 2 }) == 1
+  expect chosen(Outlook { ..far, left_ms: 3039, steady: 2, kbps: 1650 }) == 1
+}
+
+test "after a seek, a pick needs speed to spare until the buffer covers it" {
+  sought = Outlook { ..easy, left_ms: 0, sure_ms: 0, grace_ms: 1000, steady: 1, pick: 1 }
+  brief = Lesson { ..knots, segment_ms: 200 }
+  expect choose(brief, 0, Outlook { ..sought, kbps: 534 }).quality == 1
+  expect choose(brief, 0, Outlook { ..sought, kbps: 533 }).quality == 0
+}
+
+test "a pick doesn't spend a buffer that the link could never refill" {
+  full = Outlook { ..easy, left_ms: 600_000, pick: 2 }
+  expect chosen(Outlook { ..full, kbps: 40 }) == 2
+  expect chosen(Outlook { ..full, kbps: 39 }) == 0
+}
+
+test "a pick doesn't fill a room that would run dry before it was refilled" {
+  // Its best segments are 20,000 bytes, and it takes three of them to outlast a wait for a report.
+  brief = Lesson { ..knots, segment_ms: 100, safety_ms: 1 }
+  tight = Outlook { ..easy, kbps: 1600, pick: 2 }
+  expect choose(brief, 0, Outlook { ..tight, room: 80_000 }).quality == 2
+  expect choose(brief, 0, Outlook { ..tight, room: 79_999 }).quality == 1
 }
 
 test "below the mark, a pick can keep or lower the quality, but not raise it" {

@@ -307,7 +307,14 @@ pub fn Session.next(edit self) -> Delivery? {
   // Nothing that's started is better than the pick, even in place of a segment that was.
   claim if result is some(:start(segment) | :retreat(segment)) { @is_within_pick(segment.quality) }
 
-  // A segment only falls short of the pick as far as the mark, the room or its deadline demands.
+  // A pick never spends the whole buffer on a quality that the link hasn't shown it can sustain.
+  claim if result is some(:start(segment) | :retreat(segment)) and (old self).is_a_risk(segment) {
+    @lesson.kbps[0] <= @link.kbps()
+      and 8 * (@link.unacknowledged_bytes() + segment.size)
+        <= @link.kbps() * (old self).ms_until_reserve()
+  }
+
+  // A segment only falls short of the pick as far as the mark, the room or the buffer demands.
   claim if result is some(:start(segment)) and @pick is some(pick) {
     every quality in segment.quality + 1..=pick { not (old self).allows(segment, quality) }
   }
@@ -441,6 +448,13 @@ fn Session.steady_quality(self) -> Quality {
 
 fn Session.outlook(self) -> Outlook {
   claim every bytes: Int { policy.is_in_time(bytes, result) == @is_in_time(bytes) }
+  claim every size: Int {
+    every quality: Int {
+      if size > 0 and @can_fall_back_from(size) and @is_covered(size, quality) {
+        policy.is_affordable(@lesson, size, quality, result)
+      }
+    }
+  }
 
   Outlook {
     kbps: @link.kbps(),

@@ -149,14 +149,51 @@ spec fn Session.is_rise_to(self, quality: Int) -> Bool {
     or any piece in @awaited { quality > piece.segment.quality }
 }
 
-// Whether the safety mark, the room and the deadline all allow this part of the lesson at this
-// quality. If its bitrate is above the speed, it has to be a round trip early.
+// Whether this is above the lowest quality, and either outruns the link or is a rise with no speed
+// to spare.
+spec fn Session.is_a_risk(self, segment: Segment) -> Bool {
+  bitrate = @lesson.kbps.get(segment.quality) else 0
+  segment.quality > 0
+    and (bitrate > @link.kbps()
+      or (@is_rise_to(segment.quality) and 4 * bitrate > 3 * @link.kbps()))
+}
+
+// How soon the player is down to two round trips and a quarter of a second, of what's been sent.
+spec fn Session.ms_until_reserve(self) -> Int {
+  @buffer.left_ms + @reach() - @buffer.end - 2 * @link.trip_ms() - 250
+}
+
+// Whether the safety mark, the room and the buffer all allow a pick this part of the lesson at this
+// quality.
 spec fn Session.allows(self, segment: Segment, quality: Int) -> Bool {
   bitrate = @lesson.kbps.get(quality) else 0
-  early_ms = if bitrate > @link.kbps() { @link.trip_ms() } else { 0 }
+  size = @lesson.size_at(segment, quality)
+  spare_kbps = @link.kbps() * 3 / 4
+  is_comfortable = bitrate <= spare_kbps and @arrives_within(@due_ms(), size, spare_kbps)
   (@buffer.end - @buffer.furthest - 1 >= @lesson.safety_ms or not @is_rise_to(quality))
     and @has_room_to_stay_at(bitrate)
-    and @arrives_within(@due_ms() - early_ms, @lesson.size_at(segment, quality), @link.kbps())
+    and (is_comfortable or (@can_fall_back_from(size) and @is_covered(size, quality)))
+}
+
+// Whether the link sustains the lowest quality, and could deliver a segment of it after a report,
+// while all but one of a roomful of this size play.
+spec fn Session.can_fall_back_from(self, size: Int) -> Bool {
+  count = (@buffer.capacity - @buffer.keep) / size
+  due_ms = (count - 1) * @lesson.segment_ms - 250 - @link.trip_ms()
+  @lesson.kbps[0] <= @link.kbps() and @lesson.kbps[0] * @lesson.segment_ms <= @link.kbps() * due_ms
+}
+
+// Whether this keeps a pick that the link sustains and is in time, or else leaves the reserve. That
+// counts 31/32 of the speed, and 64 bytes of lines for each segment on its way.
+spec fn Session.is_covered(self, size: Int, quality: Int) -> Bool {
+  sure_kbps = @link.kbps() - @link.kbps() / 32
+  awaited_ms = @reach() - @buffer.end
+  is_kept = @pick == quality
+    and not @is_rise_to(quality)
+    and (@lesson.kbps.get(quality) else 0) <= sure_kbps
+    and @arrives_within(@buffer.left_ms + awaited_ms, size, @link.kbps())
+  bytes = @link.unacknowledged_bytes() + 64 * (awaited_ms / @lesson.segment_ms) + size
+  is_kept or 8 * bytes <= sure_kbps * @ms_until_reserve()
 }
 
 // Whether the next segment has to wait for room. If the lowest quality would fit, it only waits for

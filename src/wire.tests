@@ -591,6 +591,14 @@ test "a pick that's a little too much for the link gets at least half of the seg
     and 2 * history_kbps.count(kbps => kbps == 6000) >= history_kbps.size
 }
 
+test "a pick adds no stalls with tiny segments, or with hardly any room" {
+  tiny = Lesson { ..short, segment_ms: 100, safety_ms: 2000, kbps: [17, 21, 41, 157, 240] }
+  bare = Lesson { ..short, segment_ms: 250, safety_ms: 2, kbps: [436, 553, 763, 1541, 2342] }
+  (lesson, capacity, kbps, trip_ms) = each((tiny, 74_819, 22, 2), (bare, 193_325, 2314, 60))
+  _ = on_link(lesson, capacity, kbps, trip_ms)
+    .expect_no_more_stalls(lesson.kbps[4], viewing => viewing.run(180_000))
+}
+
 type LinkKbps = Int where 90 <= it <= 900
 type ShortSegment = Int where 100 <= it <= 2000
 type AnyMark = Int where 100 <= it <= 8000
