@@ -599,6 +599,19 @@ test "a pick adds no stalls with tiny segments, or with hardly any room" {
     .expect_no_more_stalls(lesson.kbps[4], viewing => viewing.run(180_000))
 }
 
+test "a pick that keeps the link busy doesn't stall for the trip to be timed again" {
+  cramped = Lesson { ..short, segment_ms: 249, safety_ms: 560, kbps: [87, 163] }
+  sought = Lesson { ..short, segment_ms: 500, safety_ms: 500, kbps: [259, 271] }
+  (lesson, capacity, kbps, trip_ms, seek_ms) =
+    each((cramped, 28_111, 177, 362, 180_000), (sought, 30_000_000, 322, 226, 20_000))
+
+  _ = on_link(lesson, capacity, kbps, trip_ms).expect_no_more_stalls(lesson.kbps[1], viewing => {
+    viewing.run(seek_ms)
+    viewing.player.seek(0)
+    viewing.run(10_000)
+  })
+}
+
 type LinkKbps = Int where 90 <= it <= 900
 type ShortSegment = Int where 100 <= it <= 2000
 type AnyMark = Int where 100 <= it <= 8000
