@@ -51,6 +51,9 @@
   again.
 - A link is tight if its speed is at least the last segment's bitrate, and less than a third more.
   Then those eight round trips are 64, and above the lowest quality, the 16 are 128.
+- The link isn't left to clear until as much playing time has been completed since a seek, or while
+  the buffer is under a segment and two round trips. A low buffer doesn't put it off if the speed is
+  below the last segment's bitrate, or the link is tight at the lowest quality.
 - A segment is late if it would arrive after the buffer and the segments ahead of it have run out.
   It waits for the pieces in flight, and takes a round trip even if there are none.
 - While the buffer is at the mark and there's a better quality, a segment of 4 KiB or less goes in

@@ -422,13 +422,17 @@ fn Session.overlap_ms(self) -> Int {
 
 // A path that has got longer looks like a queue, until the link is left to clear and timed again.
 fn Session.needs_timing(self) -> Bool {
+  // Lateness from before a seek would bring the wait while the buffer is still empty.
+  late_ms = min(@link.late_for_ms(), @buffer.end - @buffer.origin)
+
   // A longer path may be why it's struggling, in which case this can't be put off.
   budget = if @started_quality == 0 { @link.kbps() * 3 / 4 } else { @link.kbps() }
   if @lesson.kbps[@started_quality] > budget {
-    return @link.late_for_ms() > 2 * max(overlap_trips * @link.trip_ms(), min_overlap_ms)
+    return late_ms > 2 * max(overlap_trips * @link.trip_ms(), min_overlap_ms)
   }
 
-  @link.late_for_ms() > 2 * @overlap_ms()
+  can_wait = @buffer.left_ms >= @lesson.segment_ms + 2 * @link.trip_ms()
+  can_wait and late_ms > 2 * @overlap_ms()
 }
 
 fn Session.awaited_end(self) -> Position { @awaited.last()?.segment.end else @buffer.end }

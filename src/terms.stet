@@ -215,10 +215,11 @@ spec fn Session.is_waiting_for_acks(self) -> Bool {
   has_spare = 4 * bitrate <= 3 * @link.kbps()
   is_tight = bitrate <= @link.kbps() and not has_spare
   enough_ms = max(1000, (if is_tight { 64 } else { 8 }) * @link.trip_ms())
+  late_ms = min(@link.late_for_ms(), @buffer.end - @buffer.origin)
   is_overdue = if has_spare or (is_tight and @started_quality > 0) {
-    @link.late_for_ms() > 2 * enough_ms
+    late_ms > 2 * enough_ms and @buffer.left_ms - @lesson.segment_ms >= 2 * @link.trip_ms()
   } else {
-    @link.late_for_ms() > max(2000, 16 * @link.trip_ms())
+    late_ms > max(2000, 16 * @link.trip_ms())
   }
 
   @awaited.size > 0 and (@reach() - @buffer.end >= enough_ms or is_rising or is_overdue)
