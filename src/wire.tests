@@ -372,6 +372,33 @@ test "a distant viewer gets its quality back, even if each segment is a single p
   viewing.settle()
 }
 
+fn Viewing.ride_out_slow_spell(edit self, slow_kbps: Int) {
+  fast_kbps = replace(edit @kbps, slow_kbps)
+  @run(60_000)
+  @kbps = fast_kbps
+}
+
+test "quality comes back within 30 s of a slow spell, though segments are just over one piece" {
+  set_time_limit(120s)
+  long = Lesson { ..second, duration_ms: 1_800_000 }
+  (lesson, capacity, slow_kbps, trip_ms) = each(
+    (Lesson { ..long, kbps: [33, 96, 256] }, 250_000, 80, 300),
+    (Lesson { ..long, kbps: [33, 96, 256] }, 250_000, 80, 600),
+    (Lesson { ..long, kbps: [16, 33, 96, 256] }, 250_000, 80, 300),
+    (Lesson { ..long, segment_ms: 500, kbps: [66, 200, 600] }, 400_000, 150, 300),
+    (Lesson { ..long, segment_ms: 250, kbps: [132, 400, 1200] }, 800_000, 300, 200),
+  )
+
+  best = lesson.kbps[lesson.kbps.size - 1]
+  var viewing = on_link(lesson, capacity, 10_000, trip_ms)
+  viewing.ride_out_slow_spell(slow_kbps)
+  viewing.run(30_000)
+  expect viewing.started_kbps == best
+  viewing.run(240_000)
+  expect viewing.has_kept(best)
+  viewing.settle()
+}
+
 test "a nearby viewer with plenty of room rides out a fall from 9,000 to 500 kbps" {
   var viewing = at_a_distance(forklift, 30_000_000, 20)
   viewing.kbps = 9000
