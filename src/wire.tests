@@ -399,6 +399,33 @@ test "quality comes back within 30 s of a slow spell, though segments are just o
   viewing.settle()
 }
 
+type WholePieces = Int where 0 <= it <= 2
+type Tail = Int where 1 <= it <= 4096
+type Ratio = Int where 5 <= it <= 20
+type MiddlingSegment = Int where 250 <= it <= 2000
+
+test "quality soon comes back after a slow spell, however a segment divides into pieces" (
+  trip_ms: Trip,
+  segment_ms: MiddlingSegment,
+  pieces: WholePieces,
+  tail: Tail,
+  ratio: Ratio,
+) {
+  set_time_limit(120s)
+  lowest = max(8 * (4096 * pieces + tail) / segment_ms + 1, 16)
+  best = ratio * lowest
+  lesson = Lesson { name: "any", duration_ms: 3_600_000, segment_ms, kbps: [lowest, best] }
+  var viewing = on_link(lesson, best * (4000 + 2 * segment_ms) / 8 + 1, 20_000, trip_ms)
+  viewing.step_ms = 5
+  viewing.ride_out_slow_spell(3 * lowest)
+  expect viewing.started_kbps == lowest
+
+  // A full player has to play `ratio` segments before a better one fits.
+  viewing.run(25_000 + ratio * segment_ms)
+  expect viewing.has_kept(best)
+  viewing.settle()
+}
+
 test "a nearby viewer with plenty of room rides out a fall from 9,000 to 500 kbps" {
   var viewing = at_a_distance(forklift, 30_000_000, 20)
   viewing.kbps = 9000
