@@ -56,8 +56,8 @@
   below the last segment's bitrate, or the link is tight at the lowest quality.
 - A segment is late if it would arrive after the buffer and the segments ahead of it have run out.
   It waits for the pieces in flight, and takes a round trip even if there are none.
-- While the buffer is at the mark and there's a better quality, a segment of 4 KiB or less goes in
-  two pieces, since one can't show that the link has got faster.
+- While the buffer is at the mark, a segment under 8 KiB goes in two equal pieces, since only the
+  second shows the link's speed. At the best quality, one of 4 KiB or less goes whole.
 - A session starts at the lowest quality, even with a pick. After that, with no pick, each segment
   is the best that wouldn't be late and whose bitrate is within the speed, or else the lowest.
 - With no pick, only three quarters of the speed is counted to rise, or while the buffer is below

@@ -393,11 +393,17 @@ fn Session.start_segment(edit self) -> Delivery? {
   :start(segment)
 }
 
-// It takes two pieces in a row to show that a link has got faster. So while the buffer would allow
-// a rise, no segment goes in just one.
+// Only the pieces after a segment's first can show the link's speed, and a tiny one shows little.
+// So while the buffer would allow a rise, they have half of its bytes or more. One piece will do at
+// the best quality, since it leaves the speed as it was.
 fn Session.piece_limit(self, segment: Segment) -> PieceSize {
-  could_rise = segment.quality + 1 < @lesson.kbps.size and @buffer.sure_ms() >= @lesson.safety_ms
-  if could_rise and segment.size <= max_piece_size {
+  is_halved = if segment.size <= max_piece_size {
+    segment.quality + 1 < @lesson.kbps.size
+  } else {
+    segment.size < 2 * max_piece_size
+  }
+
+  if is_halved and @buffer.sure_ms() >= @lesson.safety_ms {
     segment.size.ceil_div(2)
   } else {
     max_piece_size

@@ -584,6 +584,14 @@ test "a pick is kept on a link with 5% to spare, at a middling distance" {
   expect viewing.session.account() is Account { retreats: 0, stalls: 0, .. }
 }
 
+test "a pick is kept on a tight link, though its segments are just over one piece" {
+  var viewing = on_link(Lesson { ..second, safety_ms: 500, kbps: [22, 33] }, 26_813, 36, 452)
+  viewing.player.pick(33)
+  viewing.run(360_000)
+  expect viewing.has_kept(33)
+  viewing.settle()
+}
+
 type AnySegment = Int where 100 <= it <= 8000
 type Surplus = Int where 5 <= it <= 40  // in percent
 
