@@ -42,6 +42,10 @@
 - Speed is what was acknowledged in about the last second that the link spent carrying pieces. The
   round trip is left out, and the first acknowledgment only times that. Speed is never more than a
   window for each round trip.
+- On a link that's seldom busy, speed only goes back about 4 s, in which a gap between
+  acknowledgments counts as a second at most.
+- After a slow spell, a better segment still waits for room, so a full player first plays as many
+  bytes as that has.
 - Once everything has been acknowledged, or a piece is on time again, a wait of over a second counts
   as one second at the same speed. So an outage's length doesn't affect how soon quality comes back.
 - The next segment starts while less than eight round trips of playing time are on their way, or a

@@ -238,7 +238,7 @@ that the server wasn't shutting down.
 
 ## What's only tested
 - That a whole viewing gets to its end, rides out a collapse, and gets its quality back after an
-  outage.
+  outage or a slow spell, whatever the size of its segments.
 - That on a steady link with speed to spare, a viewer up to 600 ms away starts promptly, doesn't
   keep stalling, and gets the best quality, whatever the segments' length. NOTES.md gives the
   limits on room and bitrate.

@@ -130,6 +130,7 @@ pub fn Link.elapse(edit self, ms: Size) {
 
   if not @is_idle() { @waited_ms += ms }
   @now_ms += ms
+  @meter.elapse(ms)
 }
 
 // Acknowledges every piece up to this one. Returns false if it was never sent.

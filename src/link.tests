@@ -123,16 +123,19 @@ test "tiny pieces are limited by their count" {
 type Wait = Int where 0 <= it <= 400
 type Step = send(PieceSize) | wait(Wait) | acknowledge(u8)
 
-// One acknowledgment: the bytes that it added, how much of the wait before it counts, and whether
-// it was on time or left nothing in flight.
-data Arrival { bytes: Int, ms: Int, was_clear: Bool }
+// One acknowledgment: the bytes that it added, how much of the wait before it counts, how long it
+// was since the last, and whether it was on time or left nothing in flight.
+data Arrival { bytes: Int, ms: Int, gap_ms: Int, was_clear: Bool }
+
+// How much of the second that's remembered it takes up.
+fn Arrival.span_ms(self) -> Int { max(@ms, min(@gap_ms, 1000) / 4) }
 
 // Whether this is the speed of the latest arrivals, going back a second and not much further.
 fn is_recent_speed(kbps: Int, arrivals: [Arrival]) -> Bool {
   for first in 0..arrivals.size {
-    ms = arrivals[first..].sum(each => each.ms)
+    ms = arrivals[first..].sum(each => each.span_ms())
     if (first == 0 or ms >= 1000)
-        and ms - arrivals[first].ms < 1050
+        and ms - arrivals[first].span_ms() < 1050
         and is_speed_of(kbps, arrivals[first..]) {
       return true
     }
@@ -162,7 +165,7 @@ fn is_speed_of(kbps: Int, arrivals: [Arrival]) -> Bool {
 
 test "the speed agrees with a plain list of what was acknowledged" (steps: List<Step>) {
   var link = Link(any_speed), sent = List<Flight>(), arrivals = List<Arrival>()
-  var acknowledged = 0, now_ms = 0, busy_ms = 0, clear_ms = 0
+  var acknowledged = 0, now_ms = 0, busy_ms = 0, clear_ms = 0, arrived_ms = 0
 
   // How long each acknowledged piece took, in a new list each time that the link has been idle.
   var runs_ms = List<List<Int>>()
@@ -196,7 +199,11 @@ test "the speed agrees with a plain list of what was acknowledged" (steps: List<
           bytes = sent[acknowledged..number].sum(each => each.size)
           was_clear = number == sent.size or 16 * late_ms <= link.trip_ms()
           if was_clear { clear_ms = now_ms }
-          if acknowledged > 0 { arrivals.push(Arrival { bytes, ms, was_clear }) }
+          if acknowledged > 0 {
+            arrivals.push(Arrival { bytes, ms, gap_ms: now_ms - arrived_ms, was_clear })
+            arrived_ms = now_ms
+          }
+
           acknowledged = number
           busy_ms = 0
         }

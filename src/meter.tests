@@ -31,3 +31,16 @@ test "one slow piece is enough to measure" {
   meter.record(4000, 8000)
   expect meter.kbps() == 4
 }
+
+test "a link that's seldom busy forgets a slow spell in four seconds, or four long gaps" {
+  var meter = Meter()
+  meter.record(1000, 1000)
+  (gap_ms, count) = each((200, 20), (1000, 4), (60_000, 4))
+  for _ in 0..count {
+    expect meter.kbps() < 200
+    meter.elapse(gap_ms)
+    meter.record(1000, 1)
+  }
+
+  expect meter.kbps() == 8000
+}
