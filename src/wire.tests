@@ -707,6 +707,44 @@ test "on a steady link, picking never gives more stalls than leaving it to the s
   })
 }
 
+// The room that README.md gives for this bitrate, and for skips forward of up to `skip_ms`.
+fn advised_room(lesson: Lesson, kbps: Int, skip_ms: Int = 0) -> Int {
+  (kbps * (lesson.safety_ms + 2 * lesson.segment_ms + skip_ms)).ceil_div(8)
+}
+
+fn advised_keep(lesson: Lesson, kbps: Int, skip_ms: Int) -> Int {
+  skip_ms.ceil_div(lesson.segment_ms) * (kbps * lesson.segment_ms).ceil_div(8)
+}
+
+test "README.md's room gets a quality that's close to the one below it, and less does nearby" {
+  lesson = Lesson { ..short, duration_ms: 1_800_000, safety_ms: 2000, kbps: [1000, 1100] }
+  room = advised_room(lesson, 1100)
+  (capacity, trip_ms) = each((room, 130), (room, 300), (room, 600), (330_000, 130))
+  var viewing = on_link(lesson, capacity, 10_000, trip_ms)
+  if each(true, false) { viewing.player.pick(1100) }
+  viewing.run(5000)
+  expect viewing.started_kbps == 1100
+  viewing.run(55_000)
+  expect viewing.has_kept(1100)
+  viewing.settle()
+}
+
+test "with README.md's room, a distant viewer with a small mark skips with no stall or drop" {
+  set_time_limit(120s)
+  lesson = Lesson { ..intro, duration_ms: 1_800_000, safety_ms: 1000 }
+  keep = advised_keep(lesson, 2400, 10_000)
+  var viewing = on_link(lesson, advised_room(lesson, 2400, 10_000) + keep, 3400, 600, keep)
+  for _ in 0..4 {
+    viewing.run(50_000)
+    viewing.skip(viewing.player.playhead + 10_000)
+  }
+
+  viewing.run(30_000)
+  viewing.settle()
+  expect viewing.has_kept(2400)
+  expect viewing.session.account() is Account { seeks: 4, stalls: 0, .. }
+}
+
 type Speed = Int where 0 <= it <= 8
 type Ticks = Int where 1 <= it <= 150
 type Lag = Int where 0 <= it <= 20
