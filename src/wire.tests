@@ -745,6 +745,37 @@ test "with README.md's room, a distant viewer with a small mark skips with no st
   expect viewing.session.account() is Account { seeks: 4, stalls: 0, .. }
 }
 
+type Below = Int where 100 <= it <= 380  // the bitrate below 400
+type Skip = Int where 0 <= it <= 10_000
+
+test "with README.md's room, a viewer gets and keeps what its link can sustain, and can skip" (
+  trip_ms: Trip,
+  segment_ms: AnySegment,
+  safety_ms: AnyMark,
+  below: Below,
+  skip_ms: Skip,
+  has_pick: Bool,
+) {
+  set_time_limit(120s)
+  lesson = Lesson { name: "any", duration_ms: 3_600_000, segment_ms, safety_ms, kbps: [below, 400] }
+  keep = advised_keep(lesson, 400, skip_ms)
+
+  // A pick needs 5% to spare, and the server's own choice a third, on top of the lines.
+  kbps = if has_pick { 426 } else { 560 }
+  var viewing = on_link(lesson, advised_room(lesson, 400, skip_ms) + keep, kbps, trip_ms, keep)
+  viewing.step_ms = 5
+  if has_pick { viewing.player.pick(400) }
+  viewing.ride_out_slow_spell(below)
+
+  // That's time to fill the room, which a pick does with only its 5%.
+  viewing.run((if has_pick { 25 } else { 5 }) * (safety_ms + 3 * segment_ms + 3000 + skip_ms))
+  stalls = viewing.player.stalls
+  for by_ms in [-skip_ms, skip_ms, skip_ms] { viewing.skip(viewing.player.playhead + by_ms) }
+  viewing.run(3 * segment_ms + 5000)
+  expect viewing.has_kept(400) and viewing.player.stalls == stalls
+  viewing.settle()
+}
+
 type Speed = Int where 0 <= it <= 8
 type Ticks = Int where 1 <= it <= 150
 type Lag = Int where 0 <= it <= 20
