@@ -27,6 +27,8 @@
     needs, lines included. Rule 8's limits on room and on pieces in flight apply.
 13. On a steady link up to 600 ms away, picking a quality never gives me more stalls than leaving it
     to the server.
+14. With the room that README.md gives, on such a link, I get the quality that it can sustain, by the
+    rules for a pick or for none. That's so even after a slow spell.
 
 ## Other rules
 - Nothing limits how long a caller that keeps talking keeps its place.

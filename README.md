@@ -88,6 +88,24 @@ less than its own last one, or above 0 before any stall).
 
 [NOTES.md](NOTES.md) has the rules for choosing a quality and for the account.
 
+## How much room?
+A player's room is CAPACITY less KEEP, and decides which qualities it gets. Up to a round trip of
+600 ms, one rule is enough, with a pick or without. **Allow for the safety mark, three segments, 3 s
+and the longest skip forward, at the best quality that you want.** From the `lesson` line, that's:
+
+    (SAFETY + 3 × SEGMENT + 3000 + SKIP) × KBPS / 8 bytes
+
+For `forklift-safety` at 6,000 kbps with skips of 10 s, it makes 33 s, or 24,750,000 bytes. With the
+KEEP given below, `play forklift-safety 33750000 0 9000000` allows 10 s each way.
+
+With that room, a steady link gets the quality that it can sustain, and a skip from a full buffer
+costs no stall and no quality. The server's own choice needs a third more speed than the bitrate, and
+a pick needs 5% more, on top of the lines. Only 1 MiB is ever in flight, which is 14 Mbps at 600 ms.
+After a slow spell, a full player has to play enough to make room for a better segment.
+
+Less room may do, most of all for a viewer that's nearby. But a quality above the lowest is never
+sent without room for the safety mark and two segments of it, and a player isn't told of that.
+
 ## Skip or seek?
 **Skip if the player holds the position,** in a segment that it has acknowledged in full and hasn't
 dropped. It plays on at once, all that's on its way carries on, and `buffer` counts from the new
@@ -105,11 +123,7 @@ has heard, it retreats from a segment that would be late, if enough of it is sti
 best quality. For 10 s of `forklift-safety`, that's three segments of 3,000,000 bytes. With a KEEP
 of 0, a player can still skip forward, or back within the segment that's playing.
 
-CAPACITY less KEEP is the room for all else, and decides which qualities are used, so add KEEP on
-top of what the player needs ahead. A quality needs room for the safety mark and two segments. Add
-the longest step forward, for a skip from a full buffer to leave the viewer above the mark. For 10 s
-of `forklift-safety`, that makes 26 s, or 19,500,000 bytes. So
-`play forklift-safety 30000000 0 10000000` allows 10 s each way.
+Add KEEP on top of [the room](#how-much-room) that the player needs ahead.
 
 ## Picking a quality
 A player may send `quality` at any time in a session. Before `play`, or with a KBPS that the lesson
@@ -128,9 +142,8 @@ each `segment` or `retreat` line. The server sends the best quality up to the pi
   that's 5% faster than the pick needs then keeps it. A pick above the link's speed is sent whenever
   the buffer has that reserve, so quality will alternate, and there will be little to skip into or
   to ride out an outage with.
-- **Room.** A pick needs the same room as any quality: the safety mark and two segments, in CAPACITY
-  less KEEP. One that doesn't have it is accepted but never sent, so leave it off the menu. The
-  lowest is always available.
+- **Room.** A pick needs [the same room](#how-much-room) as any quality. With less, it's accepted but
+  may never be sent, so leave it off the menu. The lowest is always available.
 
 **A pick doesn't show at once.** What the player holds and all that's on its way carries on,
 including the unfinished segment, so the viewer plays through that first. To see a lower pick
@@ -242,7 +255,8 @@ that the server wasn't shutting down.
 - That on a steady link with speed to spare, a viewer up to 600 ms away starts promptly, doesn't
   keep stalling, and gets the best quality, whatever the segments' length. NOTES.md gives the
   limits on room and bitrate.
-- That with the room and KEEP given above, skips of 10 s cost no stall and no quality.
+- That with the room and KEEP given above, such a viewer gets the quality that its link can sustain,
+  with a pick or without, and skips of up to 10 s from a full buffer cost no stall and no quality.
 - That a pick is kept on a steady link with 5% to spare, up to 600 ms away.
 - That on a steady link of any speed, up to 600 ms away, a pick gives no more stalls than no pick.
 - Measuring the speed and the round trip, and how far the window opens beyond 16 KiB.

@@ -709,11 +709,19 @@ test "on a steady link, picking never gives more stalls than leaving it to the s
 
 // The room that README.md gives for this bitrate, and for skips forward of up to `skip_ms`.
 fn advised_room(lesson: Lesson, kbps: Int, skip_ms: Int = 0) -> Int {
-  (kbps * (lesson.safety_ms + 2 * lesson.segment_ms + skip_ms)).ceil_div(8)
+  (kbps * (lesson.safety_ms + 3 * lesson.segment_ms + 3000 + skip_ms)).ceil_div(8)
 }
 
 fn advised_keep(lesson: Lesson, kbps: Int, skip_ms: Int) -> Int {
   skip_ms.ceil_div(lesson.segment_ms) * (kbps * lesson.segment_ms).ceil_div(8)
+}
+
+const readme: [u8] = embed "../README.md"
+
+test "README.md's example follows its rule for room" {
+  keep = advised_keep(forklift, 6000, 10_000)
+  capacity = advised_room(forklift, 6000, 10_000) + keep
+  expect readme.contains("`play forklift-safety {capacity} 0 {keep}`")
 }
 
 test "README.md's room gets a quality that's close to the one below it, and less does nearby" {
