@@ -1,5 +1,16 @@
 # Notes
 
+## Open questions
+- Should a player with less than README.md's room get a pick that leaves it no reserve? The ticket
+  says that it keeps the qualities that it had, but for now rule 13 comes first. That only matters
+  with less than a third of speed to spare, or hardly any room, and a mark of about a second or less.
+- Is rule 13 meant to cover skips, and seeks into the middle of a segment? A pick above the link's
+  speed leaves less to skip into. And a seek to near a segment's end can stall with a pick or
+  without, so either may come out worse. For now it covers playing, and seeks to a segment's start.
+- Should speed count the lines as well as the pieces? With segments under 1 KB, they're a tenth of
+  the link or more. The lowest quality then reads slower than a better one would, so a rise can need
+  more speed than rule 14 says, and rules 12 and 13 can fail on a link that only just copes.
+
 ## Rules that must always hold
 1. Between seeks, the segments that I complete cover the lesson from the moment that I asked for,
    with no gap and no overlap, however I skip.
@@ -72,8 +83,9 @@
 - With a pick, each segment or retreat is the best up to the pick that the mark and the room allow,
   and that either has speed to spare and would be chosen with no pick, or is covered by the buffer.
 - A segment is covered if, at 31/32 of the speed, it leaves a reserve of two round trips and 250 ms.
-  One that isn't a rise, and whose bitrate is within that speed, only has to be in time. The second
-  after a seek doesn't count, so on a tight link, a pick comes back at the mark.
+  One that isn't a rise, and whose bitrate is within that speed, only has to be in time. Unless
+  that's the pick, each segment on its way counts 64 bytes more, for its lines. The second after a
+  seek doesn't count, so on a tight link, a pick comes back at the mark.
 - Nothing is covered unless the lowest quality could take over. The link has to sustain that, and
   to deliver a segment of it within the time that all but one of a roomful would play, less 250 ms.
 - A rise goes by the least that the player can have left. A report or a skip may be as old as the

@@ -98,10 +98,11 @@ and the longest skip forward, at the best quality that you want.** From the `les
 For `forklift-safety` at 6,000 kbps with skips of 10 s, it makes 33 s, or 24,750,000 bytes. With the
 KEEP given below, `play forklift-safety 33750000 0 9000000` allows 10 s each way.
 
-With that room, a steady link gets the quality that it can sustain, and a skip from a full buffer
-costs no stall and no quality. The server's own choice needs a third more speed than the bitrate, and
-a pick needs 5% more, on top of the lines. Only 1 MiB is ever in flight, which is 14 Mbps at 600 ms.
-After a slow spell, a full player has to play enough to make room for a better segment.
+With that room, and a `buffer` line four times a second, a steady link gets the quality that it can
+sustain, and a skip from a full buffer costs no stall and no quality. The server's own choice needs
+a third more speed than the bitrate, and a pick needs 5% more, on top of the lines. Only 1 MiB is
+ever in flight, which is 14 Mbps at 600 ms. After a slow spell, a full player has to play enough to
+make room for a better segment.
 
 Less room may do, most of all for a viewer that's nearby. But a quality above the lowest is never
 sent without room for the safety mark and two segments of it, and a player isn't told of that.
@@ -259,6 +260,8 @@ that the server wasn't shutting down.
   with a pick or without, and skips of up to 10 s from a full buffer cost no stall and no quality.
 - That a pick is kept on a steady link with 5% to spare, up to 600 ms away.
 - That on a steady link of any speed, up to 600 ms away, a pick gives no more stalls than no pick.
+  These tests have a player that reports four times a second. NOTES.md's open questions say where
+  this and the last two points stop.
 - Measuring the speed and the round trip, and how far the window opens beyond 16 KiB.
 - When quality drops between segments, the retreat when nothing can be in time, and that a rise
   isn't put off for long by doubt about the buffer.

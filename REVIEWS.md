@@ -1,4 +1,5 @@
 # Reviews
+Bugs 1 to 3 have since been fixed, and so have the two gaps about the room that README.md gives.
 
 ## 2027-01-06, at b3d933b
 Two bugs, both with a pick. I ran the session through some 100,000 simulated viewings, and then
