@@ -2,13 +2,13 @@
 
 ## Open questions
 - Should a player with less than README.md's room get a pick that leaves it no reserve? The ticket
-  says that it keeps the qualities that it had, but for now rule 13 comes first. That only matters
-  with less than a third of speed to spare, or hardly any room, and a mark of about a second or less.
+  says that it keeps the qualities that it had, but for now rule 13 comes first. It has only been seen
+  with qualities that are close together or a link with little to spare, and a mark of 2 s or less.
 - Is rule 13 meant to cover skips, and seeks into the middle of a segment? A pick above the link's
   speed leaves less to skip into. And a seek to near a segment's end can stall with a pick or
   without, so either may come out worse. For now it covers playing, and seeks to a segment's start.
-- Should speed count the lines as well as the pieces? With segments under 1 KB, they're a tenth of
-  the link or more. The lowest quality then reads slower than a better one would, so a rise can need
+- Should speed count the lines as well as the pieces? With segments under 1 KB, they take 5% of the
+  link or more. The lowest quality then reads slower than a better one would, so a rise can need
   more speed than rule 14 says, and rules 12 and 13 can fail on a link that only just copes.
 
 ## Rules that must always hold
@@ -34,12 +34,12 @@
 9. A skip never makes me wait for what I hold, or be sent it again.
 10. While my pick stands, the server starts no segment that's better than it, even in a retreat.
 11. Picking never makes me lose what I hold, or be sent it again.
-12. Once my pick is reached, a steady link up to 600 ms away keeps it if it's 5% faster than the pick
-    needs, lines included. Rule 8's limits on room and on pieces in flight apply.
+12. Once my pick is reached, a steady link up to 600 ms away keeps it if it's 5% faster than the
+    pick needs, lines included. Rule 8's limits on room and on pieces in flight apply.
 13. On a steady link up to 600 ms away, picking a quality never gives me more stalls than leaving it
     to the server.
-14. With the room that README.md gives, on such a link, I get the quality that it can sustain, by the
-    rules for a pick or for none. That's so even after a slow spell.
+14. With the room that README.md gives, on such a link, I get the quality that it can sustain, by
+    the rules for a pick or for none. That's so even after a slow spell.
 
 ## Other rules
 - Nothing limits how long a caller that keeps talking keeps its place.

@@ -122,9 +122,8 @@ has heard, it retreats from a segment that would be late, if enough of it is sti
 
 **To choose KEEP,** round the longest step back up to whole segments, and take their size at the
 best quality. For 10 s of `forklift-safety`, that's three segments of 3,000,000 bytes. With a KEEP
-of 0, a player can still skip forward, or back within the segment that's playing.
-
-Add KEEP on top of [the room](#how-much-room) that the player needs ahead.
+of 0, a player can still skip forward, or back within the segment that's playing. Add KEEP on top of
+[the room](#how-much-room) that the player needs ahead.
 
 ## Picking a quality
 A player may send `quality` at any time in a session. Before `play`, or with a KBPS that the lesson
@@ -139,12 +138,12 @@ each `segment` or `retreat` line. The server sends the best quality up to the pi
 - **Arriving in time.** A segment that would be late gives way to a smaller one. That includes the
   first after a seek, which has a second.
 - **A reserve.** With less than a third of its bitrate to spare, a quality waits until the buffer
-  covers it with two round trips and a quarter of a second in hand. So does one after a seek. A link
-  that's 5% faster than the pick needs then keeps it. A pick above the link's speed is sent whenever
-  the buffer has that reserve, so quality will alternate, and there will be little to skip into or
-  to ride out an outage with.
-- **Room.** A pick needs [the same room](#how-much-room) as any quality. With less, it's accepted but
-  may never be sent, so leave it off the menu. The lowest is always available.
+  covers it with two round trips and a quarter of a second in hand, and waits again after a seek. A
+  link that's 5% faster than the pick needs then keeps it. A pick above the link's speed is sent
+  whenever the buffer has that reserve, so quality will alternate, and there will be little to skip
+  into or to ride out an outage with.
+- **Room.** A pick needs [the same room](#how-much-room) as any quality. With less, it's accepted
+  but may never be sent, so leave it off the menu. The lowest is always available.
 
 **A pick doesn't show at once.** What the player holds and all that's on its way carries on,
 including the unfinished segment, so the viewer plays through that first. To see a lower pick
