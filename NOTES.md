@@ -1,16 +1,5 @@
 # Notes
 
-## Open questions
-- Should a player with less than README.md's room get a pick that leaves it no reserve? The ticket
-  says that it keeps the qualities that it had, but for now rule 13 comes first. It has only been seen
-  with qualities that are close together or a link with little to spare, and a mark of 2 s or less.
-- Is rule 13 meant to cover skips, and seeks into the middle of a segment? A pick above the link's
-  speed leaves less to skip into. And a seek to near a segment's end can stall with a pick or
-  without, so either may come out worse. For now it covers playing, and seeks to a segment's start.
-- Should speed count the lines as well as the pieces? With segments under 1 KB, they take 5% of the
-  link or more. The lowest quality then reads slower than a better one would, so a rise can need
-  more speed than rule 14 says, and rules 12 and 13 can fail on a link that only just copes.
-
 ## Rules that must always hold
 1. Between seeks, the segments that I complete cover the lesson from the moment that I asked for,
    with no gap and no overlap, however I skip.
@@ -40,6 +29,8 @@
     to the server.
 14. With the room that README.md gives, on such a link, I get the quality that it can sustain, by
     the rules for a pick or for none. That's so even after a slow spell.
+
+README.md's [limits](README.md#limits) say where rules 8 and 12 to 14 stop.
 
 ## Other rules
 - Nothing limits how long a caller that keeps talking keeps its place.

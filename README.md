@@ -151,6 +151,21 @@ sooner, a player can `seek` to where it is, which wastes what it holds. That may
 better pick, which then waits for the mark. The server still fills the player's room, so to save
 data on a short viewing, give a smaller CAPACITY too.
 
+## Limits
+- **With less than [the room given above](#how-much-room), avoiding stalls comes before a pick.**
+  The viewer may get a lower quality than it picked.
+- **A pick gives no more stalls than no pick, but only in some viewings.** That covers playing, and
+  seeks to a segment's start, by a player that reports four times a second and has at least a second
+  of room. It doesn't cover skips or other seeks.
+- **Speed counts only the pieces, and not the lines around them.** So the promises about keeping a
+  pick, its stalls and the quality that a link can sustain are for segments of 1 KB or more.
+- **A player should set TCP_NODELAY,** or a distant viewer can lose quality.
+- **Rare reports during a pause can cost some of a pick,** since the server takes the buffer to be
+  running down between them.
+- **A seek to near a segment's end can stall briefly,** even on a good link.
+- **A log that isn't read loses accounts,** though each player still gets its own. SIGHUP ends the
+  server at once, with no accounts at all.
+
 ## What's proved
 These are proved of a session (src/session.stet, with buffer, link and policy), for any order of
 acknowledgments, reports, seeks, skips, picks and delays. The proofs start from the parsed commands
@@ -259,7 +274,7 @@ that the server wasn't shutting down.
   with a pick or without, and skips of up to 10 s from a full buffer cost no stall and no quality.
 - That a pick is kept on a steady link with 5% to spare, up to 600 ms away.
 - That on a steady link of any speed, up to 600 ms away, a pick gives no more stalls than no pick.
-  These tests have a player that reports four times a second. NOTES.md's open questions say where
+  These tests have a player that reports four times a second. The [limits](#limits) say where
   this and the last two points stop.
 - Measuring the speed and the round trip, and how far the window opens beyond 16 KiB.
 - When quality drops between segments, the retreat when nothing can be in time, and that a rise
