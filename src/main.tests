@@ -41,6 +41,22 @@ fn send_last(connection: Str, text: Str) -> Text {
   reply.bytes().utf8_lossy()
 }
 
+// The account's line, with 0 for each field that's left out. It doesn't use the server's own code.
+fn account(
+  segments: Int = 0,
+  switches: Int = 0,
+  retreats: Int = 0,
+  seeks: Int = 0,
+  stalls: Int = 0,
+  stalled_ms: Int = 0,
+  sent: Int = 0,
+  played: Int = 0,
+  wasted: Int = 0,
+) -> Text {
+  "account segments={segments} switches={switches} retreats={retreats} seeks={seeks}"
+    + " stalls={stalls} stalled_ms={stalled_ms} sent={sent} played={played} wasted={wasted}"
+}
+
 test "the lessons are listed" {
   with_server(() => {
     expect send("ann", "list\n").lines() == [
@@ -150,10 +166,8 @@ test "a segment is sent before the last is acknowledged, and takes up room on it
     expect send("ann", "ack 4\n") == ""
     expect headers(send("ann", "buffer 200\n"))
       == ["segment 400 600 250 6250", "piece 5 4096", "piece 6 2154"]
-    expect send_last("ann", "stop\n").lines() == [
-      "account segments=2 switches=0 retreats=0 seeks=0 stalls=0 stalled_ms=0 sent=18750 played=6250 wasted=12500",
-      "end stopped",
-    ]
+    expect send_last("ann", "stop\n").lines()
+      == [account(segments: 2, sent: 18_750, played: 6250, wasted: 12_500), "end stopped"]
   })
 }
 
@@ -163,10 +177,8 @@ test "a seek wastes every segment on its way" {
     reply = send("ann", "seek 1000\n") + send("ann", "ack 4\n")
     expect headers(reply).filter(line => not line.starts_with("piece "))
       == ["seeked 1000", "segment 1000 1200 250 6250", "segment 1200 1400 250 6250"]
-    expect send_last("ann", "ack 8\nstop\n").lines() == [
-      "account segments=2 switches=0 retreats=0 seeks=1 stalls=0 stalled_ms=0 sent=25000 played=0 wasted=25000",
-      "end stopped",
-    ]
+    expect send_last("ann", "ack 8\nstop\n").lines()
+      == [account(segments: 2, seeks: 1, sent: 25_000, wasted: 25_000), "end stopped"]
   })
 }
 
@@ -180,9 +192,6 @@ test "a request that can't be played is refused" {
   with_server(() => { expect send_last("ann", "{request}\n") == "end {reason}\n" })
 }
 
-const one_wasted_piece =
-  "segments=0 switches=0 retreats=0 seeks=0 stalls=0 stalled_ms=0 sent=25 played=0 wasted=25"
-
 test "a session ends with an account when the player stops or makes a mistake" {
   (line, reason) = each(
     ("stop", "stopped"),
@@ -195,7 +204,7 @@ test "a session ends with an account when the player stops or makes a mistake" {
 
   with_server(() => {
     _ = send("ann", "play tiny 25\n")
-    expect send_last("ann", "{line}\n") == "account {one_wasted_piece}\nend {reason}\n"
+    expect send_last("ann", "{line}\n") == "{account(sent: 25, wasted: 25)}\nend {reason}\n"
   })
 }
 
@@ -236,7 +245,7 @@ test "a shutdown doesn't wait for players, and gives each its account" {
     expect since.exit_codes() == [0]
     expect checkpoint().at - since.at < 1000
     expect send_last("ann", "") == "end shutdown\n"
-    expect send_last("bob", "") == "account {one_wasted_piece}\nend shutdown\n"
+    expect send_last("bob", "") == "{account(sent: 25, wasted: 25)}\nend shutdown\n"
   })
 }
 
@@ -261,7 +270,7 @@ test "a paused player stays for as long as it reports, and a silent one gets its
     }
 
     expect send_last("ann", "stop\n").ends_with("end stopped\n")
-    expect send_last("bob", "") == "account {one_wasted_piece}\nend idle\n"
+    expect send_last("bob", "") == "{account(sent: 25, wasted: 25)}\nend idle\n"
   })
 }
 
@@ -299,7 +308,8 @@ test "the account of a player that hangs up is logged" {
     since = checkpoint()
     close("ann")
     wait(1s)
-    expect since.was_logged("closed") and since.was_logged(one_wasted_piece)
+    fields = account(sent: 25, wasted: 25).replace("account ", "")
+    expect since.was_logged("closed") and since.was_logged(fields)
   })
 }
 
@@ -328,7 +338,14 @@ test "a player's stalled time replaces the server's, unless it's refused" {
     acknowledge_segment(17)
     expect send("ann", "stalled 1500\n") == ""
     expect send_last("ann", "{line}\n").lines() == [
-      "account segments=2 switches=0 retreats=0 seeks=0 stalls=1 stalled_ms=1500 sent=125000 played=62500 wasted=62500",
+      account(
+        segments: 2,
+        stalls: 1,
+        stalled_ms: 1500,
+        sent: 125_000,
+        played: 62_500,
+        wasted: 62_500,
+      ),
       "end {reason}",
     ]
   })
@@ -345,10 +362,8 @@ test "before any stall, a player's stalled time can only be 0" {
   with_server(() => {
     expect not send("ann", "play welcome 62500\nstalled 0\n").contains("\nend ")
     wait(1s)
-    expect send_last("ann", "{line}\n").lines() == [
-      "account segments=0 switches=0 retreats=0 seeks=0 stalls=0 stalled_ms=0 sent=16384 played=0 wasted=16384",
-      "end {reason}",
-    ]
+    expect send_last("ann", "{line}\n").lines()
+      == [account(sent: 16_384, wasted: 16_384), "end {reason}"]
   })
 }
 
@@ -389,7 +404,7 @@ test "a player that closes its sending side gets its account, even in the middle
     socket = net.connect("127.0.0.1", 8090)
     socket.add("play tiny 25\n{rest}")
     Net.shutdown(socket)
-    expect read_to_end(socket).ends_with("account {one_wasted_piece}\nend closed\n")
+    expect read_to_end(socket).ends_with("{account(sent: 25, wasted: 25)}\nend closed\n")
   })
 }
 
@@ -588,12 +603,12 @@ test "whatever numbers a player sends, it gets an account of all that it was sen
     }
 
     if not heard.contains("\nend ") { heard.add(send_last("ann", "stop\n")) }
-    [account, end] = heard.lines().last_items(2) else panic("no account")
-    expect account.starts_with("account ") and end.starts_with("end ")
+    [totals, end] = heard.lines().last_items(2) else panic("no account")
+    expect totals.starts_with("account ") and end.starts_with("end ")
     sent = heard.lines()
       .filter(line => line.starts_with("piece "))
       .sum(line => line.words().list()[2].to_int() else panic("no size"))
-    expect account.contains(" sent={sent} ")
+    expect totals.contains(" sent={sent} ")
   })
 }
 
@@ -634,10 +649,8 @@ test "a skip forward frees room at once, and what's skipped over is wasted" {
     expect brings("play slides 5000") == slides_between(0, 5000)
     expect brings("buffer 4500") == []
     expect brings("skip 3200") == slides_between(5000, 8000)
-    expect send_last("ann", "buffer 4700\nstop\n").lines() == [
-      "account segments=8 switches=0 retreats=0 seeks=1 stalls=0 stalled_ms=0 sent=8000 played=2000 wasted=6000",
-      "end stopped",
-    ]
+    expect send_last("ann", "buffer 4700\nstop\n").lines()
+      == [account(segments: 8, seeks: 1, sent: 8000, played: 2000, wasted: 6000), "end stopped"]
   })
 }
 
@@ -645,10 +658,8 @@ test "a skip may go to before where the session began, in the same segment" {
   with_slides(() => {
     expect brings("play slides 3000 1500") == slides_between(1000, 4000)
     for line in ["skip 1000", "buffer 3000"] { expect brings(line) == [] }
-    expect send_last("ann", "buffer 2900\nstop\n").lines() == [
-      "account segments=3 switches=0 retreats=0 seeks=1 stalls=0 stalled_ms=0 sent=3000 played=1000 wasted=2000",
-      "end stopped",
-    ]
+    expect send_last("ann", "buffer 2900\nstop\n").lines()
+      == [account(segments: 3, seeks: 1, sent: 3000, played: 1000, wasted: 2000), "end stopped"]
   })
 }
 
@@ -664,10 +675,8 @@ test "a skip that's malformed, or to what isn't held, ends the session with its 
 
   with_slides(() => {
     expect brings("play slides 2000 1000") == slides_between(1000, 3000)
-    expect send_last("ann", "{line}\n").lines() == [
-      "account segments=2 switches=0 retreats=0 seeks=0 stalls=0 stalled_ms=0 sent=2000 played=0 wasted=2000",
-      "end {reason}",
-    ]
+    expect send_last("ann", "{line}\n").lines()
+      == [account(segments: 2, sent: 2000, wasted: 2000), "end {reason}"]
   })
 }
 
@@ -686,7 +695,7 @@ test "a skip back puts kept segments ahead again, and nothing starts until there
     expect brings("buffer 2000") == slides_between(5000, 6000)
     seeks = if lines.starts_with("skip 1000") { 2 } else { 1 }
     expect send_last("ann", "{lines}\n").lines() == [
-      "account segments=6 switches=0 retreats=0 seeks={seeks} stalls=0 stalled_ms=0 sent=6000 played=3000 wasted=3000",
+      account(segments: 6, seeks: seeks, sent: 6000, played: 3000, wasted: 3000),
       "end {reason}",
     ]
   })
@@ -697,10 +706,8 @@ test "a segment that was skipped over is played if the viewer goes back to it" {
     expect brings("play slides 5000 0 2000") == slides_between(0, 3000)
     expect brings("skip 2000") == slides_between(3000, 5000)
     for line in ["skip 1500", "buffer 3400"] { expect brings(line) == [] }
-    expect send_last("ann", "stop\n").lines() == [
-      "account segments=5 switches=0 retreats=0 seeks=2 stalls=0 stalled_ms=0 sent=5000 played=1000 wasted=4000",
-      "end stopped",
-    ]
+    expect send_last("ann", "stop\n").lines()
+      == [account(segments: 5, seeks: 2, sent: 5000, played: 1000, wasted: 4000), "end stopped"]
   })
 }
 
@@ -717,7 +724,15 @@ test "a skip ends a stall" {
     expect send("ann", "skip 400\nstalled 200\n") == ""
     wait(1s)
     expect send_last("ann", "ack 2\nbuffer 1600\nstop\n").lines() == [
-      "account segments=2 switches=0 retreats=0 seeks=1 stalls=1 stalled_ms=200 sent=2000 played=1000 wasted=1000",
+      account(
+        segments: 2,
+        seeks: 1,
+        stalls: 1,
+        stalled_ms: 200,
+        sent: 2000,
+        played: 1000,
+        wasted: 1000,
+      ),
       "end stopped",
     ]
   })
@@ -768,10 +783,8 @@ fn with_lowest_picked(scenario: fn()) {
 test "a pick holds the quality down to the lesson's end, on a link that could carry more" {
   with_lowest_picked(() => {
     expect brings("buffer 4000") == seconds_between(12_000, 20_000, 8)
-    expect send_last("ann", "buffer 0\n").lines() == [
-      "account segments=20 switches=0 retreats=0 seeks=0 stalls=0 stalled_ms=0 sent=20000 played=20000 wasted=0",
-      "end finished",
-    ]
+    expect send_last("ann", "buffer 0\n").lines()
+      == [account(segments: 20, sent: 20_000, played: 20_000), "end finished"]
   })
 }
 
@@ -781,7 +794,7 @@ test "only the latest pick counts, and repeating it changes nothing" {
     expect send("ann", earlier) == "" and brings("quality 16") == []
     expect brings("buffer 8000") == seconds_between(12_000, 14_000, 16)
     expect send_last("ann", "stop\n").lines() == [
-      "account segments=14 switches=1 retreats=0 seeks=0 stalls=0 stalled_ms=0 sent=16000 played=4000 wasted=12000",
+      account(segments: 14, switches: 1, sent: 16_000, played: 4000, wasted: 12_000),
       "end stopped",
     ]
   })
@@ -792,7 +805,7 @@ test "a player can give the choice back to the server" {
     expect brings("quality auto") == []
     expect brings("buffer 6000") == seconds_between(12_000, 14_000, 24)
     expect send_last("ann", "stop\n").lines() == [
-      "account segments=14 switches=1 retreats=0 seeks=0 stalls=0 stalled_ms=0 sent=18000 played=6000 wasted=12000",
+      account(segments: 14, switches: 1, sent: 18_000, played: 6000, wasted: 12_000),
       "end stopped",
     ]
   })
@@ -804,7 +817,7 @@ test "a pick lasts across a skip and a seek" {
     expect brings("skip 6000") == seconds_between(14_000, 15_000, 16)
     expect brings("seek 18000") == ["seeked 18000"] + seconds_between(18_000, 20_000, 16)
     expect send_last("ann", "stop\n").lines() == [
-      "account segments=17 switches=1 retreats=0 seeks=2 stalls=0 stalled_ms=0 sent=22000 played=4000 wasted=18000",
+      account(segments: 17, switches: 1, seeks: 2, sent: 22_000, played: 4000, wasted: 18_000),
       "end stopped",
     ]
   })
@@ -817,7 +830,7 @@ test "a segment that's on its way is completed, though it's better than a new pi
     expect brings("quality 8") == []
     expect brings("ack {piece.words().list()[1]}") == seconds_between(13_000, 16_000, 8)
     expect send_last("ann", "stop\n").lines() == [
-      "account segments=16 switches=2 retreats=0 seeks=0 stalls=0 stalled_ms=0 sent=18000 played=6000 wasted=12000",
+      account(segments: 16, switches: 2, sent: 18_000, played: 6000, wasted: 12_000),
       "end stopped",
     ]
   })
@@ -838,9 +851,7 @@ test "a pick that's malformed, or that the lesson doesn't have, ends the session
 
   with_server(catalog: demo, scenario: () => {
     _ = send("ann", "play demo 12000\n")
-    expect send_last("ann", "{line}\n").lines() == [
-      "account segments=0 switches=0 retreats=0 seeks=0 stalls=0 stalled_ms=0 sent=1000 played=0 wasted=1000",
-      "end bad-command",
-    ]
+    expect send_last("ann", "{line}\n").lines()
+      == [account(sent: 1000, wasted: 1000), "end bad-command"]
   })
 }
