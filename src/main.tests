@@ -14,6 +14,8 @@ with scenarios
 // - "short" has segments that are brief enough for several to be on their way.
 // - "intro" is the one in lessons.json.
 // - "slides" and "demo" have segments of 1,000, 2,000 or 3,000 bytes, which are easy to add up.
+// - "talk" has segments that are just over one piece.
+// - "blink" is the shortest that a lesson can be.
 const lessons = """
   [
     \{"name": "tiny", "duration_ms": 500, "segment_ms": 200, "safety_ms": 300, "kbps": [1, 2]},
@@ -23,7 +25,9 @@ const lessons = """
     \{"name": "short", "duration_ms": 600000, "segment_ms": 200, "kbps": [250, 800, 2400]},
     \{"name": "intro", "duration_ms": 45000, "segment_ms": 2000, "kbps": [250, 800, 2400]},
     \{"name": "slides", "duration_ms": 20000, "segment_ms": 1000, "kbps": [8]},
-    \{"name": "demo", "duration_ms": 20000, "segment_ms": 1000, "safety_ms": 2000, "kbps": [8, 16, 24]}
+    \{"name": "demo", "duration_ms": 20000, "segment_ms": 1000, "safety_ms": 2000, "kbps": [8, 16, 24]},
+    \{"name": "talk", "duration_ms": 20000, "segment_ms": 1000, "safety_ms": 1500, "kbps": [33, 96]},
+    \{"name": "blink", "duration_ms": 1, "segment_ms": 1000, "kbps": [8]}
   ]
   """
 
@@ -55,21 +59,22 @@ fn headers(reply: Str) -> List<Text> {
   reply.lines().filter(line => line.contains(" ")).map(line => "{line}")
 }
 
-// Sends a line, and acknowledges each piece that comes of it. Returns the server's other lines,
-// apart from `playing`.
-fn brings(line: Str) -> List<Text> {
+// Sends a line, and acknowledges each piece that comes of it. Returns all of the server's lines.
+fn all_headers_after(line: Str) -> List<Text> {
   var heard = List<Text>(), output = "{line}\n"
   while not output.is_empty() {
     for header in headers(send("ann", replace(edit output, ""))) {
-      match header.words().list() {
-        ["piece", number, _] => output.add("ack {number}\n")
-        ["playing", ..] => {}
-        else => heard.push(header)
-      }
+      if header.words().list() is ["piece", number, _] { output.add("ack {number}\n") }
+      heard.push(header)
     }
   }
 
   heard
+}
+
+// The same, without the `playing` and `piece` lines.
+fn brings(line: Str) -> List<Text> {
+  all_headers_after(line).filter(header => header.words().first() is not some("playing" | "piece"))
 }
 
 // The lines that start segments of a second each.
@@ -180,8 +185,17 @@ test "the lessons are listed" {
       "lesson intro 45000 2000 4000 250,800,2400",
       "lesson slides 20000 1000 4000 8",
       "lesson demo 20000 1000 2000 8,16,24",
+      "lesson talk 20000 1000 1500 33,96",
+      "lesson blink 1 1000 4000 8",
       "listed",
     ]
+  })
+}
+
+test "the server starts with an empty catalog" {
+  with_server(catalog: "[]", scenario: () => {
+    expect send("ann", "list\n") == "listed\n"
+    expect send_last("ann", "play slides 1000\n") == "end unknown-lesson\n"
   })
 }
 
@@ -217,11 +231,20 @@ test "a bad line closes the connection" {
     "play tiny -5",
     "play tiny 2000 0 -1",
     "play tiny 2000 0 0 0",
+    "play slides 1125899906842625",  // one more than 2^50
     "play tiny 99999999999999999999",
     "x".repeat(300),
   )
   with_server(() => {
     expect send_last("ann", "{line}\nlist\n") == "end bad-command\n"
+  })
+}
+
+test "a line may have extra spaces, and a carriage return at its end" {
+  with_server(() => {
+    expect brings("play  slides   1000\r") == seconds_between(0, 1000, 8)
+    expect send_last("ann", "stop\r\n").lines()
+      == [account(segments: 1, sent: 1000, wasted: 1000), "end stopped"]
   })
 }
 
@@ -245,7 +268,7 @@ test "what's left after KEEP has to hold a segment" {
 test "replies to requests that were sent together come ahead of the lesson" {
   with_server(() => {
     lines = send("ann", "list\nplay tiny 25\nbuf").lines()
-    expect lines[8..11] == ["listed", "playing tiny 500 200 300 1,2", "segment 0 200 1 25"]
+    expect lines[10..13] == ["listed", "playing tiny 500 200 300 1,2", "segment 0 200 1 25"]
   })
 }
 
@@ -278,6 +301,37 @@ test "a lesson is played to its end, no faster than the player makes room" {
       "account segments=3 switches=0 retreats=0 seeks=0 stalls=2 stalled_ms=212 sent=63 played=63 wasted=0",
       "end finished",
     ]
+  })
+}
+
+test "a lesson of one millisecond is played to its end" {
+  with_server(() => {
+    expect all_headers_after("play blink 1")
+      == ["playing blink 1 1000 4000 8", "segment 0 1 8 1", "piece 1 1"]
+    expect send_last("ann", "buffer 0\n").lines()
+      == [account(segments: 1, sent: 1, played: 1), "end finished"]
+  })
+}
+
+test "a segment that's just over one piece is halved, once the buffer is at the mark" {
+  with_server(() => {
+    expect all_headers_after("play talk 16500")[1..] == [
+      "segment 0 1000 33 4125",
+      "piece 1 4096",
+      "piece 2 29",
+      "segment 1000 2000 33 4125",
+      "piece 3 4096",
+      "piece 4 29",
+      "segment 2000 3000 33 4125",
+      "piece 5 2063",
+      "piece 6 2062",
+      "segment 3000 4000 33 4125",
+      "piece 7 2063",
+      "piece 8 2062",
+    ]
+
+    expect send_last("ann", "stop\n").lines()
+      == [account(segments: 4, sent: 16_500, wasted: 16_500), "end stopped"]
   })
 }
 
@@ -380,6 +434,15 @@ test "a skip may go to before where the session began, in the same segment" {
     for line in ["skip 1000", "buffer 3000"] { expect brings(line) == [] }
     expect send_last("ann", "buffer 2900\nstop\n").lines()
       == [account(segments: 3, seeks: 1, sent: 3000, played: 1000, wasted: 2000), "end stopped"]
+  })
+}
+
+test "a skip counts in seeks, even if it goes to where the viewer already is" {
+  with_server(() => {
+    expect brings("play slides 3000") == seconds_between(0, 3000, 8)
+    for line in ["buffer 2500", "skip 500", "skip 500"] { expect all_headers_after(line) == [] }
+    expect send_last("ann", "stop\n").lines()
+      == [account(segments: 3, seeks: 2, sent: 3000, played: 1000, wasted: 2000), "end stopped"]
   })
 }
 
@@ -493,6 +556,23 @@ test "a segment that's on its way is completed, though it's better than a new pi
       account(segments: 16, switches: 2, sent: 18_000, played: 6000, wasted: 12_000),
       "end stopped",
     ]
+  })
+}
+
+test "a pick that has no room is accepted, and gets the best quality that has" {
+  with_server(() => {
+    expect brings("play demo 8000\nquality 24")
+      == seconds_between(0, 3000, 8) + seconds_between(3000, 5000, 16)
+    expect send_last("ann", "stop\n").lines()
+      == [account(segments: 5, switches: 1, sent: 7000, wasted: 7000), "end stopped"]
+  })
+}
+
+test "a pick gets the lowest quality if the next one lacks a byte of room" {
+  with_server(() => {
+    expect brings("play demo 7999\nquality 24") == seconds_between(0, 7000, 8)
+    expect send_last("ann", "stop\n").lines()
+      == [account(segments: 7, sent: 7000, wasted: 7000), "end stopped"]
   })
 }
 
