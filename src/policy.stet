@@ -21,8 +21,8 @@ pub data Outlook {
   pick: Quality? = none,  // what the viewer has asked for, if it hasn't left that to the server
 }
 
-// Returns the best segment at this position that the link and the player can keep up with, or else
-// the lowest. It's never better than a pick.
+// Returns the best segment at this position that's suitable, or else the lowest. With no pick, the
+// link can keep up with a suitable one. A pick may outrun the link, while the buffer covers it.
 pub fn choose(lesson: Lesson, position: Position, outlook: Outlook) -> Segment {
   require position < lesson.duration_ms
   claim lesson.has_segment(result) and result.start <= position < result.end
@@ -71,72 +71,6 @@ pub fn retreat(lesson: Lesson, current: Segment, unsent: Size, outlook: Outlook)
   if smaller.size < unsent { smaller } else { none }
 }
 
-// Whether the player has, or may have, less than the safety mark left to play.
-spec fn is_below_mark(lesson: Lesson, outlook: Outlook) -> Bool {
-  min(outlook.left_ms, outlook.sure_ms) < lesson.safety_ms
-}
-
-// Whether these bytes, sent now at the measured speed, arrive before the player needs them.
-pub spec fn is_in_time(bytes: Int, outlook: Outlook) -> Bool {
-  needed_in_ms = outlook.left_ms + outlook.awaited_ms + outlook.grace_ms
-  arrives_within(needed_in_ms, bytes, outlook.kbps, outlook)
-}
-
-spec fn arrives_within(ms: Int, bytes: Int, kbps: Int, outlook: Outlook) -> Bool {
-  8 * (outlook.bytes_in_flight + bytes) <= kbps * ms and 8 * bytes <= kbps * (ms - outlook.trip_ms)
-}
-
-// Whether the link and the player could take this part of the lesson at this quality. With no pick,
-// that's with a safe buffer and speed to spare.
-spec fn is_within_reach(lesson: Lesson, segment: Segment, quality: Int, outlook: Outlook) -> Bool {
-  bitrate = lesson.kbps.get(quality) else 0
-  spare_kbps = outlook.kbps * 3 / 4
-  needed_in_ms = outlook.left_ms + outlook.awaited_ms
-  size = lesson.size_at(segment, quality)
-  reserve_ms = max(lesson.safety_ms, 2 * outlook.trip_ms)
-  has_room = bitrate * (reserve_ms + 2 * lesson.segment_ms) <= 8 * outlook.room
-  has_room
-    and if outlook.pick is some(pick) {
-      is_comfortable = bitrate <= spare_kbps
-        and arrives_within(needed_in_ms + outlook.grace_ms, size, spare_kbps, outlook)
-      quality <= pick
-        and (quality <= outlook.steady or not is_below_mark(lesson, outlook))
-        and (is_comfortable or is_affordable(lesson, size, quality, outlook))
-    } else {
-      not is_below_mark(lesson, outlook)
-        and bitrate <= spare_kbps
-        and arrives_within(needed_in_ms, size, spare_kbps, outlook)
-    }
-}
-
-// Whether a segment of this size can do without speed to spare.
-pub spec fn is_affordable(lesson: Lesson, size: Int, quality: Int, outlook: Outlook) -> Bool {
-  needed_in_ms = outlook.left_ms + outlook.awaited_ms
-  sure_kbps = outlook.kbps - outlook.kbps / 32
-  is_kept = outlook.pick == quality
-    and quality <= outlook.steady
-    and (lesson.kbps.get(quality) else 0) <= sure_kbps
-    and arrives_within(needed_in_ms, size, outlook.kbps, outlook)
-  bytes = outlook.bytes_in_flight + 64 * (outlook.awaited_ms / lesson.segment_ms) + size
-  has_reserve = 8 * bytes <= sure_kbps * (needed_in_ms - 2 * outlook.trip_ms - 250)
-  refill_ms = (outlook.room / size - 1) * lesson.segment_ms - 250 - outlook.trip_ms
-  (is_kept or has_reserve)
-    and lesson.kbps[0] <= outlook.kbps
-    and lesson.kbps[0] * lesson.segment_ms <= outlook.kbps * refill_ms
-}
-
-// A segment with no speed to spare only risks the buffer with a reserve in hand, and on a link that
-// can sustain the lowest quality.
-spec fn is_prudent(lesson: Lesson, segment: Segment, outlook: Outlook) -> Bool {
-  bitrate = lesson.kbps.get(segment.quality) else 0
-  due_ms = outlook.left_ms + outlook.awaited_ms - 2 * outlook.trip_ms - 250
-  segment.quality == 0
-    or 4 * bitrate <= 3 * outlook.kbps
-    or (bitrate <= outlook.kbps and segment.quality <= outlook.steady)
-    or (lesson.kbps[0] <= outlook.kbps
-      and 8 * (outlook.bytes_in_flight + segment.size) <= outlook.kbps * due_ms)
-}
-
 fn best_below(limit: Int, lesson: Lesson, position: Position, outlook: Outlook) -> Segment {
   require 1 <= limit <= lesson.kbps.size and position < lesson.duration_ms
   claim lesson.has_segment(result) and result.start <= position < result.end
@@ -161,6 +95,7 @@ fn best_below(limit: Int, lesson: Lesson, position: Position, outlook: Outlook) 
   lesson.segment_at(position, 0)
 }
 
+// Whether this segment, which is above the lowest quality, may be sent.
 fn is_suitable(lesson: Lesson, segment: Segment, outlook: Outlook) -> Bool {
   proved require lesson.has_segment(segment)
   claim if is_within_reach(lesson, segment, segment.quality, outlook) { result }
@@ -172,33 +107,55 @@ fn is_suitable(lesson: Lesson, segment: Segment, outlook: Outlook) -> Bool {
       and if is_below_mark(lesson, outlook) { segment.quality <= outlook.steady }
   }
 
-  is_safe = outlook.left_ms >= lesson.safety_ms
-  is_rise = segment.quality > outlook.steady
-  if is_rise and not (is_safe and outlook.sure_ms >= lesson.safety_ms) { return false }
+  // The safety mark and the room apply whoever chooses.
+  is_surely_safe = min(outlook.left_ms, outlook.sure_ms) >= lesson.safety_ms
+  if outlook.is_rise(segment) and not is_surely_safe { return false }
 
   bitrate = lesson.kbps[segment.quality]
   prove bitrate * (segment.end - segment.start) <= bitrate * lesson.segment_ms
   if room_to_stay_safe(lesson, bitrate, outlook.trip_ms) > outlook.room { return false }
 
-  // A pick gets what the server would choose anyway, or more if the buffer covers it.
   if outlook.pick is some(pick) {
-    if segment.quality > pick { return false }
-    if can_fall_back(lesson, segment, outlook) and is_covered(lesson, segment, outlook) {
-      return true
-    }
+    suits_pick(lesson, segment, pick, outlook)
+  } else {
+    suits_server(lesson, segment, outlook)
+  }
+}
 
-    if bitrate > outlook.kbps * 3 / 4 { return false }
+// The bytes of the safety mark, the segment that's playing and the one that's arriving. Room that's
+// freed takes a report and a round trip to fill, which a small mark wouldn't outlast.
+fn room_to_stay_safe(lesson: Lesson, bitrate: Int, trip_ms: Size) -> Int {
+  (bitrate * (max(lesson.safety_ms, 2 * trip_ms) + 2 * lesson.segment_ms)).ceil_div(8)
+}
+
+// The server's own choice. It takes speed to spare to rise, or to refill the buffer, but not to
+// stay. So a link that wavers a little doesn't keep switching.
+fn suits_server(lesson: Lesson, segment: Segment, outlook: Outlook) -> Bool {
+  is_staying = outlook.left_ms >= lesson.safety_ms and not outlook.is_rise(segment)
+  budget = if is_staying { outlook.kbps } else { comfortable_kbps(outlook.kbps) }
+
+  spec least_kbps = comfortable_kbps(outlook.kbps)
+  spec due_ms = outlook.ahead_ms() + outlook.grace_ms
+  proof more_is_no_worse(segment.size, least_kbps, budget, outlook.ahead_ms(), due_ms, outlook)
+  proof more_is_no_worse(segment.size, least_kbps, budget, due_ms, due_ms, outlook)
+  lesson.kbps[segment.quality] <= budget and outlook.can_deliver(segment.size, budget)
+}
+
+// The viewer's choice. Up to its pick, it gets what the buffer covers, and what the server would
+// choose anyway with speed to spare.
+fn suits_pick(lesson: Lesson, segment: Segment, pick: Quality, outlook: Outlook) -> Bool {
+  if segment.quality > pick { return false }
+  if can_fall_back(lesson, segment, outlook) and is_covered(lesson, segment, outlook) {
+    return true
   }
 
-  // It takes speed to spare to rise, or to refill the buffer, but not to stay. So a link that
-  // wavers a little doesn't keep switching.
-  budget = if is_safe and not is_rise { outlook.kbps } else { outlook.kbps * 3 / 4 }
-  spec needed_in_ms = outlook.left_ms + outlook.awaited_ms
-  spec due_ms = needed_in_ms + outlook.grace_ms
-  proof more_is_no_worse(segment.size, outlook.kbps * 3 / 4, budget, needed_in_ms, due_ms, outlook)
-  proof more_is_no_worse(segment.size, outlook.kbps * 3 / 4, budget, due_ms, due_ms, outlook)
-  bitrate <= budget and outlook.can_deliver(segment.size, budget)
+  lesson.kbps[segment.quality] <= comfortable_kbps(outlook.kbps)
+    and suits_server(lesson, segment, outlook)
 }
+
+// The highest bitrate that leaves a link of this speed with "speed to spare", which is a third more
+// than the bitrate needs.
+pub fn comfortable_kbps(link_kbps: Size) -> Size { link_kbps * 3 / 4 }
 
 // Whether the lowest quality could take over from this one with no stall. The link has to sustain
 // it, and to deliver it before a room that's full of this one has run out.
@@ -211,35 +168,129 @@ fn can_fall_back(lesson: Lesson, segment: Segment, outlook: Outlook) -> Bool {
 // Whether the buffer can stand in for speed to spare. The second after a seek doesn't count, since
 // the player starts as soon as it can.
 fn is_covered(lesson: Lesson, segment: Segment, outlook: Outlook) -> Bool {
-  sure_kbps = outlook.kbps - outlook.kbps / 32
-  is_sustained = segment.quality <= outlook.steady and lesson.kbps[segment.quality] <= sure_kbps
+  if not outlook.can_deliver(segment.size, outlook.kbps) { return false }
+  if not is_sustained(lesson, segment, outlook) { return leaves_reserve(lesson, segment, outlook) }
 
-  // A segment that can't lower the buffer only has to be in time. Any other leaves a reserve: a
-  // round trip for what's in flight, one for the link to idle after it, and a wait for a report.
-  kbps = if is_sustained { outlook.kbps } else { sure_kbps }
-  reserve_ms = if is_sustained { 0 } else { 2 * outlook.trip_ms + report_ms }
-
-  // Unless the pick is being kept, the speed may be from larger segments, which have fewer lines.
-  is_kept = is_sustained and outlook.pick == segment.quality
-  lines = if is_kept { 0 } else { line_bytes * (outlook.awaited_ms / lesson.segment_ms) }
-  bits = i128(outlook.bytes_in_flight + lines + segment.size) * 8
-  bits <= i128(kbps) * (outlook.left_ms + outlook.awaited_ms - reserve_ms)
-    and outlook.can_deliver(segment.size, outlook.kbps)
+  // A sustained segment can't lower the buffer, so it only has to be in time.
+  if outlook.pick == segment.quality {
+    outlook.can_carry(segment.size, outlook.kbps, outlook.ahead_ms())
+  } else {
+    outlook.can_carry(size_with_lines(lesson, segment, outlook), outlook.kbps, outlook.ahead_ms())
+  }
 }
 
-// The bytes wait for those in flight, and take a round trip even if there are none.
+// Whether this is no rise, and the link surely carries it as fast as it plays.
+fn is_sustained(lesson: Lesson, segment: Segment, outlook: Outlook) -> Bool {
+  not outlook.is_rise(segment) and lesson.kbps[segment.quality] <= outlook.sure_kbps()
+}
+
+// The reserve is a round trip for what's in flight, one for the link to idle after it, and a wait
+// for a report.
+fn leaves_reserve(lesson: Lesson, segment: Segment, outlook: Outlook) -> Bool {
+  reserve_ms = 2 * outlook.trip_ms + report_ms
+  bytes = size_with_lines(lesson, segment, outlook)
+  outlook.can_carry(bytes, outlook.sure_kbps(), outlook.ahead_ms() - reserve_ms)
+}
+
+// Adds the lines of the segments on their way. Unless the pick is being kept, the speed may be from
+// larger segments, which have fewer lines.
+fn size_with_lines(lesson: Lesson, segment: Segment, outlook: Outlook) -> Int {
+  segment.size + line_bytes * (outlook.awaited_ms / lesson.segment_ms)
+}
+
+fn Outlook.is_rise(self, segment: Segment) -> Bool { segment.quality > @steady }
+
+// The speed, less a margin for error in measuring it.
+fn Outlook.sure_kbps(self) -> Size { @kbps - @kbps / 32 }
+
+// How much plays before the segment that's sent next.
+fn Outlook.ahead_ms(self) -> Int { @left_ms + @awaited_ms }
+
+// Whether the link can carry what's in flight and then these bytes, at this speed and in this time.
+fn Outlook.can_carry(self, bytes: Int, kbps: Size, ms: Int) -> Bool {
+  i128(@bytes_in_flight + bytes) * 8 <= i128(kbps) * ms
+}
+
+// Whether these bytes arrive before the player needs them. They wait for those in flight, and take
+// a round trip even if there are none.
 fn Outlook.can_deliver(self, bytes: Size, kbps: Size) -> Bool {
   claim result == arrives_within(@left_ms + @awaited_ms + @grace_ms, bytes, kbps, self)
 
-  due_ms = @left_ms + @awaited_ms + @grace_ms
-  i128(@bytes_in_flight + bytes) * 8 <= i128(kbps) * due_ms
-    and i128(bytes) * 8 <= i128(kbps) * (due_ms - @trip_ms)
+  due_ms = @ahead_ms() + @grace_ms
+  @can_carry(bytes, kbps, due_ms) and i128(bytes) * 8 <= i128(kbps) * (due_ms - @trip_ms)
 }
 
-// The bytes of the safety mark, the segment that's playing and the one that's arriving. Room that's
-// freed takes a report and a round trip to fill, which a small mark wouldn't outlast.
-fn room_to_stay_safe(lesson: Lesson, bitrate: Int, trip_ms: Size) -> Int {
-  (bitrate * (max(lesson.safety_ms, 2 * trip_ms) + 2 * lesson.segment_ms)).ceil_div(8)
+// ## The terms of the claims
+//
+// The code never calls these, and they mustn't share its helpers, or one slip would change both.
+
+// Whether the player has, or may have, less than the safety mark left to play.
+spec fn is_below_mark(lesson: Lesson, outlook: Outlook) -> Bool {
+  min(outlook.left_ms, outlook.sure_ms) < lesson.safety_ms
+}
+
+// Whether these bytes, sent now at the measured speed, arrive before the player needs them.
+pub spec fn is_in_time(bytes: Int, outlook: Outlook) -> Bool {
+  needed_in_ms = outlook.left_ms + outlook.awaited_ms + outlook.grace_ms
+  arrives_within(needed_in_ms, bytes, outlook.kbps, outlook)
+}
+
+spec fn arrives_within(ms: Int, bytes: Int, kbps: Int, outlook: Outlook) -> Bool {
+  8 * (outlook.bytes_in_flight + bytes) <= kbps * ms and 8 * bytes <= kbps * (ms - outlook.trip_ms)
+}
+
+// Checks that `is_suitable` accepts enough: whether the link and the player could take this part of
+// the lesson at this quality. With no pick, that's with a safe buffer and speed to spare.
+spec fn is_within_reach(lesson: Lesson, segment: Segment, quality: Int, outlook: Outlook) -> Bool {
+  bitrate = lesson.kbps.get(quality) else 0
+  spare_kbps = outlook.kbps * 3 / 4
+  needed_in_ms = outlook.left_ms + outlook.awaited_ms
+  size = lesson.size_at(segment, quality)
+  mark_ms = max(lesson.safety_ms, 2 * outlook.trip_ms)
+  has_room = bitrate * (mark_ms + 2 * lesson.segment_ms) <= 8 * outlook.room
+  has_room
+    and if outlook.pick is some(pick) {
+      is_comfortable = bitrate <= spare_kbps
+        and arrives_within(needed_in_ms + outlook.grace_ms, size, spare_kbps, outlook)
+      quality <= pick
+        and (quality <= outlook.steady or not is_below_mark(lesson, outlook))
+        and (is_comfortable or is_affordable(lesson, size, quality, outlook))
+    } else {
+      not is_below_mark(lesson, outlook)
+        and bitrate <= spare_kbps
+        and arrives_within(needed_in_ms, size, spare_kbps, outlook)
+    }
+}
+
+// Checks that `can_fall_back` and `is_covered` accept enough: a pick has to get a segment of this
+// size, even with no speed to spare. It leaves out one case that they accept, which is a sustained
+// quality below the pick that's in time but leaves no reserve.
+pub spec fn is_affordable(lesson: Lesson, size: Int, quality: Int, outlook: Outlook) -> Bool {
+  needed_in_ms = outlook.left_ms + outlook.awaited_ms
+  sure_kbps = outlook.kbps - outlook.kbps / 32
+  is_kept = outlook.pick == quality
+    and quality <= outlook.steady
+    and (lesson.kbps.get(quality) else 0) <= sure_kbps
+    and arrives_within(needed_in_ms, size, outlook.kbps, outlook)
+  bytes = outlook.bytes_in_flight + 64 * (outlook.awaited_ms / lesson.segment_ms) + size
+  has_reserve = 8 * bytes <= sure_kbps * (needed_in_ms - 2 * outlook.trip_ms - 250)
+  refill_ms = (outlook.room / size - 1) * lesson.segment_ms - 250 - outlook.trip_ms
+  (is_kept or has_reserve)
+    and lesson.kbps[0] <= outlook.kbps
+    and lesson.kbps[0] * lesson.segment_ms <= outlook.kbps * refill_ms
+}
+
+// Checks that `suits_pick` and `suits_server` don't accept too much. A segment with no speed to
+// spare only risks the buffer with a reserve in hand, and on a link that can sustain the lowest
+// quality.
+spec fn is_prudent(lesson: Lesson, segment: Segment, outlook: Outlook) -> Bool {
+  bitrate = lesson.kbps.get(segment.quality) else 0
+  due_ms = outlook.left_ms + outlook.awaited_ms - 2 * outlook.trip_ms - 250
+  segment.quality == 0
+    or 4 * bitrate <= 3 * outlook.kbps
+    or (bitrate <= outlook.kbps and segment.quality <= outlook.steady)
+    or (lesson.kbps[0] <= outlook.kbps
+      and 8 * (outlook.bytes_in_flight + segment.size) <= outlook.kbps * due_ms)
 }
 
 proof fn more_is_no_worse(

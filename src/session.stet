@@ -421,7 +421,7 @@ fn Session.may_overlap(self) -> Bool {
 }
 
 fn Session.overlap_ms(self) -> Int {
-  is_tight = @link.kbps() * 3 / 4 < @lesson.kbps[@started_quality] <= @link.kbps()
+  is_tight = policy.comfortable_kbps(@link.kbps()) < @lesson.kbps[@started_quality] <= @link.kbps()
   trips = if is_tight { tight_overlap_trips } else { overlap_trips }
   max(trips * @link.trip_ms(), min_overlap_ms)
 }
@@ -432,7 +432,7 @@ fn Session.needs_timing(self) -> Bool {
   late_ms = min(@link.late_for_ms(), @buffer.end - @buffer.origin)
 
   // A longer path may be why it's struggling, in which case this can't be put off.
-  budget = if @started_quality == 0 { @link.kbps() * 3 / 4 } else { @link.kbps() }
+  budget = if @started_quality == 0 { policy.comfortable_kbps(@link.kbps()) } else { @link.kbps() }
   if @lesson.kbps[@started_quality] > budget {
     return late_ms > 2 * max(overlap_trips * @link.trip_ms(), min_overlap_ms)
   }

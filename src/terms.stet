@@ -140,8 +140,8 @@ spec fn Session.is_within_pick(self, quality: Int) -> Bool { quality <= (@pick e
 // Whether the player's room can hold two segments of this bitrate, plus the safety mark or two
 // round trips.
 spec fn Session.has_room_to_stay_at(self, bitrate: Int) -> Bool {
-  reserve_ms = max(@lesson.safety_ms, 2 * @link.trip_ms())
-  bitrate * (reserve_ms + 2 * @lesson.segment_ms) <= 8 * (@buffer.capacity - @buffer.keep)
+  mark_ms = max(@lesson.safety_ms, 2 * @link.trip_ms())
+  bitrate * (mark_ms + 2 * @lesson.segment_ms) <= 8 * (@buffer.capacity - @buffer.keep)
 }
 
 spec fn Session.is_rise_to(self, quality: Int) -> Bool {
@@ -185,6 +185,9 @@ spec fn Session.can_fall_back_from(self, size: Int) -> Bool {
 
 // Whether this keeps a pick that the link sustains and is in time, or else leaves the reserve. That
 // counts 31/32 of the speed, and 64 bytes of lines for each segment on its way.
+//
+// It's `is_covered` in policy.stet, less one case. The code also accepts a sustained quality below
+// the pick that's in time but leaves no reserve, and no claim says that it has to.
 spec fn Session.is_covered(self, size: Int, quality: Int) -> Bool {
   sure_kbps = @link.kbps() - @link.kbps() / 32
   awaited_ms = @reach() - @buffer.end
