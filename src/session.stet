@@ -8,22 +8,13 @@ import ./lesson { Lesson, Position, Quality, Segment }
 import ./link { Flight, Link, PieceSize, max_piece_size }
 import ./policy { Outlook }
 
-part terms, viewer
+part pacing, terms, viewer
 
 // A seek empties the buffer, so nothing could be in time. Its first segment gets this long instead.
 const seek_grace_ms = 1000
 
 // Sending more than this many times faster than the best quality plays gains a viewer very little.
 const useful_speedup = 4
-
-// The next segment waits while this much playing time is on its way. That fills a buffer quickly at
-// any distance, without sending much of the lesson at a quality that's about to change.
-const overlap_trips = 8
-const min_overlap_ms = 1000
-
-// Each such wait can idle the link for a round trip. With no speed to spare, it takes this many to
-// keep that loss well under 5%.
-const tight_overlap_trips = 64
 
 // What the server sends next. A retreat starts a segment in place of the unfinished one.
 pub type Delivery = start(Segment) | retreat(Segment) | piece(Piece)
@@ -408,37 +399,6 @@ fn Session.piece_limit(self, segment: Segment) -> PieceSize {
   } else {
     max_piece_size
   }
-}
-
-// Whether the next segment may start before the awaited ones are completed.
-fn Session.may_overlap(self) -> Bool {
-  claim if @awaited.size > 0 { result == not @is_waiting_for_acks() }
-
-  // Until a rise is completed, keeping its quality would be a rise too. If that weren't allowed,
-  // quality would fall straight back.
-  is_rising = @started_quality > @steady_quality()
-  @awaited_end() - @buffer.end < @overlap_ms() and not is_rising and not @needs_timing()
-}
-
-fn Session.overlap_ms(self) -> Int {
-  is_tight = policy.comfortable_kbps(@link.kbps()) < @lesson.kbps[@started_quality] <= @link.kbps()
-  trips = if is_tight { tight_overlap_trips } else { overlap_trips }
-  max(trips * @link.trip_ms(), min_overlap_ms)
-}
-
-// A path that has got longer looks like a queue, until the link is left to clear and timed again.
-fn Session.needs_timing(self) -> Bool {
-  // Lateness from before a seek would bring the wait while the buffer is still empty.
-  late_ms = min(@link.late_for_ms(), @buffer.end - @buffer.origin)
-
-  // A longer path may be why it's struggling, in which case this can't be put off.
-  budget = if @started_quality == 0 { policy.comfortable_kbps(@link.kbps()) } else { @link.kbps() }
-  if @lesson.kbps[@started_quality] > budget {
-    return late_ms > 2 * max(overlap_trips * @link.trip_ms(), min_overlap_ms)
-  }
-
-  can_wait = @buffer.left_ms >= @lesson.segment_ms + 2 * @link.trip_ms()
-  can_wait and late_ms > 2 * @overlap_ms()
 }
 
 fn Session.awaited_end(self) -> Position { @awaited.last()?.segment.end else @buffer.end }

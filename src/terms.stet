@@ -210,7 +210,8 @@ spec fn Session.is_waiting_for_room(self) -> Bool {
 }
 
 // Whether the next segment may wait for earlier ones to be completed. It may if enough playing time
-// is on its way, if a rise is, or if pieces have been late for twice that long.
+// is on its way, if a rise is, or if pieces have been late for twice that long. This checks
+// pacing.stet.
 spec fn Session.is_waiting_for_acks(self) -> Bool {
   is_rising = @started_quality > @completed_quality
     or any piece in @awaited { @started_quality > piece.segment.quality }
