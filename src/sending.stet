@@ -3,38 +3,15 @@ part of session
 
 // Returns what to send now, and counts it as sent. After none, there's nothing more to send until
 // the player has spoken.
+//
+// Its claims are grouped by rule, and terms.stet defines their terms. The claims on Session hold
+// after it too.
 pub fn Session.next(edit self) -> Delivery? {
+  // ## Segments and their pieces
+
   // A segment starts where the one before it ends, and only once all of that has been sent.
   claim if result is some(:start(segment)) {
     old @transfer is none and @is_continued_by(segment) and @transfer == Transfer { segment }
-  }
-
-  // It only starts once there's room for it, apart from what's set aside for segments behind.
-  claim if result is some(:start(segment)) { (old self).has_room_at(segment.quality) }
-
-  // A retreat starts the same part of the lesson again, from its first byte.
-  claim if result is some(:retreat(segment)) {
-    old @transfer is some(was)
-      and segment.start == was.segment.start
-      and segment.size < was.segment.size - was.sent
-      and @transfer == Transfer { segment }
-  }
-
-  // If a segment would be late and a lower quality wouldn't, the very next thing that's sent is a
-  // retreat that's in time.
-  claim if old @transfer is some(was)
-      and (old self).should_retreat(was)
-      and result is some(delivery) {
-    delivery is :retreat(smaller) and (old self).is_in_time(smaller.size)
-  }
-
-  // A segment that's in time isn't abandoned, and only the lowest quality is ever started late.
-  claim if result is some(:retreat(_)) and old @transfer is some(was) {
-    not (old self).is_in_time(was.segment.size - was.sent)
-  }
-
-  claim if result is some(:start(segment) | :retreat(segment)) {
-    segment.quality == 0 or (old self).is_in_time(segment.size)
   }
 
   // A piece carries on from the one before, in the same segment and at the same quality.
@@ -62,24 +39,21 @@ pub fn Session.next(edit self) -> Delivery? {
     identical(@link, old @link)
   }
 
-  claim @link.acknowledged() == (old @link).acknowledged() and @link.now_ms == old @link.now_ms
+  // The account counts each piece as it's sent.
+  claim @tally.sent_bytes
+    == old @tally.sent_bytes + if result is some(:piece(piece)) { piece.size } else { 0 }
 
-  // While the window is open, it only holds back between segments, and for one of these reasons.
-  claim if result is none and @link.can_send() {
-    @transfer is none
-      and (@reach() == @lesson.duration_ms or @is_waiting_for_room() or @is_waiting_for_acks())
+  // ## Room
+
+  // A segment only starts once there's room for it, apart from what's set aside for those behind.
+  claim if result is some(:start(segment)) { (old self).has_room_at(segment.quality) }
+
+  // The player can hold each piece, even if it has played nothing since its last report.
+  claim if result is some(:piece(piece)) {
+    (old self).bytes_taken() + piece.offset + piece.size <= @buffer.capacity
   }
 
-  // A player is never left with nothing to acknowledge and nothing to play, before the lesson's
-  // end.
-  claim if result is none {
-    @link.acknowledged() < @link.sent_count
-      or @buffer.playhead < @buffer.end
-      or @buffer.end == @lesson.duration_ms
-  }
-
-  claim if result is none { identical(self, old self) }
-  claim identical(@buffer, old @buffer) and @past == old @past and @seeked_ms == old @seeked_ms
+  // ## The safety mark
 
   // Quality never rises while the buffer is, or may be, below its safety mark.
   claim if min(@buffer.left_ms, @buffer.end - @buffer.furthest - 1) < @lesson.safety_ms {
@@ -89,6 +63,48 @@ pub fn Session.next(edit self) -> Delivery? {
           and every piece in @awaited { segment.quality <= piece.segment.quality }
       }
   }
+
+  // ## Lateness and retreats
+
+  // Only the lowest quality is ever started late.
+  claim if result is some(:start(segment) | :retreat(segment)) {
+    segment.quality == 0 or (old self).is_in_time(segment.size)
+  }
+
+  // If a segment would be late and a lower quality wouldn't, the very next thing that's sent is a
+  // retreat that's in time.
+  claim if old @transfer is some(was)
+      and (old self).should_retreat(was)
+      and result is some(delivery) {
+    delivery is :retreat(smaller) and (old self).is_in_time(smaller.size)
+  }
+
+  // A segment that's in time isn't abandoned.
+  claim if result is some(:retreat(_)) and old @transfer is some(was) {
+    not (old self).is_in_time(was.segment.size - was.sent)
+  }
+
+  // A retreat starts the same part of the lesson again, from its first byte.
+  claim if result is some(:retreat(segment)) {
+    old @transfer is some(was)
+      and segment.start == was.segment.start
+      and segment.size < was.segment.size - was.sent
+      and @transfer == Transfer { segment }
+  }
+
+  // ## The server's own choice
+
+  // Above the mark and with no pick, a segment is at least as good as any quality that's
+  // comfortably within reach.
+  claim if result is some(:start(segment))
+      and @pick is none
+      and @buffer.end - @buffer.furthest - 1 >= @lesson.safety_ms {
+    every quality in 0..@lesson.kbps.size {
+      if @is_comfortably_within_reach(segment, quality) { segment.quality >= quality }
+    }
+  }
+
+  // ## Picks
 
   // Nothing that's started is better than the pick, even in place of a segment that was.
   claim if result is some(:start(segment) | :retreat(segment)) { @is_within_pick(segment.quality) }
@@ -105,31 +121,31 @@ pub fn Session.next(edit self) -> Delivery? {
     every quality in segment.quality + 1..=pick { not (old self).allows(segment, quality) }
   }
 
-  // Above the mark and with no pick, a segment is at least as good as any quality that's
-  // comfortably within reach.
-  claim if result is some(:start(segment))
-      and @pick is none
-      and @buffer.end - @buffer.furthest - 1 >= @lesson.safety_ms {
-    every quality, bitrate in @lesson.kbps {
-      spare_kbps = @link.kbps() * 3 / 4
-      needed_in_ms = @buffer.left_ms + @reach() - @buffer.end
-      if bitrate <= spare_kbps
-          and @arrives_within(needed_in_ms, @lesson.size_at(segment, quality), spare_kbps)
-          and @has_room_to_stay_at(bitrate) {
-        segment.quality >= quality
-      }
-    }
+  // Sending never changes the pick.
+  claim @pick == old @pick
+
+  // ## Progress
+
+  // While the window is open, it only holds back between segments, and for one of these reasons.
+  claim if result is none and @link.can_send() {
+    @transfer is none
+      and (@reach() == @lesson.duration_ms or @is_waiting_for_room() or @is_waiting_for_acks())
   }
 
-  claim @completed_quality == old @completed_quality and @pick == old @pick
-
-  claim @tally.sent_bytes
-    == old @tally.sent_bytes + if result is some(:piece(piece)) { piece.size } else { 0 }
-
-  // The player can hold it, even if it has played nothing since its last report.
-  claim if result is some(:piece(piece)) {
-    (old self).bytes_taken() + piece.offset + piece.size <= @buffer.capacity
+  // A player is never left with nothing to acknowledge and nothing to play, before the lesson's
+  // end.
+  claim if result is none {
+    @link.acknowledged() < @link.sent_count
+      or @buffer.playhead < @buffer.end
+      or @buffer.end == @lesson.duration_ms
   }
+
+  // ## What it leaves alone
+
+  claim if result is none { identical(self, old self) }
+  claim identical(@buffer, old @buffer) and @past == old @past and @seeked_ms == old @seeked_ms
+  claim @link.acknowledged() == (old @link).acknowledged() and @link.now_ms == old @link.now_ms
+  claim @completed_quality == old @completed_quality
 
   if not @link.can_send() { return none }
   Transfer { segment, sent } = @transfer else return @start_segment()

@@ -41,7 +41,9 @@ pub type Session {
   is_stalled: Bool = false,
   given_stalled_ms: Size = 0,                            // the player's own latest total
   given_totals: ProofOnly<List<Size>> = proof_only([]),  // each one that's been accepted
-  // leaves out the fate of what's completed since a seek, or on its way
+
+  // The account so far. Bytes that were completed since the last seek, or are on their way, count
+  // as sent but not yet as played or wasted. `account` settles those.
   tally: Account = Account {},
 
   // The quality of the last segment that was started, and of the last that was completed. A segment

@@ -144,6 +144,17 @@ spec fn Session.has_room_to_stay_at(self, bitrate: Int) -> Bool {
   bitrate * (mark_ms + 2 * @lesson.segment_ms) <= 8 * (@buffer.capacity - @buffer.keep)
 }
 
+// Whether three quarters of the speed would sustain this quality, and deliver this part of the
+// lesson at it before what's been sent runs out, and the player has room to stay at it.
+spec fn Session.is_comfortably_within_reach(self, segment: Segment, quality: Int) -> Bool {
+  bitrate = @lesson.kbps.get(quality) else 0
+  spare_kbps = @link.kbps() * 3 / 4
+  needed_in_ms = @buffer.left_ms + @reach() - @buffer.end
+  bitrate <= spare_kbps
+    and @arrives_within(needed_in_ms, @lesson.size_at(segment, quality), spare_kbps)
+    and @has_room_to_stay_at(bitrate)
+}
+
 spec fn Session.is_rise_to(self, quality: Int) -> Bool {
   quality > min(@started_quality, @completed_quality)
     or any piece in @awaited { quality > piece.segment.quality }
