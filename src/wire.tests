@@ -5,15 +5,25 @@ import /test/support/player { Player }
 
 const tick_ms = 20
 
+// The network between the server and the player. A test may change it at any time.
+data Route {
+  kbps: Int,
+  up_ms: Int = 0,        // how long the player's lines take to arrive
+  down_ms: Int = 0,      // how long the server's bytes take, once the link has carried them
+  is_cut: Bool = false,  // Nothing gets through in either direction.
+}
+
+// A route that takes half of this round trip each way.
+fn Route.new(kbps: Int, trip_ms: Int) -> Route {
+  Route { kbps, up_ms: trip_ms / 2, down_ms: trip_ms - trip_ms / 2 }
+}
+
 type Viewing {
   session: Session,
   player: Player,
-  lag_ms: Int,           // how long the player's lines take to arrive
-  down_lag_ms: Int = 0,  // how long the server's bytes take, once the link has carried them
-  kbps: Int = 10_000,
-  is_cut: Bool = false,  // Nothing gets through in either direction.
-  report_every_ms: Int = 500,
-  step_ms: Int = tick_ms,
+  route: Route,
+  report_every_ms: Int,
+  step_ms: Int,
   now_ms: Int = 0,
   started_kbps: Int? = none,  // of the last segment that the server started
   heard_pick_kbps: Int? = none,
@@ -24,11 +34,22 @@ type Viewing {
   uplink: Deque<(Int, Text)> = Deque(),
 }
 
-fn Viewing.new(lesson: Lesson, capacity: Capacity, lag_ms: Int, keep: Size = 0) -> Viewing {
+// The clock starts when the server hears `play`, which is `route.up_ms` after the player sent it.
+// In steps of a millisecond, pieces arrive one by one as they would on a real link. Longer steps
+// are cheaper.
+fn Viewing.new(
+  lesson: Lesson,
+  capacity: Capacity,
+  route: Route,
+  report_every_ms: Int,
+  step_ms: Int = 1,
+  keep: Size = 0,
+) -> Viewing {
   var player = Player(lesson.name, capacity, keep)
   expect parse_request(player.take_output().trim()) == :play(lesson.name, capacity, 0, keep)
   session = Session(lesson, capacity, 0, keep)
-  Viewing { session, player, lag_ms, downlink: playing_line(lesson).into_bytes() }
+  downlink = playing_line(lesson).into_bytes()
+  Viewing { session, player, route, report_every_ms, step_ms, downlink }
 }
 
 fn Viewing.run(edit self, ms: Int) {
@@ -38,15 +59,21 @@ fn Viewing.run(edit self, ms: Int) {
     @session.elapse(@step_ms)
     @player.elapse(@step_ms)
 
-    step_bytes = @kbps * @now_ms / 8 - @kbps * (@now_ms - @step_ms) / 8
-    size = if @is_cut { 0 } else { min(step_bytes, @downlink.size) }
-    @carried.push_back((@now_ms + @down_lag_ms, copy @downlink[..size]))
+    step_bytes = @route.kbps * @now_ms / 8 - @route.kbps * (@now_ms - @step_ms) / 8
+    size = if @route.is_cut { 0 } else { min(step_bytes, @downlink.size) }
+    @carried.push_back((@now_ms + @route.down_ms, copy @downlink[..size]))
     @downlink.remove_range(0, size)
-    while not @is_cut and @carried.first() is some((due_ms, _)) and due_ms <= @now_ms { @arrive() }
-    if @now_ms % @report_every_ms == 0 { @player.report() }
-    @uplink.push_back((@now_ms + @lag_ms, @player.take_output()))
+    while not @route.is_cut and @carried.first() is some((due_ms, _)) and due_ms <= @now_ms {
+      @arrive()
+    }
 
-    while not @is_cut and @uplink.first() is some((due_ms, _)) and due_ms <= @now_ms { @hear() }
+    if @now_ms % @report_every_ms == 0 { @player.report() }
+    @uplink.push_back((@now_ms + @route.up_ms, @player.take_output()))
+
+    while not @route.is_cut and @uplink.first() is some((due_ms, _)) and due_ms <= @now_ms {
+      @hear()
+    }
+
     while @session.next() is some(delivery) {
       if delivery is :start(segment) | :retreat(segment) {
         @check_rise(segment)
@@ -142,8 +169,8 @@ test "on a steady link, a viewing settles at the best quality that fits, and nev
     (1500, 100, 800),
   )
 
-  var viewing = Viewing(knots, 3_000_000, lag_ms)
-  viewing.kbps = kbps
+  route = Route { kbps, up_ms: lag_ms }
+  var viewing = Viewing(knots, 3_000_000, route, report_every_ms: 500, step_ms: tick_ms)
   viewing.run(130_000)
   expect viewing.session.is_finished()
   expect viewing.player.history_kbps.is_sorted() and viewing.player.history_kbps.last() == best
@@ -152,38 +179,39 @@ test "on a steady link, a viewing settles at the best quality that fits, and nev
 }
 
 test "a collapse is ridden out without a stall, and quality comes back afterward" {
-  var viewing = Viewing(knots, 1_000_000, 20)
-  viewing.kbps = 1500
+  route = Route { kbps: 1500, up_ms: 20 }
+  var viewing = Viewing(knots, 1_000_000, route, report_every_ms: 500, step_ms: tick_ms)
 
   // By 21.5 s, all of the large segment has been sent, so there's nothing to abandon.
   (collapse_ms, retreats) = each((20_000, 1), (20_500, 1), (21_000, 1), (21_500, 0))
   viewing.run(collapse_ms)
-  viewing.kbps = 100
+  viewing.route.kbps = 100
   viewing.run(30_000)
   expect viewing.player.history_kbps.last() == 40 and viewing.player.retreats == retreats
 
-  viewing.kbps = 1500
+  viewing.route.kbps = 1500
   viewing.run(30_000)
   expect viewing.player.history_kbps.last() == 800 and viewing.player.stalls == 0
   viewing.settle()
 }
 
 test "a link that was far faster than the lesson needs still leaves something to abandon" {
-  var viewing = Viewing(knots, 1_000_000, 0)
-  viewing.kbps = 1_000_000
+  route = Route { kbps: 1_000_000 }
+  var viewing = Viewing(knots, 1_000_000, route, report_every_ms: 500, step_ms: tick_ms)
   viewing.run(60_000)
-  viewing.kbps = 100
+  viewing.route.kbps = 100
   viewing.run(30_000)
   expect viewing.player.retreats == 1 and viewing.player.stalls == 0
   viewing.settle()
 }
 
 test "an outage is one stall, and the account has its length" {
-  var viewing = Viewing(knots, 1_000_000, 100)
+  route = Route { kbps: 10_000, up_ms: 100 }
+  var viewing = Viewing(knots, 1_000_000, route, report_every_ms: 500, step_ms: tick_ms)
   viewing.run(20_000)
-  viewing.kbps = 0
+  viewing.route.kbps = 0
   viewing.run(20_000)
-  viewing.kbps = 1500
+  viewing.route.kbps = 1500
   viewing.run(10_000)
   expect viewing.player.stalls == 1 and viewing.player.stalled_ms > 10_000
   expect viewing.session.account().stalled_ms == viewing.player.stalled_ms
@@ -191,13 +219,13 @@ test "an outage is one stall, and the account has its length" {
 }
 
 test "after an outage, a fast link soon gets its quality back" {
-  var viewing = Viewing(knots, 1_000_000, 0)
-  viewing.kbps = 1_000_000
+  route = Route { kbps: 1_000_000 }
+  var viewing = Viewing(knots, 1_000_000, route, report_every_ms: 500, step_ms: tick_ms)
   viewing.run(10_000)
-  viewing.kbps = 0
+  viewing.route.kbps = 0
   viewing.run(30_000)
   before = viewing.player.history_kbps.size
-  viewing.kbps = 1_000_000
+  viewing.route.kbps = 1_000_000
   viewing.run(90_000)
 
   // Rising to 800 takes about 1.2 s worth of 1,067: four segments at 40, and three at 200.
@@ -210,10 +238,9 @@ fn close_rungs(safety_ms: lesson.SafetyMs) -> Lesson {
 }
 
 test "a distant player's quality rises, but not before it really has the safety mark" {
-  var viewing = Viewing(close_rungs(each(2200, 2250, 2300, 2350, 2400, 2450)), 1_000_000, 150)
-  viewing.down_lag_ms = 150
-  viewing.kbps = 5000
-  viewing.report_every_ms = 200
+  lesson = close_rungs(each(2200, 2250, 2300, 2350, 2400, 2450))
+  route = Route { kbps: 5000, up_ms: 150, down_ms: 150 }
+  var viewing = Viewing(lesson, 1_000_000, route, report_every_ms: 200, step_ms: tick_ms)
   viewing.run(10_000)
   expect viewing.player.history_kbps.last() == 100
   viewing.settle()
@@ -221,19 +248,19 @@ test "a distant player's quality rises, but not before it really has the safety 
 
 test "reports that are held up for longer than any round trip so far don't cause a rise" {
   // The player fills up at the lowest quality, and only the last segment shows a fast link.
-  var viewing = Viewing(close_rungs(3000), 62_500, 0)
-  viewing.kbps = 100
+  route = Route { kbps: 100 }
+  var viewing = Viewing(close_rungs(3000), 62_500, route, report_every_ms: 500, step_ms: tick_ms)
   viewing.player.is_paused = true
   while viewing.player.history_kbps.size < 9 { viewing.run(tick_ms) }
-  viewing.kbps = 5000
+  viewing.route.kbps = 5000
   viewing.run(5000)
   expect viewing.player.history_kbps == List.filled(10, 50)
 
   // Nothing is in flight, so the server can't tell that the player's lines now take 6 s.
   viewing.player.is_paused = false
-  viewing.lag_ms = 6000
+  viewing.route.up_ms = 6000
   viewing.run(10_000)
-  viewing.lag_ms = 0
+  viewing.route.up_ms = 0
   viewing.run(20_000)
   expect viewing.player.history_kbps.last() == 100
   viewing.settle()
@@ -252,19 +279,9 @@ const forklift = Lesson {
   kbps: [300, 750, 1500, 3000, 6000],
 }
 
-// The clock starts when the server hears `play`, which is `lag_ms` after the player sent it. Its
-// steps are short, so that pieces arrive one by one as they would on a real link.
-fn at_a_distance(lesson: Lesson, capacity: Capacity, trip_ms: Int, keep: Size = 0) -> Viewing {
-  var viewing = Viewing(lesson, capacity, trip_ms / 2, keep)
-  viewing.down_lag_ms = trip_ms - trip_ms / 2
-  viewing.report_every_ms = 200
-  viewing.step_ms = 1
-  viewing
-}
-
 // Expects no stall after the first 5 s, and the best quality from 20 s on.
 fn Viewing.expect_the_best(edit self, until_ms: Int) {
-  @run(5000 - @lag_ms)
+  @run(5000 - @route.up_ms)
   stalls = @player.stalls
   @run(15_000)
   expect @player.history_kbps.last() == @session.lesson.kbps.last()
@@ -275,21 +292,22 @@ fn Viewing.expect_the_best(edit self, until_ms: Int) {
 
 test "a distant viewer soon gets the best quality, and keeps it once its room is full" {
   set_time_limit(120s)
-  var viewing = at_a_distance(each(intro, second, short), 30_000_000, each(250, 600))
+  route = Route(10_000, trip_ms: each(250, 600))
+  var viewing = Viewing(each(intro, second, short), 30_000_000, route, report_every_ms: 200)
   viewing.expect_the_best(60_000)
 }
 
 test "a distant viewer's first picture is prompt" {
-  var viewing = at_a_distance(forklift, 30_000_000, 600)
-  viewing.run(3500 - viewing.lag_ms)
+  var viewing = Viewing(forklift, 30_000_000, Route(10_000, trip_ms: 600), report_every_ms: 200)
+  viewing.run(3500 - viewing.route.up_ms)
   expect not viewing.player.history_kbps.is_empty()
 }
 
 test "a viewer that moves further away gets its quality back, though its link is never idle" {
-  var viewing = at_a_distance(short, each(3_000_000, 30_000_000), each(20, 250))
+  route = Route(10_000, trip_ms: each(20, 250))
+  var viewing = Viewing(short, each(3_000_000, 30_000_000), route, report_every_ms: 200)
   viewing.run(20_000)
-  viewing.lag_ms = 300
-  viewing.down_lag_ms = 300
+  viewing.route = Route(10_000, trip_ms: 600)
   viewing.run(30_000)
   expect viewing.player.history_kbps.last_items(50).all(kbps => kbps == 2400)
   expect viewing.player.stalls <= 1  // The first few segments are shorter than a round trip.
@@ -297,13 +315,12 @@ test "a viewer that moves further away gets its quality back, though its link is
 }
 
 test "a distant viewer with no room left gets its quality back after a slow spell or an outage" {
-  var viewing = at_a_distance(short, 1_400_000, 600)
-  viewing.kbps = 1_000_000
+  var viewing = Viewing(short, 1_400_000, Route(1_000_000, trip_ms: 600), report_every_ms: 200)
   viewing.run(10_000)
   (slow_kbps, spell_ms) = each((600, 70_000), (0, 6000), (0, 30_000))
-  viewing.kbps = slow_kbps
+  viewing.route.kbps = slow_kbps
   viewing.run(spell_ms)
-  viewing.kbps = 1_000_000
+  viewing.route.kbps = 1_000_000
   viewing.run(60_000)
   expect viewing.player.history_kbps.last_items(50).all(kbps => kbps == 2400)
   viewing.settle()
@@ -322,9 +339,9 @@ test "on a steady link with speed to spare, no distance or segment length spoils
   lesson = Lesson { name: "any", duration_ms: 3_600_000, segment_ms, kbps: [40, 200, 800] }
 
   // The least room is just what the best quality needs: the safety mark and two segments.
-  var viewing = at_a_distance(lesson, 50 * (4000 + 2 * segment_ms) * room, trip_ms)
-  viewing.kbps = 800 * speedup
-  viewing.step_ms = 5
+  capacity = 50 * (4000 + 2 * segment_ms) * room
+  route = Route(800 * speedup, trip_ms)
+  var viewing = Viewing(lesson, capacity, route, report_every_ms: 200, step_ms: 5)
 
   // The first segment takes a few round trips, and as long as the slowest of these links needs.
   viewing.run(40 * segment_ms / 1600 + 4 * trip_ms + 100)
@@ -346,8 +363,9 @@ test "a small safety mark and little room don't keep a distant viewer stalling" 
   segment_ms: BriefSegment,
 ) {
   lesson = Lesson { name: "any", duration_ms: 600_000, segment_ms, safety_ms, kbps: [40, 200, 800] }
-  var viewing = at_a_distance(lesson, 100 * (safety_ms + 2 * segment_ms), trip_ms)
-  viewing.step_ms = 5
+  capacity = 100 * (safety_ms + 2 * segment_ms)
+  route = Route(10_000, trip_ms)
+  var viewing = Viewing(lesson, capacity, route, report_every_ms: 200, step_ms: 5)
   viewing.run(5000)
   stalls = viewing.player.stalls
   viewing.run(30_000)
@@ -360,22 +378,21 @@ test "a distant viewer gets its quality back, even if each segment is a single p
   segment_ms: BriefSegment,
 ) {
   lesson = Lesson { name: "any", duration_ms: 600_000, segment_ms, kbps: [32, 400] }
-  var viewing = at_a_distance(lesson, 50 * (4000 + 2 * segment_ms), trip_ms)
-  viewing.step_ms = 5
-  viewing.report_every_ms = 100
-  viewing.kbps = 200
+  capacity = 50 * (4000 + 2 * segment_ms)
+  route = Route(200, trip_ms)
+  var viewing = Viewing(lesson, capacity, route, report_every_ms: 100, step_ms: 5)
   viewing.run(60_000)
   expect viewing.player.history_kbps.last() == 32
-  viewing.kbps = 10_000
+  viewing.route.kbps = 10_000
   viewing.run(90_000)
   expect viewing.player.history_kbps.last() == 400
   viewing.settle()
 }
 
 fn Viewing.ride_out_slow_spell(edit self, slow_kbps: Int) {
-  fast_kbps = replace(edit @kbps, slow_kbps)
+  fast_kbps = replace(edit @route.kbps, slow_kbps)
   @run(60_000)
-  @kbps = fast_kbps
+  @route.kbps = fast_kbps
 }
 
 test "quality comes back within 30 s of a slow spell, though segments are just over one piece" {
@@ -390,7 +407,7 @@ test "quality comes back within 30 s of a slow spell, though segments are just o
   )
 
   best = lesson.kbps[lesson.kbps.size - 1]
-  var viewing = on_link(lesson, capacity, 10_000, trip_ms)
+  var viewing = Viewing(lesson, capacity, Route(10_000, trip_ms), report_every_ms: 250)
   viewing.ride_out_slow_spell(slow_kbps)
   viewing.run(30_000)
   expect viewing.started_kbps == best
@@ -415,8 +432,9 @@ test "quality soon comes back after a slow spell, however a segment divides into
   lowest = max(8 * (4096 * pieces + tail) / segment_ms + 1, 16)
   best = ratio * lowest
   lesson = Lesson { name: "any", duration_ms: 3_600_000, segment_ms, kbps: [lowest, best] }
-  var viewing = on_link(lesson, best * (4000 + 2 * segment_ms) / 8 + 1, 20_000, trip_ms)
-  viewing.step_ms = 5
+  capacity = best * (4000 + 2 * segment_ms) / 8 + 1
+  route = Route(20_000, trip_ms)
+  var viewing = Viewing(lesson, capacity, route, report_every_ms: 250, step_ms: 5)
   viewing.ride_out_slow_spell(3 * lowest)
   expect viewing.started_kbps == lowest
 
@@ -427,23 +445,21 @@ test "quality soon comes back after a slow spell, however a segment divides into
 }
 
 test "a nearby viewer with plenty of room rides out a fall from 9,000 to 500 kbps" {
-  var viewing = at_a_distance(forklift, 30_000_000, 20)
-  viewing.kbps = 9000
+  var viewing = Viewing(forklift, 30_000_000, Route(9000, trip_ms: 20), report_every_ms: 200)
   viewing.run(20_000)
-  viewing.kbps = 500
+  viewing.route.kbps = 500
   viewing.run(70_000)
   expect viewing.player.stalls == 0
   viewing.settle()
 }
 
 test "an outage in both directions is timed truly if the player gives its stalled time" {
-  var viewing = at_a_distance(forklift, 600_000, 20)
-  viewing.kbps = 5000
+  var viewing = Viewing(forklift, 600_000, Route(5000, trip_ms: 20), report_every_ms: 200)
   viewing.player.gives_stalled_time = true
   viewing.run(10_000)
-  viewing.is_cut = true
+  viewing.route.is_cut = true
   viewing.run(30_000)
-  viewing.is_cut = false
+  viewing.route.is_cut = false
   viewing.run(20_000)
   viewing.settle()
   expect viewing.player.stalled_ms > 15_000
@@ -454,8 +470,8 @@ test "an outage in both directions is timed truly if the player gives its stalle
 test "skipping 10 s at a time costs no wait and no quality" {
   set_time_limit(120s)
   by_ms = each(10_000, -10_000)
-  var viewing = at_a_distance(forklift, 30_000_000, 20, keep: 10_000_000)
-  viewing.kbps = 12_000
+  route = Route(12_000, trip_ms: 20)
+  var viewing = Viewing(forklift, 30_000_000, route, report_every_ms: 200, keep: 10_000_000)
   viewing.run(30_000)
   for _ in 0..4 {
     viewing.skip(viewing.player.playhead + by_ms)
@@ -468,10 +484,9 @@ test "skipping 10 s at a time costs no wait and no quality" {
 }
 
 test "after a skip to below the safety mark, a faster link only brings a rise once it's back" {
-  var viewing = at_a_distance(forklift, 30_000_000, 20)
-  viewing.kbps = 1200
+  var viewing = Viewing(forklift, 30_000_000, Route(1200, trip_ms: 20), report_every_ms: 200)
   viewing.run(40_000)
-  viewing.kbps = 12_000
+  viewing.route.kbps = 12_000
   viewing.skip(viewing.player.end - 3000)
   while not viewing.unheard_skips.is_empty() { viewing.run(1) }
   expect viewing.started_kbps == 750
@@ -486,8 +501,7 @@ test "after a skip to below the safety mark, a faster link only brings a rise on
 }
 
 test "a pick gets a quality that the link can only just carry" {
-  var viewing = at_a_distance(forklift, 30_000_000, 20)
-  viewing.kbps = 3500
+  var viewing = Viewing(forklift, 30_000_000, Route(3500, trip_ms: 20), report_every_ms: 200)
   viewing.run(30_000)
   expect viewing.player.history_kbps.last() == 1500
   viewing.player.pick(3000)
@@ -499,8 +513,7 @@ test "a pick gets a quality that the link can only just carry" {
 
 test "a low pick lets the segment that's under way finish, and quality comes back after it" {
   set_time_limit(120s)
-  var viewing = at_a_distance(forklift, 30_000_000, 20)
-  viewing.kbps = 12_000
+  var viewing = Viewing(forklift, 30_000_000, Route(12_000, trip_ms: 20), report_every_ms: 200)
   viewing.run(20_000)
   under_way = viewing.player.history_kbps.size
   viewing.player.pick(750)
@@ -516,8 +529,7 @@ test "a low pick lets the segment that's under way finish, and quality comes bac
 }
 
 test "a pick that the link can't carry comes whenever the buffer allows, with no stall" {
-  var viewing = at_a_distance(forklift, 30_000_000, 20)
-  viewing.kbps = 3500
+  var viewing = Viewing(forklift, 30_000_000, Route(3500, trip_ms: 20), report_every_ms: 200)
   viewing.player.pick(6000)
   viewing.run(90_000)
   viewing.settle()
@@ -528,9 +540,8 @@ test "a pick that the link can't carry comes whenever the buffer allows, with no
 test "a pick that outruns the window doesn't keep a distant viewer stalling" {
   set_time_limit(120s)
   lesson = Lesson { name: "any", duration_ms: 600_000, segment_ms: 100, kbps: [250, 8000, 40_000] }
-  var viewing = at_a_distance(lesson, 100_000_000, each(400, 600))
-  viewing.kbps = 100_000
-  viewing.step_ms = 5
+  route = Route(100_000, trip_ms: each(400, 600))
+  var viewing = Viewing(lesson, 100_000_000, route, report_every_ms: 200, step_ms: 5)
   viewing.run(5000)
   stalls = viewing.player.stalls
   viewing.player.pick(40_000)
@@ -540,26 +551,18 @@ test "a pick that outruns the window doesn't keep a distant viewer stalling" {
 }
 
 test "a pick gives way in a collapse, and comes back afterward" {
-  var viewing = Viewing(knots, 1_000_000, 20)
-  viewing.kbps = 1500
+  route = Route { kbps: 1500, up_ms: 20 }
+  var viewing = Viewing(knots, 1_000_000, route, report_every_ms: 500, step_ms: tick_ms)
   viewing.player.pick(800)
   viewing.run(20_500)
-  viewing.kbps = 100
+  viewing.route.kbps = 100
   viewing.run(30_000)
   expect viewing.player.retreats == 1
 
-  viewing.kbps = 900
+  viewing.route.kbps = 900
   viewing.run(30_000)
   expect viewing.player.history_kbps.last() == 800 and viewing.player.stalls == 0
   viewing.settle()
-}
-
-// A viewing on a steady link, by a player that reports four times a second.
-fn on_link(lesson: Lesson, capacity: Capacity, kbps: Int, trip_ms: Int, keep: Size = 0) -> Viewing {
-  var viewing = at_a_distance(lesson, capacity, trip_ms, keep)
-  viewing.kbps = kbps
-  viewing.report_every_ms = 250
-  viewing
 }
 
 // Whether a segment has been started at this bitrate, and so has each one after it.
@@ -576,7 +579,7 @@ test "a pick is kept on a link with 5% to spare, at a middling distance" {
     (second, 2400, 2600, 105, 180_000),
   )
 
-  var viewing = on_link(lesson, 30_000_000, kbps, trip_ms)
+  var viewing = Viewing(lesson, 30_000_000, Route(kbps, trip_ms), report_every_ms: 250)
   viewing.player.pick(pick)
   viewing.run(until_ms)
   viewing.settle()
@@ -585,7 +588,9 @@ test "a pick is kept on a link with 5% to spare, at a middling distance" {
 }
 
 test "a pick is kept on a tight link, though its segments are just over one piece" {
-  var viewing = on_link(Lesson { ..second, safety_ms: 500, kbps: [22, 33] }, 26_813, 36, 452)
+  lesson = Lesson { ..second, safety_ms: 500, kbps: [22, 33] }
+  route = Route(36, trip_ms: 452)
+  var viewing = Viewing(lesson, 26_813, route, report_every_ms: 250)
   viewing.player.pick(33)
   viewing.run(360_000)
   expect viewing.has_kept(33)
@@ -602,8 +607,8 @@ test "a link that's 5% faster than a pick keeps it, at any distance and segment 
 ) {
   set_time_limit(120s)
   lesson = Lesson { name: "any", duration_ms: 3_600_000, segment_ms, kbps: [100, 400, 1200] }
-  var viewing = on_link(lesson, 30_000_000, 4 * (100 + surplus), trip_ms)
-  viewing.step_ms = 5
+  route = Route(4 * (100 + surplus), trip_ms)
+  var viewing = Viewing(lesson, 30_000_000, route, report_every_ms: 250, step_ms: 5)
   viewing.player.pick(400)
   viewing.run(30_000)
   left_ms = viewing.player.left_ms()
@@ -637,14 +642,14 @@ test "a pick that the link can't carry adds no stalls, and still beats the lowes
   )
 
   lesson = Lesson { ..base, duration_ms: 600_000, segment_ms, safety_ms }
-  picked = on_link(lesson, 30_000_000, kbps, trip_ms)
+  picked = Viewing(lesson, 30_000_000, Route(kbps, trip_ms), report_every_ms: 250)
     .expect_no_more_stalls(lesson.kbps[lesson.kbps.size - 1], viewing => viewing.run(180_000))
   played_kbps = picked.player.history_kbps[..picked.player.playhead / segment_ms]
   expect played_kbps.sum() > played_kbps.size * lesson.kbps[0]
 }
 
 test "a pick that's a little too much for the link gets at least half of the segments" {
-  var viewing = on_link(forklift, 30_000_000, 5000, 20)
+  var viewing = Viewing(forklift, 30_000_000, Route(5000, trip_ms: 20), report_every_ms: 250)
   viewing.player.pick(6000)
   viewing.run(120_000)
   viewing.settle()
@@ -657,7 +662,7 @@ test "a pick adds no stalls with tiny segments, or with hardly any room" {
   tiny = Lesson { ..short, segment_ms: 100, safety_ms: 2000, kbps: [17, 21, 41, 157, 240] }
   bare = Lesson { ..short, segment_ms: 250, safety_ms: 2, kbps: [436, 553, 763, 1541, 2342] }
   (lesson, capacity, kbps, trip_ms) = each((tiny, 74_819, 22, 2), (bare, 193_325, 2314, 60))
-  _ = on_link(lesson, capacity, kbps, trip_ms)
+  _ = Viewing(lesson, capacity, Route(kbps, trip_ms), report_every_ms: 250)
     .expect_no_more_stalls(lesson.kbps[4], viewing => viewing.run(180_000))
 }
 
@@ -667,11 +672,13 @@ test "a pick that keeps the link busy doesn't stall for the trip to be timed aga
   (lesson, capacity, kbps, trip_ms, seek_ms) =
     each((cramped, 28_111, 177, 362, 180_000), (sought, 30_000_000, 322, 226, 20_000))
 
-  _ = on_link(lesson, capacity, kbps, trip_ms).expect_no_more_stalls(lesson.kbps[1], viewing => {
-    viewing.run(seek_ms)
-    viewing.player.seek(0)
-    viewing.run(10_000)
-  })
+  route = Route(kbps, trip_ms)
+  _ = Viewing(lesson, capacity, route, report_every_ms: 250)
+    .expect_no_more_stalls(lesson.kbps[1], viewing => {
+      viewing.run(seek_ms)
+      viewing.player.seek(0)
+      viewing.run(10_000)
+    })
 }
 
 type LinkKbps = Int where 90 <= it <= 900
@@ -698,8 +705,8 @@ test "on a steady link, picking never gives more stalls than leaving it to the s
 
   pick = lesson.kbps[3 - rung % 4]
   capacity = pick * (safety_ms + 2 * segment_ms + extra_ms) / 8
-  var viewing = on_link(lesson, capacity, kbps, trip_ms)
-  viewing.step_ms = 5
+  route = Route(kbps, trip_ms)
+  var viewing = Viewing(lesson, capacity, route, report_every_ms: 250, step_ms: 5)
   _ = viewing.expect_no_more_stalls(pick, twin => {
     twin.run(50_000)
     twin.player.seek(100 * segment_ms)
@@ -728,7 +735,7 @@ test "README.md's room gets a quality that's close to the one below it, and less
   lesson = Lesson { ..short, duration_ms: 1_800_000, safety_ms: 2000, kbps: [1000, 1100] }
   room = advised_room(lesson, 1100)
   (capacity, trip_ms) = each((room, 130), (room, 300), (room, 600), (330_000, 130))
-  var viewing = on_link(lesson, capacity, 10_000, trip_ms)
+  var viewing = Viewing(lesson, capacity, Route(10_000, trip_ms), report_every_ms: 250)
   if each(true, false) { viewing.player.pick(1100) }
   viewing.run(5000)
   expect viewing.started_kbps == 1100
@@ -741,7 +748,9 @@ test "with README.md's room, a distant viewer with a small mark skips with no st
   set_time_limit(120s)
   lesson = Lesson { ..intro, duration_ms: 1_800_000, safety_ms: 1000 }
   keep = advised_keep(lesson, 2400, 10_000)
-  var viewing = on_link(lesson, advised_room(lesson, 2400, 10_000) + keep, 3400, 600, keep)
+  capacity = advised_room(lesson, 2400, 10_000) + keep
+  route = Route(3400, trip_ms: 600)
+  var viewing = Viewing(lesson, capacity, route, report_every_ms: 250, keep: keep)
   for _ in 0..4 {
     viewing.run(50_000)
     viewing.skip(viewing.player.playhead + 10_000)
@@ -770,8 +779,9 @@ test "with README.md's room, a viewer gets and keeps what its link can sustain, 
 
   // A pick needs 5% to spare, and the server's own choice a third, on top of the lines.
   kbps = if has_pick { 426 } else { 560 }
-  var viewing = on_link(lesson, advised_room(lesson, 400, skip_ms) + keep, kbps, trip_ms, keep)
-  viewing.step_ms = 5
+  capacity = advised_room(lesson, 400, skip_ms) + keep
+  route = Route(kbps, trip_ms)
+  var viewing = Viewing(lesson, capacity, route, report_every_ms: 250, step_ms: 5, keep: keep)
   if has_pick { viewing.player.pick(400) }
   viewing.ride_out_slow_spell(below)
 
@@ -819,24 +829,26 @@ test "whatever the link and the viewer do, the rules hold and the lesson can be 
   }
 
   keep = kept * kept * 250
-  var viewing = Viewing(lesson, 2000 + spare * 10_000 + keep, lag * tick_ms, keep)
+  capacity = 2000 + spare * 10_000 + keep
+  route = Route { kbps: 10_000, up_ms: lag * tick_ms }
+  var viewing = Viewing(lesson, capacity, route, report_every_ms: 500, step_ms: tick_ms, keep: keep)
   viewing.player.gives_stalled_time = gives_stalled_time
   viewing.run(2000)
   for (event, ticks) in events {
     if viewing.player.has_everything() and viewing.player.left_ms() == 0 { break }
     match event {
-      :speed(level) => viewing.kbps = level * level * level * 4
+      :speed(level) => viewing.route.kbps = level * level * level * 4
       :lags(up, down) => {
-        viewing.lag_ms = up * tick_ms
-        viewing.down_lag_ms = down * tick_ms
+        viewing.route.up_ms = up * tick_ms
+        viewing.route.down_ms = down * tick_ms
       }
       :seek(position) => viewing.player.seek(position % lesson.duration_ms)
       :skip(offset) => viewing.skip_within_held(offset)
       :pick(rung) => viewing.player.pick(lesson.kbps.get(rung))
       :pause => viewing.player.is_paused = true
       :resume => viewing.player.is_paused = false
-      :cut => viewing.is_cut = true
-      :restore => viewing.is_cut = false
+      :cut => viewing.route.is_cut = true
+      :restore => viewing.route.is_cut = false
     }
 
     viewing.run(ticks * tick_ms)
@@ -845,8 +857,8 @@ test "whatever the link and the viewer do, the rules hold and the lesson can be 
   var stopped_here = copy viewing
   stopped_here.settle()
 
-  viewing.kbps = 2000
-  viewing.is_cut = false
+  viewing.route.kbps = 2000
+  viewing.route.is_cut = false
   viewing.player.is_paused = false
   viewing.run(60_000)
   expect viewing.session.is_finished()
@@ -870,13 +882,14 @@ test "the rules hold for a viewer that skips again before the server has heard o
   }
 
   keep = kept * kept * 100
-  var viewing = Viewing(lesson, 1000 + spare * 5000 + keep, lag * tick_ms, keep)
-  viewing.down_lag_ms = lag * tick_ms
+  capacity = 1000 + spare * 5000 + keep
+  route = Route { kbps: 10_000, up_ms: lag * tick_ms, down_ms: lag * tick_ms }
+  var viewing = Viewing(lesson, capacity, route, report_every_ms: 500, step_ms: tick_ms, keep: keep)
   viewing.player.gives_stalled_time = true
   viewing.run(3000)
   for (offset, gap, level) in skips {
     viewing.skip_within_held(offset)
-    viewing.kbps = level * level * level * 4
+    viewing.route.kbps = level * level * level * 4
     viewing.run(gap * tick_ms)
   }
 
