@@ -18,17 +18,17 @@ fn Route.new(kbps: Int, trip_ms: Int) -> Route {
   Route { kbps, up_ms: trip_ms / 2, down_ms: trip_ms - trip_ms / 2 }
 }
 
-type Viewing {
+type Simulation {
   session: Session,
   player: Player,
   route: Route,
   report_every_ms: Int,
   step_ms: Int,
   now_ms: Int = 0,
-  started_kbps: Int? = none,  // of the last segment that the server started
+  started_kbps: List<Int> = [],   // of each segment or retreat that the server has started
+  started_before_pick: Size = 0,  // how many of those were before it last heard a `quality` line
   heard_pick_kbps: Int? = none,
-  kbps_since_pick: List<Int> = [],  // of each segment started since it heard a `quality` line
-  unheard_skips: List<Int> = [],    // how far forward each went
+  unheard_skips: List<Int> = [],  // how far forward each went
   downlink: List<u8>,
   carried: Deque<(Int, List<u8>)> = Deque(),
   uplink: Deque<(Int, Text)> = Deque(),
@@ -37,22 +37,22 @@ type Viewing {
 // The clock starts when the server hears `play`, which is `route.up_ms` after the player sent it.
 // In steps of a millisecond, pieces arrive one by one as they would on a real link. Longer steps
 // are cheaper.
-fn Viewing.new(
+fn Simulation.new(
   lesson: Lesson,
   capacity: Capacity,
   route: Route,
   report_every_ms: Int,
   step_ms: Int = 1,
   keep: Size = 0,
-) -> Viewing {
+) -> Simulation {
   var player = Player(lesson.name, capacity, keep)
   expect parse_request(player.take_output().trim()) == :play(lesson.name, capacity, 0, keep)
   session = Session(lesson, capacity, 0, keep)
   downlink = playing_line(lesson).into_bytes()
-  Viewing { session, player, route, report_every_ms, step_ms, downlink }
+  Simulation { session, player, route, report_every_ms, step_ms, downlink }
 }
 
-fn Viewing.run(edit self, ms: Int) {
+fn Simulation.run(edit self, ms: Int) {
   for _ in 0..ms / @step_ms {
     if @session.is_finished() { return }
     @now_ms += @step_ms
@@ -76,8 +76,10 @@ fn Viewing.run(edit self, ms: Int) {
 
     while @session.next() is some(delivery) {
       if delivery is :start(segment) | :retreat(segment) {
-        @check_rise(segment)
-        @check_pick(segment)
+        kbps = @session.lesson.kbps[segment.quality]
+        @check_rise(kbps)
+        if @heard_pick_kbps is some(pick) { expect kbps <= pick }
+        @started_kbps.push(kbps)
       }
 
       put_delivery(edit @downlink, @session.lesson, delivery)
@@ -85,12 +87,12 @@ fn Viewing.run(edit self, ms: Int) {
   }
 }
 
-fn Viewing.arrive(edit self) {
+fn Simulation.arrive(edit self) {
   (_, bytes) = @carried.pop_front() else return
   @player.receive(bytes)
 }
 
-fn Viewing.hear(edit self) {
+fn Simulation.hear(edit self) {
   (_, text) = @uplink.pop_front() else return
   for line in text.lines() {
     match parse_command(line) {
@@ -108,7 +110,7 @@ fn Viewing.hear(edit self) {
       :quality(kbps) => {
         @session.pick_quality(kbps)
         @heard_pick_kbps = kbps
-        @kbps_since_pick.clear()
+        @started_before_pick = @started_kbps.size
       }
       :stop => @downlink.extend(account_line(@session.account()))
       none => panic("the player sent {line}")
@@ -116,35 +118,28 @@ fn Viewing.hear(edit self) {
   }
 }
 
-fn Viewing.skip(edit self, position: Int) {
+fn Simulation.skip(edit self, position: Int) {
   @unheard_skips.push(max(position - @player.playhead, 0))
   @player.skip(position)
 }
 
-fn Viewing.skip_within_held(edit self, offset: Int) {
+fn Simulation.skip_within_held(edit self, offset: Int) {
   earliest = @player.earliest_held()
   if earliest < @player.end { @skip(earliest + offset % (@player.end - earliest)) }
 }
 
 // Judges a rise by what the player really has left, at the moment that the server starts it. It
 // still has whatever it has skipped over, until the server hears of that.
-fn Viewing.check_rise(edit self, segment: Segment) {
-  kbps = @session.lesson.kbps[segment.quality]
-  started = replace(edit @started_kbps, kbps) else return
+fn Simulation.check_rise(self, kbps: Int) {
+  started = @started_kbps.last() else return
   before = min(started, @player.history_kbps.last() else started)
   if @player.pending_seeks == 0 and kbps > before {
     expect @player.left_ms() + @unheard_skips.sum() >= @player.safety_ms
   }
 }
 
-fn Viewing.check_pick(edit self, segment: Segment) {
-  kbps = @session.lesson.kbps[segment.quality]
-  if @heard_pick_kbps is some(pick) { expect kbps <= pick }
-  @kbps_since_pick.push(kbps)
-}
-
 // Stops the session, and compares the two accounts.
-fn Viewing.settle(edit self) {
+fn Simulation.settle(edit self) {
   @player.stop()
   @uplink.push_back((@now_ms, @player.take_output()))
   while not @uplink.is_empty() { @hear() }
@@ -170,7 +165,7 @@ test "on a steady link, a viewing settles at the best quality that fits, and nev
   )
 
   route = Route { kbps, up_ms: lag_ms }
-  var viewing = Viewing(knots, 3_000_000, route, report_every_ms: 500, step_ms: tick_ms)
+  var viewing = Simulation(knots, 3_000_000, route, report_every_ms: 500, step_ms: tick_ms)
   viewing.run(130_000)
   expect viewing.session.is_finished()
   expect viewing.player.history_kbps.is_sorted() and viewing.player.history_kbps.last() == best
@@ -180,7 +175,7 @@ test "on a steady link, a viewing settles at the best quality that fits, and nev
 
 test "a collapse is ridden out without a stall, and quality comes back afterward" {
   route = Route { kbps: 1500, up_ms: 20 }
-  var viewing = Viewing(knots, 1_000_000, route, report_every_ms: 500, step_ms: tick_ms)
+  var viewing = Simulation(knots, 1_000_000, route, report_every_ms: 500, step_ms: tick_ms)
 
   // By 21.5 s, all of the large segment has been sent, so there's nothing to abandon.
   (collapse_ms, retreats) = each((20_000, 1), (20_500, 1), (21_000, 1), (21_500, 0))
@@ -197,7 +192,7 @@ test "a collapse is ridden out without a stall, and quality comes back afterward
 
 test "a link that was far faster than the lesson needs still leaves something to abandon" {
   route = Route { kbps: 1_000_000 }
-  var viewing = Viewing(knots, 1_000_000, route, report_every_ms: 500, step_ms: tick_ms)
+  var viewing = Simulation(knots, 1_000_000, route, report_every_ms: 500, step_ms: tick_ms)
   viewing.run(60_000)
   viewing.route.kbps = 100
   viewing.run(30_000)
@@ -207,7 +202,7 @@ test "a link that was far faster than the lesson needs still leaves something to
 
 test "an outage is one stall, and the account has its length" {
   route = Route { kbps: 10_000, up_ms: 100 }
-  var viewing = Viewing(knots, 1_000_000, route, report_every_ms: 500, step_ms: tick_ms)
+  var viewing = Simulation(knots, 1_000_000, route, report_every_ms: 500, step_ms: tick_ms)
   viewing.run(20_000)
   viewing.route.kbps = 0
   viewing.run(20_000)
@@ -220,7 +215,7 @@ test "an outage is one stall, and the account has its length" {
 
 test "after an outage, a fast link soon gets its quality back" {
   route = Route { kbps: 1_000_000 }
-  var viewing = Viewing(knots, 1_000_000, route, report_every_ms: 500, step_ms: tick_ms)
+  var viewing = Simulation(knots, 1_000_000, route, report_every_ms: 500, step_ms: tick_ms)
   viewing.run(10_000)
   viewing.route.kbps = 0
   viewing.run(30_000)
@@ -240,7 +235,7 @@ fn close_rungs(safety_ms: lesson.SafetyMs) -> Lesson {
 test "a distant player's quality rises, but not before it really has the safety mark" {
   lesson = close_rungs(each(2200, 2250, 2300, 2350, 2400, 2450))
   route = Route { kbps: 5000, up_ms: 150, down_ms: 150 }
-  var viewing = Viewing(lesson, 1_000_000, route, report_every_ms: 200, step_ms: tick_ms)
+  var viewing = Simulation(lesson, 1_000_000, route, report_every_ms: 200, step_ms: tick_ms)
   viewing.run(10_000)
   expect viewing.player.history_kbps.last() == 100
   viewing.settle()
@@ -249,7 +244,7 @@ test "a distant player's quality rises, but not before it really has the safety 
 test "reports that are held up for longer than any round trip so far don't cause a rise" {
   // The player fills up at the lowest quality, and only the last segment shows a fast link.
   route = Route { kbps: 100 }
-  var viewing = Viewing(close_rungs(3000), 62_500, route, report_every_ms: 500, step_ms: tick_ms)
+  var viewing = Simulation(close_rungs(3000), 62_500, route, report_every_ms: 500, step_ms: tick_ms)
   viewing.player.is_paused = true
   while viewing.player.history_kbps.size < 9 { viewing.run(tick_ms) }
   viewing.route.kbps = 5000
@@ -280,7 +275,7 @@ const forklift = Lesson {
 }
 
 // Expects no stall after the first 5 s, and the best quality from 20 s on.
-fn Viewing.expect_the_best(edit self, until_ms: Int) {
+fn Simulation.expect_the_best(edit self, until_ms: Int) {
   @run(5000 - @route.up_ms)
   stalls = @player.stalls
   @run(15_000)
@@ -293,19 +288,19 @@ fn Viewing.expect_the_best(edit self, until_ms: Int) {
 test "a distant viewer soon gets the best quality, and keeps it once its room is full" {
   set_time_limit(120s)
   route = Route(10_000, trip_ms: each(250, 600))
-  var viewing = Viewing(each(intro, second, short), 30_000_000, route, report_every_ms: 200)
+  var viewing = Simulation(each(intro, second, short), 30_000_000, route, report_every_ms: 200)
   viewing.expect_the_best(60_000)
 }
 
 test "a distant viewer's first picture is prompt" {
-  var viewing = Viewing(forklift, 30_000_000, Route(10_000, trip_ms: 600), report_every_ms: 200)
+  var viewing = Simulation(forklift, 30_000_000, Route(10_000, trip_ms: 600), report_every_ms: 200)
   viewing.run(3500 - viewing.route.up_ms)
   expect not viewing.player.history_kbps.is_empty()
 }
 
 test "a viewer that moves further away gets its quality back, though its link is never idle" {
   route = Route(10_000, trip_ms: each(20, 250))
-  var viewing = Viewing(short, each(3_000_000, 30_000_000), route, report_every_ms: 200)
+  var viewing = Simulation(short, each(3_000_000, 30_000_000), route, report_every_ms: 200)
   viewing.run(20_000)
   viewing.route = Route(10_000, trip_ms: 600)
   viewing.run(30_000)
@@ -315,7 +310,7 @@ test "a viewer that moves further away gets its quality back, though its link is
 }
 
 test "a distant viewer with no room left gets its quality back after a slow spell or an outage" {
-  var viewing = Viewing(short, 1_400_000, Route(1_000_000, trip_ms: 600), report_every_ms: 200)
+  var viewing = Simulation(short, 1_400_000, Route(1_000_000, trip_ms: 600), report_every_ms: 200)
   viewing.run(10_000)
   (slow_kbps, spell_ms) = each((600, 70_000), (0, 6000), (0, 30_000))
   viewing.route.kbps = slow_kbps
@@ -341,7 +336,7 @@ test "on a steady link with speed to spare, no distance or segment length spoils
   // The least room is just what the best quality needs: the safety mark and two segments.
   capacity = 50 * (4000 + 2 * segment_ms) * room
   route = Route(800 * speedup, trip_ms)
-  var viewing = Viewing(lesson, capacity, route, report_every_ms: 200, step_ms: 5)
+  var viewing = Simulation(lesson, capacity, route, report_every_ms: 200, step_ms: 5)
 
   // The first segment takes a few round trips, and as long as the slowest of these links needs.
   viewing.run(40 * segment_ms / 1600 + 4 * trip_ms + 100)
@@ -354,18 +349,18 @@ test "on a steady link with speed to spare, no distance or segment length spoils
   viewing.settle()
 }
 
-type SmallMark = Int where 400 <= it <= 2000
-type BriefSegment = Int where 100 <= it <= 1000
+type MarkFrom400msTo2s = Int where 400 <= it <= 2000
+type SegmentUpTo1s = Int where 100 <= it <= 1000
 
 test "a small safety mark and little room don't keep a distant viewer stalling" (
   trip_ms: Trip,
-  safety_ms: SmallMark,
-  segment_ms: BriefSegment,
+  safety_ms: MarkFrom400msTo2s,
+  segment_ms: SegmentUpTo1s,
 ) {
   lesson = Lesson { name: "any", duration_ms: 600_000, segment_ms, safety_ms, kbps: [40, 200, 800] }
   capacity = 100 * (safety_ms + 2 * segment_ms)
   route = Route(10_000, trip_ms)
-  var viewing = Viewing(lesson, capacity, route, report_every_ms: 200, step_ms: 5)
+  var viewing = Simulation(lesson, capacity, route, report_every_ms: 200, step_ms: 5)
   viewing.run(5000)
   stalls = viewing.player.stalls
   viewing.run(30_000)
@@ -375,12 +370,12 @@ test "a small safety mark and little room don't keep a distant viewer stalling" 
 
 test "a distant viewer gets its quality back, even if each segment is a single piece" (
   trip_ms: Trip,
-  segment_ms: BriefSegment,
+  segment_ms: SegmentUpTo1s,
 ) {
   lesson = Lesson { name: "any", duration_ms: 600_000, segment_ms, kbps: [32, 400] }
   capacity = 50 * (4000 + 2 * segment_ms)
   route = Route(200, trip_ms)
-  var viewing = Viewing(lesson, capacity, route, report_every_ms: 100, step_ms: 5)
+  var viewing = Simulation(lesson, capacity, route, report_every_ms: 100, step_ms: 5)
   viewing.run(60_000)
   expect viewing.player.history_kbps.last() == 32
   viewing.route.kbps = 10_000
@@ -389,7 +384,7 @@ test "a distant viewer gets its quality back, even if each segment is a single p
   viewing.settle()
 }
 
-fn Viewing.ride_out_slow_spell(edit self, slow_kbps: Int) {
+fn Simulation.ride_out_slow_spell(edit self, slow_kbps: Int) {
   fast_kbps = replace(edit @route.kbps, slow_kbps)
   @run(60_000)
   @route.kbps = fast_kbps
@@ -407,10 +402,10 @@ test "quality comes back within 30 s of a slow spell, though segments are just o
   )
 
   best = lesson.kbps[lesson.kbps.size - 1]
-  var viewing = Viewing(lesson, capacity, Route(10_000, trip_ms), report_every_ms: 250)
+  var viewing = Simulation(lesson, capacity, Route(10_000, trip_ms), report_every_ms: 250)
   viewing.ride_out_slow_spell(slow_kbps)
   viewing.run(30_000)
-  expect viewing.started_kbps == best
+  expect viewing.started_kbps.last() == best
   viewing.run(240_000)
   expect viewing.has_kept(best)
   viewing.settle()
@@ -419,11 +414,11 @@ test "quality comes back within 30 s of a slow spell, though segments are just o
 type WholePieces = Int where 0 <= it <= 2
 type Tail = Int where 1 <= it <= 4096
 type Ratio = Int where 5 <= it <= 20
-type MiddlingSegment = Int where 250 <= it <= 2000
+type SegmentFrom250msTo2s = Int where 250 <= it <= 2000
 
 test "quality soon comes back after a slow spell, however a segment divides into pieces" (
   trip_ms: Trip,
-  segment_ms: MiddlingSegment,
+  segment_ms: SegmentFrom250msTo2s,
   pieces: WholePieces,
   tail: Tail,
   ratio: Ratio,
@@ -434,9 +429,9 @@ test "quality soon comes back after a slow spell, however a segment divides into
   lesson = Lesson { name: "any", duration_ms: 3_600_000, segment_ms, kbps: [lowest, best] }
   capacity = best * (4000 + 2 * segment_ms) / 8 + 1
   route = Route(20_000, trip_ms)
-  var viewing = Viewing(lesson, capacity, route, report_every_ms: 250, step_ms: 5)
+  var viewing = Simulation(lesson, capacity, route, report_every_ms: 250, step_ms: 5)
   viewing.ride_out_slow_spell(3 * lowest)
-  expect viewing.started_kbps == lowest
+  expect viewing.started_kbps.last() == lowest
 
   // A full player has to play `ratio` segments before a better one fits.
   viewing.run(25_000 + ratio * segment_ms)
@@ -445,7 +440,7 @@ test "quality soon comes back after a slow spell, however a segment divides into
 }
 
 test "a nearby viewer with plenty of room rides out a fall from 9,000 to 500 kbps" {
-  var viewing = Viewing(forklift, 30_000_000, Route(9000, trip_ms: 20), report_every_ms: 200)
+  var viewing = Simulation(forklift, 30_000_000, Route(9000, trip_ms: 20), report_every_ms: 200)
   viewing.run(20_000)
   viewing.route.kbps = 500
   viewing.run(70_000)
@@ -454,7 +449,7 @@ test "a nearby viewer with plenty of room rides out a fall from 9,000 to 500 kbp
 }
 
 test "an outage in both directions is timed truly if the player gives its stalled time" {
-  var viewing = Viewing(forklift, 600_000, Route(5000, trip_ms: 20), report_every_ms: 200)
+  var viewing = Simulation(forklift, 600_000, Route(5000, trip_ms: 20), report_every_ms: 200)
   viewing.player.gives_stalled_time = true
   viewing.run(10_000)
   viewing.route.is_cut = true
@@ -471,7 +466,7 @@ test "skipping 10 s at a time costs no wait and no quality" {
   set_time_limit(120s)
   by_ms = each(10_000, -10_000)
   route = Route(12_000, trip_ms: 20)
-  var viewing = Viewing(forklift, 30_000_000, route, report_every_ms: 200, keep: 10_000_000)
+  var viewing = Simulation(forklift, 30_000_000, route, report_every_ms: 200, keep: 10_000_000)
   viewing.run(30_000)
   for _ in 0..4 {
     viewing.skip(viewing.player.playhead + by_ms)
@@ -484,14 +479,14 @@ test "skipping 10 s at a time costs no wait and no quality" {
 }
 
 test "after a skip to below the safety mark, a faster link only brings a rise once it's back" {
-  var viewing = Viewing(forklift, 30_000_000, Route(1200, trip_ms: 20), report_every_ms: 200)
+  var viewing = Simulation(forklift, 30_000_000, Route(1200, trip_ms: 20), report_every_ms: 200)
   viewing.run(40_000)
   viewing.route.kbps = 12_000
   viewing.skip(viewing.player.end - 3000)
   while not viewing.unheard_skips.is_empty() { viewing.run(1) }
-  expect viewing.started_kbps == 750
+  expect viewing.started_kbps.last() == 750
   while viewing.player.left_ms() < 8000 {
-    expect viewing.started_kbps is some(kbps) and kbps <= 750
+    expect viewing.started_kbps.last() is some(kbps) and kbps <= 750
     viewing.run(1)
   }
 
@@ -501,35 +496,35 @@ test "after a skip to below the safety mark, a faster link only brings a rise on
 }
 
 test "a pick gets a quality that the link can only just carry" {
-  var viewing = Viewing(forklift, 30_000_000, Route(3500, trip_ms: 20), report_every_ms: 200)
+  var viewing = Simulation(forklift, 30_000_000, Route(3500, trip_ms: 20), report_every_ms: 200)
   viewing.run(30_000)
   expect viewing.player.history_kbps.last() == 1500
   viewing.player.pick(3000)
   viewing.run(60_000)
   viewing.settle()
-  expect Set.of(viewing.kbps_since_pick).keys() == [3000]
+  expect viewing.kbps_since_pick() == [3000]
   expect viewing.session.account() is Account { switches: 2, retreats: 0, stalls: 0, .. }
 }
 
 test "a low pick lets the segment that's under way finish, and quality comes back after it" {
   set_time_limit(120s)
-  var viewing = Viewing(forklift, 30_000_000, Route(12_000, trip_ms: 20), report_every_ms: 200)
+  var viewing = Simulation(forklift, 30_000_000, Route(12_000, trip_ms: 20), report_every_ms: 200)
   viewing.run(20_000)
   under_way = viewing.player.history_kbps.size
   viewing.player.pick(750)
   viewing.run(20_000)
   expect viewing.player.history_kbps[under_way - 1..under_way + 2] == [6000, 6000, 750]
-  expect Set.of(viewing.kbps_since_pick).keys() == [750]
+  expect viewing.kbps_since_pick() == [750]
 
   viewing.player.pick(none)
   viewing.run(50_000)
   viewing.settle()
-  expect Set.of(viewing.kbps_since_pick).keys() == [6000]
+  expect viewing.kbps_since_pick() == [6000]
   expect viewing.session.account() is Account { retreats: 0, stalls: 0, .. }
 }
 
 test "a pick that the link can't carry comes whenever the buffer allows, with no stall" {
-  var viewing = Viewing(forklift, 30_000_000, Route(3500, trip_ms: 20), report_every_ms: 200)
+  var viewing = Simulation(forklift, 30_000_000, Route(3500, trip_ms: 20), report_every_ms: 200)
   viewing.player.pick(6000)
   viewing.run(90_000)
   viewing.settle()
@@ -541,7 +536,7 @@ test "a pick that outruns the window doesn't keep a distant viewer stalling" {
   set_time_limit(120s)
   lesson = Lesson { name: "any", duration_ms: 600_000, segment_ms: 100, kbps: [250, 8000, 40_000] }
   route = Route(100_000, trip_ms: each(400, 600))
-  var viewing = Viewing(lesson, 100_000_000, route, report_every_ms: 200, step_ms: 5)
+  var viewing = Simulation(lesson, 100_000_000, route, report_every_ms: 200, step_ms: 5)
   viewing.run(5000)
   stalls = viewing.player.stalls
   viewing.player.pick(40_000)
@@ -552,7 +547,7 @@ test "a pick that outruns the window doesn't keep a distant viewer stalling" {
 
 test "a pick gives way in a collapse, and comes back afterward" {
   route = Route { kbps: 1500, up_ms: 20 }
-  var viewing = Viewing(knots, 1_000_000, route, report_every_ms: 500, step_ms: tick_ms)
+  var viewing = Simulation(knots, 1_000_000, route, report_every_ms: 500, step_ms: tick_ms)
   viewing.player.pick(800)
   viewing.run(20_500)
   viewing.route.kbps = 100
@@ -566,9 +561,14 @@ test "a pick gives way in a collapse, and comes back afterward" {
 }
 
 // Whether a segment has been started at this bitrate, and so has each one after it.
-fn Viewing.has_kept(self, kbps: Int) -> Bool {
-  first = @kbps_since_pick.find(kbps) else return false
-  @kbps_since_pick[first..].all(started => started == kbps)
+fn Simulation.has_kept(self, kbps: Int) -> Bool {
+  first = @started_kbps.find(kbps) else return false
+  @started_kbps[first..].all(started => started == kbps)
+}
+
+// The different bitrates that the server has started since it last heard a `quality` line.
+fn Simulation.kbps_since_pick(self) -> List<Int> {
+  Set.of(@started_kbps[@started_before_pick..]).keys()
 }
 
 test "a pick is kept on a link with 5% to spare, at a middling distance" {
@@ -579,7 +579,7 @@ test "a pick is kept on a link with 5% to spare, at a middling distance" {
     (second, 2400, 2600, 105, 180_000),
   )
 
-  var viewing = Viewing(lesson, 30_000_000, Route(kbps, trip_ms), report_every_ms: 250)
+  var viewing = Simulation(lesson, 30_000_000, Route(kbps, trip_ms), report_every_ms: 250)
   viewing.player.pick(pick)
   viewing.run(until_ms)
   viewing.settle()
@@ -590,25 +590,25 @@ test "a pick is kept on a link with 5% to spare, at a middling distance" {
 test "a pick is kept on a tight link, though its segments are just over one piece" {
   lesson = Lesson { ..second, safety_ms: 500, kbps: [22, 33] }
   route = Route(36, trip_ms: 452)
-  var viewing = Viewing(lesson, 26_813, route, report_every_ms: 250)
+  var viewing = Simulation(lesson, 26_813, route, report_every_ms: 250)
   viewing.player.pick(33)
   viewing.run(360_000)
   expect viewing.has_kept(33)
   viewing.settle()
 }
 
-type AnySegment = Int where 100 <= it <= 8000
+type SegmentUpTo8s = Int where 100 <= it <= 8000
 type Surplus = Int where 5 <= it <= 40  // in percent
 
 test "a link that's 5% faster than a pick keeps it, at any distance and segment length" (
   trip_ms: Trip,
-  segment_ms: AnySegment,
+  segment_ms: SegmentUpTo8s,
   surplus: Surplus,
 ) {
   set_time_limit(120s)
   lesson = Lesson { name: "any", duration_ms: 3_600_000, segment_ms, kbps: [100, 400, 1200] }
   route = Route(4 * (100 + surplus), trip_ms)
-  var viewing = Viewing(lesson, 30_000_000, route, report_every_ms: 250, step_ms: 5)
+  var viewing = Simulation(lesson, 30_000_000, route, report_every_ms: 250, step_ms: 5)
   viewing.player.pick(400)
   viewing.run(30_000)
   left_ms = viewing.player.left_ms()
@@ -621,7 +621,11 @@ test "a link that's 5% faster than a pick keeps it, at any distance and segment 
 }
 
 // Plays the same lesson on the same link twice, and returns the viewing that has the pick.
-fn Viewing.expect_no_more_stalls(take self, pick: Int, script: fn(edit Viewing)) -> Viewing {
+fn Simulation.expect_no_more_stalls(
+  take self,
+  pick: Int,
+  script: fn(edit Simulation),
+) -> Simulation {
   var picked = copy self
   picked.player.pick(pick)
   script(edit picked)
@@ -642,14 +646,14 @@ test "a pick that the link can't carry adds no stalls, and still beats the lowes
   )
 
   lesson = Lesson { ..base, duration_ms: 600_000, segment_ms, safety_ms }
-  picked = Viewing(lesson, 30_000_000, Route(kbps, trip_ms), report_every_ms: 250)
+  picked = Simulation(lesson, 30_000_000, Route(kbps, trip_ms), report_every_ms: 250)
     .expect_no_more_stalls(lesson.kbps[lesson.kbps.size - 1], viewing => viewing.run(180_000))
   played_kbps = picked.player.history_kbps[..picked.player.playhead / segment_ms]
   expect played_kbps.sum() > played_kbps.size * lesson.kbps[0]
 }
 
 test "a pick that's a little too much for the link gets at least half of the segments" {
-  var viewing = Viewing(forklift, 30_000_000, Route(5000, trip_ms: 20), report_every_ms: 250)
+  var viewing = Simulation(forklift, 30_000_000, Route(5000, trip_ms: 20), report_every_ms: 250)
   viewing.player.pick(6000)
   viewing.run(120_000)
   viewing.settle()
@@ -662,7 +666,7 @@ test "a pick adds no stalls with tiny segments, or with hardly any room" {
   tiny = Lesson { ..short, segment_ms: 100, safety_ms: 2000, kbps: [17, 21, 41, 157, 240] }
   bare = Lesson { ..short, segment_ms: 250, safety_ms: 2, kbps: [436, 553, 763, 1541, 2342] }
   (lesson, capacity, kbps, trip_ms) = each((tiny, 74_819, 22, 2), (bare, 193_325, 2314, 60))
-  _ = Viewing(lesson, capacity, Route(kbps, trip_ms), report_every_ms: 250)
+  _ = Simulation(lesson, capacity, Route(kbps, trip_ms), report_every_ms: 250)
     .expect_no_more_stalls(lesson.kbps[4], viewing => viewing.run(180_000))
 }
 
@@ -673,7 +677,7 @@ test "a pick that keeps the link busy doesn't stall for the trip to be timed aga
     each((cramped, 28_111, 177, 362, 180_000), (sought, 30_000_000, 322, 226, 20_000))
 
   route = Route(kbps, trip_ms)
-  _ = Viewing(lesson, capacity, route, report_every_ms: 250)
+  _ = Simulation(lesson, capacity, route, report_every_ms: 250)
     .expect_no_more_stalls(lesson.kbps[1], viewing => {
       viewing.run(seek_ms)
       viewing.player.seek(0)
@@ -682,14 +686,14 @@ test "a pick that keeps the link busy doesn't stall for the trip to be timed aga
 }
 
 type LinkKbps = Int where 90 <= it <= 900
-type ShortSegment = Int where 100 <= it <= 2000
-type AnyMark = Int where 100 <= it <= 8000
+type SegmentUpTo2s = Int where 100 <= it <= 2000
+type MarkUpTo8s = Int where 100 <= it <= 8000
 type RoomMs = Int where 0 <= it <= 30_000
 
 test "on a steady link, picking never gives more stalls than leaving it to the server" (
   trip_ms: Trip,
-  segment_ms: ShortSegment,
-  safety_ms: AnyMark,
+  segment_ms: SegmentUpTo2s,
+  safety_ms: MarkUpTo8s,
   kbps: LinkKbps,
   extra_ms: RoomMs,
   rung: u8,
@@ -706,7 +710,7 @@ test "on a steady link, picking never gives more stalls than leaving it to the s
   pick = lesson.kbps[3 - rung % 4]
   capacity = pick * (safety_ms + 2 * segment_ms + extra_ms) / 8
   route = Route(kbps, trip_ms)
-  var viewing = Viewing(lesson, capacity, route, report_every_ms: 250, step_ms: 5)
+  var viewing = Simulation(lesson, capacity, route, report_every_ms: 250, step_ms: 5)
   _ = viewing.expect_no_more_stalls(pick, twin => {
     twin.run(50_000)
     twin.player.seek(100 * segment_ms)
@@ -735,10 +739,10 @@ test "README.md's room gets a quality that's close to the one below it, and less
   lesson = Lesson { ..short, duration_ms: 1_800_000, safety_ms: 2000, kbps: [1000, 1100] }
   room = advised_room(lesson, 1100)
   (capacity, trip_ms) = each((room, 130), (room, 300), (room, 600), (330_000, 130))
-  var viewing = Viewing(lesson, capacity, Route(10_000, trip_ms), report_every_ms: 250)
+  var viewing = Simulation(lesson, capacity, Route(10_000, trip_ms), report_every_ms: 250)
   if each(true, false) { viewing.player.pick(1100) }
   viewing.run(5000)
-  expect viewing.started_kbps == 1100
+  expect viewing.started_kbps.last() == 1100
   viewing.run(55_000)
   expect viewing.has_kept(1100)
   viewing.settle()
@@ -750,7 +754,7 @@ test "with README.md's room, a distant viewer with a small mark skips with no st
   keep = advised_keep(lesson, 2400, 10_000)
   capacity = advised_room(lesson, 2400, 10_000) + keep
   route = Route(3400, trip_ms: 600)
-  var viewing = Viewing(lesson, capacity, route, report_every_ms: 250, keep: keep)
+  var viewing = Simulation(lesson, capacity, route, report_every_ms: 250, keep: keep)
   for _ in 0..4 {
     viewing.run(50_000)
     viewing.skip(viewing.player.playhead + 10_000)
@@ -767,8 +771,8 @@ type Skip = Int where 0 <= it <= 10_000
 
 test "with README.md's room, a viewer gets and keeps what its link can sustain, and can skip" (
   trip_ms: Trip,
-  segment_ms: AnySegment,
-  safety_ms: AnyMark,
+  segment_ms: SegmentUpTo8s,
+  safety_ms: MarkUpTo8s,
   below: Below,
   skip_ms: Skip,
   has_pick: Bool,
@@ -781,7 +785,7 @@ test "with README.md's room, a viewer gets and keeps what its link can sustain, 
   kbps = if has_pick { 426 } else { 560 }
   capacity = advised_room(lesson, 400, skip_ms) + keep
   route = Route(kbps, trip_ms)
-  var viewing = Viewing(lesson, capacity, route, report_every_ms: 250, step_ms: 5, keep: keep)
+  var viewing = Simulation(lesson, capacity, route, report_every_ms: 250, step_ms: 5, keep: keep)
   if has_pick { viewing.player.pick(400) }
   viewing.ride_out_slow_spell(below)
 
@@ -831,7 +835,8 @@ test "whatever the link and the viewer do, the rules hold and the lesson can be 
   keep = kept * kept * 250
   capacity = 2000 + spare * 10_000 + keep
   route = Route { kbps: 10_000, up_ms: lag * tick_ms }
-  var viewing = Viewing(lesson, capacity, route, report_every_ms: 500, step_ms: tick_ms, keep: keep)
+  var viewing =
+    Simulation(lesson, capacity, route, report_every_ms: 500, step_ms: tick_ms, keep: keep)
   viewing.player.gives_stalled_time = gives_stalled_time
   viewing.run(2000)
   for (event, ticks) in events {
@@ -884,7 +889,8 @@ test "the rules hold for a viewer that skips again before the server has heard o
   keep = kept * kept * 100
   capacity = 1000 + spare * 5000 + keep
   route = Route { kbps: 10_000, up_ms: lag * tick_ms, down_ms: lag * tick_ms }
-  var viewing = Viewing(lesson, capacity, route, report_every_ms: 500, step_ms: tick_ms, keep: keep)
+  var viewing =
+    Simulation(lesson, capacity, route, report_every_ms: 500, step_ms: tick_ms, keep: keep)
   viewing.player.gives_stalled_time = true
   viewing.run(3000)
   for (offset, gap, level) in skips {
