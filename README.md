@@ -1,26 +1,71 @@
 # Playback that changes quality
 
-A TCP media server for a training site. It picks the quality of each segment of a lesson from the
-measured delivery speed and what the viewer has left to play. It abandons a segment that would be
-late for a smaller one, handles seeks and skips, lets the viewer pick a quality, and ends each
-session with an account.
+This is a TCP media server for a training site. It keeps a lesson playing on a link whose speed
+changes, at the best quality that the link can carry.
+
+Each lesson is stored at several qualities, and cut into short *segments* of made-up bytes. A
+*player* calls in, acknowledges each *piece* of a segment, and reports its *buffer*, which is how
+much it has left to play. The server picks each segment's quality from that and the measured speed,
+and never raises it while the buffer is below the lesson's *safety mark*. If a segment would be
+late, the server abandons it for a smaller one, which is called a *retreat*. The viewer can jump to
+another moment or pick a quality, and each session ends with an account of its stalls, switches and
+wasted bytes.
+
+To write a player, read from [the protocol](#the-protocol) to [the limits](#limits). After those
+come [what's proved](#whats-proved), [what's only tested](#whats-only-tested) and
+[the files](#the-files).
+
+## Running it
+Build the server, and start it with the sample catalog:
 
     stet build
     tmp/main --listen 127.0.0.1:9000 --catalog lessons.json
 
-To try it, run this in bash. It plays, seeks and stops, and cuts the long lines short:
+It prints `listening on 127.0.0.1:9000`, logs each session's account, and runs until Ctrl-C.
 
-    exec 3<>/dev/tcp/127.0.0.1/9000
-    for line in 'play intro 3000000' 'ack 4' 'seek 31000' 'ack 8' stop; do
-      echo "$line" >&3; sleep 0.1
-    done
-    cut -c1-110 <&3
+Here's a very small player. It asks for the lesson `intro` from 34 s on, acknowledges each piece and
+prints the server's other lines. Once it has the last segment, it says that it has played them all.
+Save it as tmp/player.py, and run `python3 tmp/player.py` in another terminal:
+
+    import socket
+
+    server = socket.create_connection(("127.0.0.1", 9000))
+    server.setsockopt(socket.IPPROTO_TCP, socket.TCP_NODELAY, 1)
+    server.sendall(b"play intro 5000000 34000\n")
+    replies = server.makefile("rb")
+    for line in replies:
+        words = line.decode().split()
+        if words[0] != "piece":
+            print(*words)
+        if words[0] in ("segment", "retreat"):
+            end, missing = int(words[2]), int(words[4])
+        elif words[0] == "piece":
+            missing -= len(replies.read(int(words[2])))
+            replies.readline()
+            server.sendall(f"ack {words[1]}\n".encode())
+            if end == 45000 and missing == 0:
+                server.sendall(b"buffer 0\n")
+
+It prints:
+
+    playing intro 45000 2000 4000 250,800,2400
+    segment 34000 36000 250 62500
+    segment 36000 38000 250 62500
+    segment 38000 40000 250 62500
+    segment 40000 42000 2400 600000
+    segment 42000 44000 2400 600000
+    segment 44000 45000 2400 300000
+    account segments=6 switches=1 retreats=0 seeks=0 stalls=0 stalled_ms=0 sent=1687500 played=1687500 wasted=0
+    end finished
+
+The session starts at the lowest quality, 250 kbps. After three segments, the buffer is above the
+safety mark of 4,000 ms and the link has shown that it's fast, so the rest come at 2,400 kbps.
 
 The site has to control who can reach the server. There's no sign-in, so anyone who can reach the
 address can watch, and callers that keep talking can hold every place for as long as they like.
 
 ## The catalog
-It's a JSON list like [lessons.json](lessons.json), and is read at the start.
+The catalog is a JSON list of lessons like [lessons.json](lessons.json), and is read at the start.
 
 | Field | Meaning |
 |-|-|
@@ -62,7 +107,7 @@ Each message is a line. Times are in milliseconds and sizes in bytes. A connecti
 A segment may be sent before the last is acknowledged, but all of its pieces come before the next
 `segment` line. So a `retreat` only ever replaces the unfinished one.
 
-A player has to:
+### What a player has to do
 - Send `buffer` a few times a second while it plays, since playing frees no room until it's
   reported. Send it as soon as it runs dry, and just before `seek`, `skip` or `stop`, for the
   account to be right. While paused, send it at least once a minute.
@@ -73,20 +118,47 @@ A player has to:
 - Read on until `end`, even if a write fails, and then hang up. The account comes after the pieces
   that were already on their way.
 
-A player should also send `stalled` just after the `ack`, `seek` or `skip` that ends a stall, and
-just before `stop`. Waiting for a first segment, at the start or after a seek, isn't a stall. MS
-replaces the server's total so far, and the server counts on from there. If a player never sends it,
-a stall is timed from when the server hears of it, so an outage in both directions shows as almost
-no time.
+A player should set TCP_NODELAY on its socket, so that its acknowledgments aren't held back.
 
-REASON is `finished` (it played to the end), `stopped`, `closed` (it closed its sending side),
-`idle`, `shutdown` or `full` (the server is). Or it's a mistake: `bad-command`, `unknown-lesson`,
-`too-small` (CAPACITY less KEEP can't hold a segment at the lowest quality), `bad-position` (not
-before the lesson's end, or a skip to what it doesn't hold), `bad-ack` (a piece that wasn't sent) or
-`bad-report` (more left than it can have, or a stalled time that's more than the session has lasted,
-less than its own last one, or above 0 before any stall).
+It should also send `stalled` just after the `ack`, `seek` or `skip` that ends a stall, and just
+before `stop`. Waiting for a first segment, at the start or after a seek, isn't a stall. MS replaces
+the server's total so far, and the server counts on from there. If a player never sends it, a stall
+is timed from when the server hears of it, so an outage in both directions shows as almost no time.
 
-[NOTES.md](NOTES.md) has the rules for choosing a quality and for the account.
+### How a session ends
+REASON says why the connection is closing. Any mistake by the player closes it, and if a session had
+begun, the account still comes first.
+
+| REASON | Meaning |
+|-|-|
+| `finished` | The player has played the lesson to its end |
+| `stopped` | It sent `stop` |
+| `closed` | It closed its sending side |
+| `idle` | It has been silent for 75 s |
+| `shutdown` | The server is shutting down |
+| `full` | The server has no place for another caller |
+| `bad-command` | Its line isn't one that it may send now |
+| `unknown-lesson` | The catalog has no lesson with that name |
+| `too-small` | CAPACITY less KEEP can't hold a segment at the lowest quality |
+| `bad-position` | The position isn't before the lesson's end, or it skipped to what it doesn't hold |
+| `bad-ack` | It acknowledged a piece that wasn't sent |
+| `bad-report` | It reported more left than it can have. Or its stalled time is more than the session has lasted, less than its own last one, or above 0 before any stall |
+
+### The account
+The account goes by what the player has reported. A segment is *completed* once the player has
+acknowledged all of it.
+
+| Field | What it counts |
+|-|-|
+| `segments` | The completed segments |
+| `switches` | Those whose quality differs from the completed one before, even across a seek |
+| `retreats` | The segments that were abandoned for smaller ones |
+| `seeks` | Seeks and skips, even a skip to where the viewer already is |
+| `stalls` | The times that the player ran dry before the lesson's end, as shown by a report of 0, apart from waiting for a first segment |
+| `stalled_ms` | The time from each of those until the next completed segment, seek, skip or the session's end. A `stalled` line replaces the total so far, whether up or down |
+| `sent` | The bytes of all the pieces |
+| `played` | The bytes of each segment that was played at all, in full and once. Only reports show what was played, so landing in a segment by a skip doesn't play it |
+| `wasted` | The rest of `sent`, whether it was lost to a retreat, a seek, a skip or the session's end |
 
 ## How much room?
 A player's room is CAPACITY less KEEP, and decides which qualities it gets. Up to a round trip of
@@ -105,16 +177,18 @@ ever in flight, which is 14 Mbps at 600 ms. After a slow spell, a full player ha
 make room for a better segment.
 
 Less room may do, most of all for a viewer that's nearby. But a quality above the lowest is never
-sent without room for the safety mark and two segments of it, and a player isn't told of that.
+sent without room for two segments of it plus the safety mark, or plus two round trips if that's
+more, and a player isn't told of that.
 
 ## Skip or seek?
 **Skip if the player holds the position,** in a segment that it has acknowledged in full and hasn't
 dropped. It plays on at once, all that's on its way carries on, and `buffer` counts from the new
 position. A skip forward frees room. A skip back puts kept segments ahead again, so no new one
-starts until there's room. A skip counts in the account's `seeks`.
+starts until there's room.
 
-**Seek to anywhere else,** even into a segment that's on its way. That empties everything, including
-what's kept, and the viewer waits for a new segment.
+**Seek to anywhere else,** even into a segment that's on its way. A seek empties everything,
+including what's kept, wherever it goes. The viewer then waits for the whole of the segment that
+holds the position.
 
 Until the server hears of a skip, it goes by the old buffer. So just after a skip forward, it may
 start a better segment though the viewer is below the safety mark, or be slow to retreat. Once it
@@ -167,17 +241,28 @@ data on a short viewing, give a smaller CAPACITY too.
   server at once, with no accounts at all.
 
 ## What's proved
-These are proved of a session (src/session.stet, with buffer, link and policy), for any order of
-acknowledgments, reports, seeks, skips, picks and delays. The proofs start from the parsed commands
-and the milliseconds between them, and stop at the decision of what to send. A session isn't asked
-for one while its socket is full, or during a shutdown.
+In short, it's proved that:
+- Between seeks, the completed segments cover the timeline with no gap or overlap.
+- Quality changes only at a segment's boundary. It never rises while a viewer that plays at normal
+  speed has less than the safety mark left.
+- A player is never sent more than it can hold.
+- Once the server has heard a pick, it starts nothing better.
+- An unfinished segment that's forecast to be late gives way, if a smaller one would be in time.
+- Every byte that's sent is counted once in the account, as played or wasted.
 
-**"Late" and "in time" are the server's forecasts, so nothing here proves that a viewer won't
-stall.** They go by the measured speed and round trip, all that's on its way, and the server's
-picture of the buffer. That picture is what was left at the last report or skip, plus the segments
-completed since, less the time since. A distant player has less than that, by the time that its
-lines take to arrive. The measuring is only tested, and so is that a viewer on a good link ever gets
-more than the lowest quality, with a pick or without.
+**Nothing proves that a viewer won't stall,** or that a viewer on a good link ever gets more than
+the lowest quality. Those are [only tested](#whats-only-tested), and so are the measuring of speed
+and the lines on the wire. The rest of this section gives the finer points.
+
+The proofs are about a session, and hold for any order of acknowledgments, reports, seeks, skips,
+picks and delays. They start from the parsed commands and the milliseconds between them, and stop at
+the decision of what to send. A session isn't asked for one while its socket is full, or during a
+shutdown.
+
+"Late" and "in time" are the server's forecasts. They go by the measured speed and round trip, all
+that's on its way, and the server's picture of the buffer. That picture is what was left at the last
+report or skip, plus the segments completed since, less the time since. A distant player has less
+than that, by the time that its lines take to arrive.
 
 **Segments**
 - A segment is completed just when the player acknowledges the piece that holds its last byte.
@@ -209,7 +294,7 @@ more than the lowest quality, with a pick or without.
   fast as the lowest quality.
 - A new segment is at least as good as each quality up to the pick, apart from any that:
   - would be a rise while the server can't be sure that the buffer is at the mark,
-  - lacks the room given under Progress, or
+  - lacks [the least room](#how-much-room) that a quality needs, or
   - can't be sustained and delivered in time at three quarters of the speed, and isn't covered by
     the buffer as NOTES.md defines that. Below the pick, this counts only those that leave the
     reserve.
@@ -237,11 +322,8 @@ more than the lowest quality, with a pick or without.
   - The lesson has all been sent.
   - The next segment has no room. It may wait for room for a better segment when the lowest would
     fit, but only while the better one would be in time, and isn't above a pick.
-  - The playing time on its way is at least a second, and at least eight round trips. That's 64 if
-    the link carries the last segment's bitrate with less than a third more to spare.
-  - A rise is on its way.
-  - Segments are on their way, and pieces have been late for 2 s and 16 round trips. Judging that is
-    only tested.
+  - Earlier segments are on their way, and one of the three waits under Pacing in NOTES.md applies.
+    Judging that pieces are late is only tested.
 - Before the lesson's end, it never holds back from a player that has acknowledged and played
   everything.
 - With no pick, once the buffer is surely at the mark, each new segment is at least as good as any
@@ -250,14 +332,8 @@ more than the lowest quality, with a pick or without.
 - A session refuses only what's listed above as `too-small`, `bad-position`, `bad-ack` or
   `bad-report`, and a pick that the lesson doesn't have.
 
-**The account,** going by what the player has reported
-- `sent` is the total of the pieces. `played` is the bytes of the segments that were played at all,
-  each counted once, and `wasted` is the rest. A skip plays nothing.
-- `segments`, `switches`, `retreats` and `seeks` count just what happened, across seeks too. `seeks`
-  includes skips.
-- `stalls` counts the times that the player ran dry before the lesson's end, apart from waiting for
-  a first segment. `stalled_ms` is the time from hearing that until the next segment, seek, skip or
-  end.
+**The account**
+- Each field counts just what [its table](#the-account) says, across seeks too.
 - A `stalled` total that's accepted replaces `stalled_ms` so far, and changes nothing else. One
   that's refused changes nothing.
 
@@ -265,29 +341,56 @@ One thing is proved of the connection: it only decides on more to send if its la
 that the server wasn't shutting down.
 
 ## What's only tested
-- That a whole viewing gets to its end, rides out a collapse, and gets its quality back after an
+Tests, and no proof, show that:
+- A whole viewing gets to its end, rides out a collapse, and gets its quality back after an
   outage or a slow spell, whatever the size of its segments.
-- That on a steady link with speed to spare, a viewer up to 600 ms away starts promptly, doesn't
+- On a steady link with speed to spare, a viewer up to 600 ms away starts promptly, doesn't
   keep stalling, and gets the best quality, whatever the segments' length. NOTES.md gives the
   limits on room and bitrate.
-- That with the room and KEEP given above, such a viewer gets the quality that its link can sustain,
+- With the room and KEEP given above, such a viewer gets the quality that its link can sustain,
   with a pick or without, and skips of up to 10 s from a full buffer cost no stall and no quality.
-- That a pick is kept on a steady link with 5% to spare, up to 600 ms away.
-- That on a steady link of any speed, up to 600 ms away, a pick gives no more stalls than no pick.
-  These tests have a player that reports four times a second. The [limits](#limits) say where
-  this and the last two points stop.
+- A pick is kept on a steady link with 5% to spare, up to 600 ms away.
+- On a steady link of any speed, up to 600 ms away, a pick gives no more stalls than no pick.
+
+The tests of the last three have a player that reports four times a second, and
+[the limits](#limits) say where they stop. These jobs are only tested too:
 - Measuring the speed and the round trip, and how far the window opens beyond 16 KiB.
-- When quality drops between segments, the retreat when nothing can be in time, and that a rise
-  isn't put off for long by doubt about the buffer.
+- Choosing when quality drops between segments, retreating when nothing can be in time, and not
+  putting off a rise for long through doubt about the buffer.
 - The connection (src/talk.stet): keeping the session's clock, sending what it decides, hearing the
   player while the socket is full, and getting the account to the player however the session ends.
   That includes a link that has collapsed, except in a shutdown.
 - The lines and bytes on the wire, the catalog, timeouts and shutdown.
 
-An independent player (test/support/player.stet) checks what it's sent and keeps its own account. It
-runs on simulated links with random speeds, outages, pauses, seeks, skips, picks and lags each way
-(src/wire.tests), where each rise is checked against its real buffer. It also runs 300 at once
-against the built server (test/run.stet).
+An independent player checks what it's sent and keeps its own account. It runs on simulated links
+with random speeds, outages, pauses, seeks, skips, picks and lags each way, where each rise is
+checked against its real buffer. It also runs 300 at once against the built server.
 
 ## What's checked at run time
-Overflow and indexes. A failed check would end just that session, with no account.
+Overflow and indexes are checked as the server runs. A failed check would end just that session,
+with no account.
+
+## The files
+To check a change, run `stet prove --thorough`, and then `stet test --thorough --scripts`.
+[NOTES.md](NOTES.md) has the rules that must always hold, and the details of choosing a quality.
+
+| File | What it has |
+|-|-|
+| src/main.stet | The options, and starting the server |
+| src/catalog.stet, src/lesson.stet | The lessons and their segments |
+| src/talk.stet | One connection, with its socket and its clock |
+| src/wire.stet | The protocol's lines |
+| src/session.stet | A session's state, and the player's commands |
+| src/sending.stet | What a session sends next, and what's promised about that |
+| src/pacing.stet | When a segment has to wait for those that are on their way |
+| src/policy.stet | Which quality to send, and when to retreat |
+| src/buffer.stet | The server's picture of what the player holds |
+| src/link.stet, src/meter.stet | The pieces in flight, the round trip and the speed |
+| src/account.stet | The account |
+| src/terms.stet | The terms that a session's claims are stated in |
+| src/viewer.stet | The proof that the safety mark holds for a real viewer |
+| `src/*.tests` | Each module's tests. Those in main.tests run the whole server on a simulated network |
+| src/viewings/ | Tests of whole viewings by subject, and the simulated link that they run on |
+| test/support/player.stet | The independent player |
+| test/run.stet | A script that runs the built server on real sockets |
+| proofs/ | Proofs that `stet prove` has saved, to find them again sooner |
