@@ -136,7 +136,6 @@ fn suits_server(lesson: Lesson, segment: Segment, outlook: Outlook) -> Bool {
 
   spec least_kbps = comfortable_kbps(outlook.kbps)
   spec due_ms = outlook.ahead_ms() + outlook.grace_ms
-  proof more_is_no_worse(segment.size, least_kbps, budget, outlook.ahead_ms(), due_ms, outlook)
   proof more_is_no_worse(segment.size, least_kbps, budget, due_ms, due_ms, outlook)
   lesson.kbps[segment.quality] <= budget and outlook.can_deliver(segment.size, budget)
 }
